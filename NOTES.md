@@ -1,0 +1,44 @@
+# Notes
+
+## Open questions
+- **Is the limit for each platform, or for the whole bank?** Android and iOS have their own releases, so here each has its own counts, minimum and limit.
+- **Does the limit cover customers whom today's minimum already strands?** Here it does, if they're still in the counts.
+- **Are counts "newer" if they arrive later but carry an earlier date?** Here any counts that arrive for the platform stop an approval once, since it costs the manager only a second look.
+- **May the manager approve a minimum that nobody proposed?** Here she may, so that she can settle for the highest one within her limit when a proposal goes too far.
+- **May a minimum be lowered?** Here the manager can lower one to undo a mistake. That strands nobody new, so her limit doesn't stop it.
+
+## Rules that must always hold
+Who may do what. Each person has one role, and no role includes another's work.
+
+| Role | May |
+|-|-|
+| Anyone who isn't signed in | See nothing. Nobody joins without an invitation |
+| Viewer, and every role below | See all releases, counts, proposals, approvals and history |
+| Developer | List, edit and remove releases. Propose a minimum, and withdraw their own proposal |
+| Analyst | Enter, correct and withdraw counts |
+| Service manager | Set the limit, approve a minimum, and decline a proposal |
+| Admin | Invite people, give roles and disable accounts. Nobody else sees email addresses |
+
+1. Every counted customer is in exactly one group: unaffected, can update, or stranded.
+2. A customer is stranded only if their release is older than the minimum, and no listed release from the minimum up supports their phone.
+3. The minimum that's shown as the highest within the limit is within it, and no higher one is.
+4. Only the service manager approves a minimum or sets the limit.
+5. An approval is refused if counts have arrived since the manager looked.
+6. The minimum is never raised to one that strands more customers than the limit.
+7. Only developers change releases, and only analysts change counts.
+8. Saved figures and the history are never rewritten.
+
+## Other rules
+- Versions are compared by number, so 5.10 is after 5.9, and 5.2 is the same as 5.2.0. A phone that's counted as "iOS 15" is taken for 15.0, so a release that needs 15.4 doesn't support it.
+- A release supports its oldest phone system and every later one. A later release may support older phones than the one before it.
+- A release can't be listed before the day that it comes out, since nobody could update to it.
+- A release can't be removed while it's the minimum, is proposed, or is in counts that stand. Its version can't be edited.
+- A set of counts covers all of a platform's customers on one date. The plan uses the set with the latest date, and never adds sets together.
+- Counts can't be dated in the future. A date is accepted once it has begun anywhere on Earth.
+- Counts may name only listed releases, so that a mistyped version can't make customers look unaffected. They name each pair of release and system once.
+- A date has one set of counts. A correction replaces the set, and the replaced one stays on record. It doesn't come back if the correction is withdrawn.
+- The plan warns when its counts are more than 30 days old, but they can still be approved on.
+- Stranding exactly as many customers as the limit is within it. Nothing can be approved until there are counts and a limit.
+- An approval is also refused if the releases, the limit, the minimum or the open proposals have changed since the manager looked, or if the counts were withdrawn.
+- A proposal has to be above the minimum, and a release has one open proposal at a time. It may be over the limit. An approval closes the proposals at or below the new minimum.
+- Declining a proposal takes a reason.
