@@ -1,0 +1,47 @@
+// The developers' list of app releases, and the oldest phone system that each supports.
+import calls
+import fields
+import time
+import server/backend { Tx, User }
+import ../share/platforms { Platform }
+import ../share/versions { AppVersion, SystemVersion }
+import ./access
+import ./dates
+import ./state { Note, Release, State, version_key }
+
+// What a developer says about a release, apart from its version.
+pub data Details { oldest_system: SystemVersion, released_on: time.Date, note: Note = "" }
+
+pub data Listing { key version: AppVersion, details: Details }
+
+pub Listing is fields.Fields
+
+fn Listing.new(release: Release) -> Listing {
+  Release { version, oldest_system, released_on, note } = release
+  Listing { version, details: Details { oldest_system, released_on, note } }
+}
+
+fn Details.release(self, version: AppVersion) -> Release {
+  Release { version, oldest_system: @oldest_system, released_on: @released_on, note: @note }
+}
+
+// The newest comes first.
+export query list(_: User, db: State, platform: Platform) -> List<Listing> {
+  db.releases_of(platform).reversed().map(release => Listing(release))
+}
+
+export mutation add(
+  edit db: State,
+  edit tx: Tx,
+  platform: Platform,
+  version: AppVersion,
+  details: Details,
+) {
+  access.permit(tx, :list_releases)
+  if db.releases.has(version_key(platform, version)) {
+    fail calls.invalid("{platform.label} release {version} is already listed.", field: "version")
+  }
+
+  dates.check_has_begun(details.released_on, tx.now, "released_on")
+  db.releases.insert(version_key(platform, version), details.release(version))
+}

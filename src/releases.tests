@@ -1,0 +1,62 @@
+import test_tabs { css }
+import server/scenarios { anonymous, kill, start }
+import ../share/versions { app, os }
+import ./main { play }
+import ./people { invited }
+
+pub fn day(text: Str) -> time.Date { time.Date.parse(text) else panic("not a date") }
+
+pub fn needing(oldest_system: Str) -> Details {
+  Details { oldest_system: os(oldest_system), released_on: day("2026-06-01") }
+}
+
+test "a developer lists releases, which are shown newest first" with scenarios, test_tabs {
+  play(() => {
+    tab = invited("dev", :developer).0.open_tab("/android/releases")
+    expect tab.is_visible("No Android releases are listed yet.")
+    for (version, system) in [("5.10", "9"), ("5.9", "8.1"), ("6", "10")] {
+      tab.click("Add a release")
+      tab.type("Release", version)
+      tab.type("Oldest Android version it supports", system)
+      tab.click("Add release")
+    }
+
+    expect tab.texts(css("tbody .version")) == ["6.0", "5.10", "5.9"]
+    expect tab.texts(css("tbody .needs")) == ["Android 10", "Android 9", "Android 8.1"]
+    tab.visit("/ios/releases")
+    expect tab.is_visible("No iOS releases are listed yet.")
+  })
+}
+
+test "a mistake in a new release is explained, and the typing stays" with scenarios, test_tabs {
+  play(() => {
+    (developer, _) = invited("dev", :developer)
+    developer.send(Server.releases.add(:android, app("5.2"), needing("8")))
+    tab = developer.open_tab("/android/releases")
+    tab.click("Add a release")
+    tab.type("Release", "five")
+    tab.type("Oldest Android version it supports", "9")
+    tab.click("Add release")
+    expect tab.is_visible("This must be a release's number, such as 5.2 or 5.2.1.")
+    tab.type("Release", "5.2.0")
+    tab.click("Add release")
+    expect tab.is_visible("Android release 5.2 is already listed.")
+    tab.type("Release", "5.3")
+    tab.type("Released on", "2027-03-02")
+    tab.click("Add release")
+    expect tab.is_visible("That date hasn't come yet.") and tab.value("Release") == "5.3"
+  })
+}
+
+test "a release is added once, even if it's sent again after a crash" with scenarios {
+  play(() => {
+    (developer, _) = invited("dev", :developer)
+    same_call = developer.with_header("idempotency-key", "k1")
+    same_call.send(Server.releases.add(:android, app("5.2"), needing("8")))
+    kill()
+    start([])
+    same_call.send(Server.releases.add(:android, app("5.2"), needing("8")))
+    expect developer.send(Server.releases.list(:android)).size == 1
+    expect anonymous().send(Server.releases.list(:android)) fails e and e.kind is :signed_out
+  })
+}

@@ -1,0 +1,24 @@
+// These run after every change, whichever mutation made it. If one is broken, nothing is saved.
+// They name each role themselves, and don't ask access.stet, so that a slip there can't hide here.
+part of state
+
+pub State is saved_state.Stored {
+  keeps_members = true
+  keeps_jobs = true
+  staff_role = Role.admin.rank()  // The lowest rank for an export that takes `Staff`.
+
+  fn rules(before: State, after: State, edit tx: saved_state.Tx) {
+    // A new table won't compile until it's listed here.
+    State { names, releases } = after
+
+    only_own_name = names.all_changes(before.names, (member_id, _, _) => member_id == tx.user_id)
+    tx.guard_rule(
+      "only an admin can set someone else's name",
+      only_own_name or tx.role == Role.admin.rank(),
+    )
+
+    is_developer = tx.role == Role.developer.rank()
+    releases_by_developer = releases.all_changes(before.releases, (_, _, _) => is_developer)
+    tx.guard_rule("only a developer changes releases", releases_by_developer)
+  }
+}
