@@ -23,6 +23,11 @@ pub data Release {
   note: Note = "",
 }
 
+pub type Customers = Int where 0 <= it <= 1_000_000_000, "Enter a number from 0 to a billion."
+
+// How many customers have one release on one phone system.
+pub data Line { release: AppVersion, system: SystemVersion, customers: Customers }
+
 // A platform's name and a version's numbers, which keeps each platform's rows in order.
 pub type VersionKey = (Text, Int, Int, Int)
 
