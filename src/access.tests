@@ -1,3 +1,4 @@
+import calls { Edit }
 import server/access_test { Customer }
 import server/scenarios { anonymous }
 import server/two_worlds
@@ -14,7 +15,7 @@ test "each route keeps users apart" with scenarios {
   access_test.run(play, set_up_users, [
     :shared("/_calls/account/join"),
     :shared("/_calls/reset/*"),
-    :shared("/_calls/releases/*"),
+    :shared("/_calls/releases/* /_calls/history/*"),
   ])
 }
 
@@ -37,7 +38,7 @@ test "only an admin can tell what a member's email address is" with scenarios {
 // refused too, until it's listed here.
 const open_to_all = """
   /_calls/* except /_calls/account/* /_calls/reset/* /_calls/session /_calls/sign_out
-  /_calls/releases/list
+  /_calls/releases/list /_calls/history/page
   """
 
 const developers_work = "/_calls/releases/*"
@@ -53,6 +54,7 @@ fn set_up_users(name: Str) -> Customer {
   (leaver, leaver_id) = invited("left-{name}", :manager)
   version = app(if name == access_test.names[0] { "1.0" } else { "2.0" })
   developer.send(Server.releases.add(:android, version, needing("8")))
+  _ = developer.send(Server.releases.change(:android, version, Edit.of(needing("8"), needing("9"))))
 
   Customer {
     people: [copy manager, copy developer, copy analyst, copy viewer],

@@ -1,5 +1,5 @@
 // The developers' list of app releases, and the oldest phone system that each supports.
-import calls
+import calls { Edit, Seen }
 import fields
 import time
 import server/backend { Tx, User }
@@ -44,4 +44,38 @@ export mutation add(
 
   dates.check_has_begun(details.released_on, tx.now, "released_on")
   db.releases.insert(version_key(platform, version), details.release(version))
+  db.record(edit tx, platform, :listed(details.release(version)))
+}
+
+export mutation change(
+  edit db: State,
+  edit tx: Tx,
+  platform: Platform,
+  version: AppVersion,
+  details: Edit<Details>,
+) -> Details {
+  access.permit(tx, :list_releases)
+  saved = find(db, platform, version)
+  typed = details.over(Listing(saved).details)
+  dates.check_has_begun(typed.released_on, tx.now, "details.released_on")
+  edited = typed.release(version)
+  if edited != saved {
+    db.releases.put(version_key(platform, version), edited)
+    db.record(edit tx, platform, :edited(saved, edited))
+  }
+
+  typed
+}
+
+export mutation remove(edit db: State, edit tx: Tx, platform: Platform, seen: Seen<Listing>) {
+  access.permit(tx, :list_releases)
+  saved = find(db, platform, seen.value.version)
+  seen.check_unchanged(Listing(saved))
+  db.releases.remove(version_key(platform, saved.version))
+  db.record(edit tx, platform, :removed(saved))
+}
+
+pub fn find(db: State, platform: Platform, version: AppVersion) -> Release {
+  db.releases.get(version_key(platform, version))
+    else fail calls.invalid("{platform.label} release {version} isn't listed.")
 }

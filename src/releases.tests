@@ -1,5 +1,6 @@
 import test_tabs { css }
 import server/scenarios { anonymous, kill, start }
+import ../share/roles { Role }
 import ../share/versions { app, os }
 import ./main { play }
 import ./people { invited }
@@ -58,5 +59,56 @@ test "a release is added once, even if it's sent again after a crash" with scena
     same_call.send(Server.releases.add(:android, app("5.2"), needing("8")))
     expect developer.send(Server.releases.list(:android)).size == 1
     expect anonymous().send(Server.releases.list(:android)) fails e and e.kind is :signed_out
+  })
+}
+
+test "a developer edits a release, and then removes it" with scenarios, test_tabs {
+  play(() => {
+    (developer, _) = invited("dev", :developer)
+    developer.send(Server.releases.add(:ios, app("5.2"), needing("15")))
+    tab = developer.open_tab("/ios/releases")
+    tab.click("Edit 5.2")
+    tab.type("Oldest iOS version it supports", "15.4")
+    tab.type("Released on", "2028-01-01")
+    tab.click("Save")
+    expect tab.is_visible("That date hasn't come yet.")
+    tab.type("Released on", "2027-01-01")
+    tab.click("Save")
+    expect tab.texts(css("tbody .needs")) == ["iOS 15.4"] and tab.is_visible("Jan 1, 2027")
+    tab.click("Remove 5.2")
+    tab.click("Remove release")
+    expect tab.is_visible("No iOS releases are listed yet.")
+  })
+}
+
+test "a developer whose screen is behind can't undo another's edit" with scenarios {
+  play(() => {
+    ((ann, _), (bo, _)) = (invited("ann", :developer), invited("bo", :developer))
+    ann.send(Server.releases.add(:ios, app("5.2"), needing("15")))
+    seen = copy bo.send(Server.releases.list(:ios))[0]
+    _ = ann.send(Server.releases.change(:ios, app("5.2"), Edit.of(seen.details, needing("16"))))
+    late_edit = Server.releases.change(:ios, app("5.2"), Edit.of(seen.details, needing("14")))
+    expect bo.send(late_edit) fails e and e.code == "changed_elsewhere"
+    expect bo.send(Server.releases.remove(:ios, Seen.of(seen))) fails e
+      and e.code == "changed_elsewhere"
+    expect bo.send(Server.releases.list(:ios))[0].details == needing("16")
+  })
+}
+
+test "nobody else is offered a way to change releases, or can" with scenarios, test_tabs {
+  play(() => {
+    invited("dev", :developer).0.send(Server.releases.add(:ios, app("5.2"), needing("15")))
+    (other, _) = invited("other", each(Role.viewer, :analyst, :manager, :admin))
+    tab = other.open_tab("/ios/releases")
+    expect tab.is_visible("iOS 15")
+    expect ["Add a release", "Edit 5.2", "Remove 5.2"].all(button => not tab.is_visible(button))
+
+    seen = copy other.send(Server.releases.list(:ios))[0]
+    refusal = "Only a developer can change the list of releases."
+    change = Server.releases.change(:ios, app("5.2"), Edit.of(seen.details, needing("14")))
+    expect other.send(Server.releases.add(:ios, app("6"), needing("9"))) fails e
+      and e.message == refusal
+    expect other.send(change) fails e and e.message == refusal
+    expect other.send(Server.releases.remove(:ios, Seen.of(seen))) fails e and e.message == refusal
   })
 }

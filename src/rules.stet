@@ -9,7 +9,7 @@ pub State is saved_state.Stored {
 
   fn rules(before: State, after: State, edit tx: saved_state.Tx) {
     // A new table won't compile until it's listed here.
-    State { names, releases } = after
+    State { names, releases, history } = after
 
     only_own_name = names.all_changes(before.names, (member_id, _, _) => member_id == tx.user_id)
     tx.guard_rule(
@@ -20,5 +20,11 @@ pub State is saved_state.Stored {
     is_developer = tx.role == Role.developer.rank()
     releases_by_developer = releases.all_changes(before.releases, (_, _, _) => is_developer)
     tx.guard_rule("only a developer changes releases", releases_by_developer)
+
+    history_is_fixed = history.all_old_rows(before.history, _ => false)
+    tx.guard_rule("the history is never rewritten", history_is_fixed)
+
+    in_own_name = history.all_new_values(before.history, event => event.by, id => id == tx.user_id)
+    tx.guard_rule("the history names whoever acted", in_own_name)
   }
 }

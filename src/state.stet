@@ -28,6 +28,10 @@ pub type Customers = Int where 0 <= it <= 1_000_000_000, "Enter a number from 0 
 // How many customers have one release on one phone system.
 pub data Line { release: AppVersion, system: SystemVersion, customers: Customers }
 
+pub type Action = listed(Release) | edited(was: Release, now: Release) | removed(Release)
+
+pub data Event { action: Action, by: Text, at: Moment }
+
 // A platform's name and a version's numbers, which keeps each platform's rows in order.
 pub type VersionKey = (Text, Int, Int, Int)
 
@@ -40,6 +44,7 @@ pub type State {
   // By user id. Show these to others, and not email addresses.
   pub names: store.Table<Text, UserName> = store.Table(),
   pub releases: store.Table<VersionKey, Release> = store.Table(),
+  pub history: store.Table<(Text, Text), Event> = store.Table(),  // by platform and id
 }
 
 pub State is store.Tables
@@ -58,4 +63,8 @@ pub const store_options: saved_state.Options = saved_state.Options {
 // The oldest comes first.
 pub fn State.releases_of(self, platform: Platform) -> List<Release> {
   @releases.all().under(platform.name).values()
+}
+
+pub fn State.record(edit self, edit tx: saved_state.Tx, platform: Platform, take action: Action) {
+  @history.insert((platform.name, tx.new_id()), Event { action, by: tx.user_id, at: tx.now })
 }

@@ -12,10 +12,16 @@ fn put_release(edit db: State, version: Str, oldest_system: Str) {
   db.releases.put(version_key(:android, release.version), release)
 }
 
+fn put_event(edit db: State, id: Str, by: Str) {
+  action = Action.listed(copy db.releases_of(:android)[0])
+  db.history.put(("android", id), Event { action, by, at: Moment.epoch() })
+}
+
 fn starting_state() -> State {
   var db = State {}
   put_release(edit db, "4.0", "7")
   put_release(edit db, "5.0", "9")
+  put_event(edit db, "1", "bo")
   db
 }
 
@@ -44,4 +50,13 @@ test "only a developer changes releases" {
   expect_only(:developer, rule, db => put_release(edit db, "6.0", "10"))
   expect_only(:developer, rule, db => put_release(edit db, "5.0", "8"))
   expect_only(:developer, rule, db => db.releases.remove(version_key(:android, app("5.0"))))
+}
+
+test "the history is only added to, in one's own name" {
+  role = each(Role.all)
+  expect broken_rule(role, db => put_event(edit db, "2", "ann")) is none
+  expect broken_rule(role, db => put_event(edit db, "2", "bo")) == "the history names whoever acted"
+  rule = "the history is never rewritten"
+  expect broken_rule(role, db => put_event(edit db, "1", "ann")) == rule
+  expect broken_rule(role, db => db.history.remove(("android", "1"))) == rule
 }

@@ -1,7 +1,8 @@
 // The dialogs in which a developer describes a release.
+import editing { Draft }
 import widgets/dialog
 import ../../share/platforms { Platform }
-import ../../src/releases
+import ../../src/releases { Listing }
 import ./layout { Field }
 import ./wording
 
@@ -23,6 +24,34 @@ pub view NewReleaseDialog(platform: Platform, on.close) {
       <footer>
         <button type="button" on.click={on.close()}>"Cancel"</button>
         <button class="primary">"Add release"</button>
+      </footer>
+    </form>
+  </dialog.Dialog>
+}
+
+pub view ReleaseEditor(platform: Platform, listing: Listing, on.close) {
+  var draft = Draft.of(listing.details)
+
+  <dialog.Dialog aria-label="Edit release" on.close={on.close()}>
+    <h2>"{platform.label} release {listing.version}"</h2>
+    <form
+      edits={edit @draft}
+      key={"{listing.version}"}
+      on.submit={
+        await Server.releases.change(platform, listing.version, form)
+        on.close()
+      }
+    >
+      <Field
+        label="Oldest {platform.label} version it supports"
+        value={edit @draft.oldest_system}
+        required
+      />
+      <Field label="Released on" type="date" value={edit @draft.released_on} required/>
+      <Field label="Note (optional)" value={edit @draft.note}/>
+      <footer>
+        <button type="button" on.click={on.close()}>"Cancel"</button>
+        <button class="primary">"Save"</button>
       </footer>
     </form>
   </dialog.Dialog>

@@ -1,17 +1,18 @@
 // A platform's releases, which developers keep up to date.
+import calls
 import extra/data_table
 
 import icons { Icon }
 import locale
+import widgets/dialog
 import ../../share/platforms { Platform }
 import ../../src/releases { Listing }
-import ./layout { Shell }
-import ./release_forms { NewReleaseDialog }
-import ./tables { drawn_column }
-import ./wording { system_name }
+import ./platform_layout { PlatformLayout }
+import ./release_forms { NewReleaseDialog, ReleaseEditor }
+import ./tables { actions_if, drawn_column }
 import ../../src/account
 
-view ReleasesScreen(platform: Platform) at "/{platform}/releases" in Shell {
+view ReleasesScreen(platform: Platform) at "/{platform}/releases" in PlatformLayout {
   live me = await Server.account.me()
   live listings = await Server.releases.list(platform)
   var is_adding = false
@@ -29,19 +30,19 @@ view ReleasesScreen(platform: Platform) at "/{platform}/releases" in Shell {
       </button>
     }
   </header>
-  <ReleaseTable platform={platform} listings={@listings}/>
+  <ReleaseTable platform={platform} listings={@listings} may_change={@me.may.has(:list_releases)}/>
   if @is_adding {
     <NewReleaseDialog platform={platform} on.close={@is_adding = false}/>
   }
 }
 
-view ReleaseTable(platform: Platform, listings: List<Listing>) {
+view ReleaseTable(platform: Platform, listings: List<Listing>, may_change: Bool) {
   live columns = [
     drawn_column("release", "Release"),
     drawn_column("needs", "Oldest phone system"),
     drawn_column("released", "Released"),
     drawn_column("note", "Note"),
-  ]
+  ] + actions_if(may_change)
   live table = data_table.table(listings, listing => "{listing.version}", @columns)
 
   <data_table.Table
@@ -52,11 +53,38 @@ view ReleaseTable(platform: Platform, listings: List<Listing>) {
     view cell(listing, field) {
       match field {
         "release" => <strong class="version">"{listing.version}"</strong>
-        "needs" => <span class="needs">{system_name(platform, listing.details.oldest_system)}</span>
+        "needs" => <span class="needs">{platform.system_name(listing.details.oldest_system)}</span>
         "released" => "{locale.date(listing.details.released_on)}"
-        else => <span class="muted">{listing.details.note}</span>
+        "note" => <span class="muted">{listing.details.note}</span>
+        else => <ReleaseButtons platform={platform} listing={listing}/>
       }
     }
   </data_table.Table>
   if @table.page_count > 1 { <data_table.Footer table={@table}/> }
+}
+
+view ReleaseButtons(platform: Platform, listing: Listing) {
+  live decision = calls.deciding_on(listing)
+  var is_editing = false
+
+  <div class="row-buttons">
+    <button class="ghost small" aria-label="Edit {listing.version}" on.click={@is_editing = true}>
+      "Edit"
+    </button>
+    <button
+      class="ghost small"
+      aria-label="Remove {listing.version}"
+      on.click={
+        question = "Remove {platform.label} release {listing.version}?"
+        if await dialog.confirm(question, accept: "Remove release", is_destructive: true) {
+          await Server.releases.remove(platform, @decision.seen)
+        }
+      }
+    >
+      "Remove"
+    </button>
+  </div>
+  if @is_editing {
+    <ReleaseEditor platform={platform} listing={listing} on.close={@is_editing = false}/>
+  }
 }

@@ -1,0 +1,39 @@
+// Who did what to a platform's plan, newest first.
+import avatar { Avatar }
+import locale
+import ../../share/platforms { Platform }
+import ../../src/history { Entry }
+import ./platform_layout { PlatformLayout }
+
+view HistoryScreen(
+  platform: Platform,
+  before: Text? = none,
+) at "/{platform}/history" in PlatformLayout {
+  live page = await Server.history.page(platform, before)
+
+  <title>"{platform.label} history"</title>
+  <hgroup>
+    <h2>"History"</h2>
+    <p>"Every change to the plan, and who made it. Nothing here can be edited or removed."</p>
+  </hgroup>
+  if @page.entries.is_empty() { <p class="empty">"Nothing has happened yet."</p> }
+  <ol class="list history">
+    for entry in @page.entries { <EntryRow entry={entry}/> }
+  </ol>
+  <nav class="row" aria-label="Pages">
+    if before is not none { <a href="/{platform}/history">"Newest"</a> }
+    if @page.next is some(next) {
+      <a class="end" href="/{platform}/history?before={next}">"Older"</a>
+    }
+  </nav>
+}
+
+view EntryRow(entry: Entry) {
+  <li>
+    <Avatar name={entry.by}/>
+    <div>
+      <p class="what"><strong>{entry.by}</strong> " {entry.deed}"</p>
+    </div>
+    <time class="muted">{locale.date_time(entry.at)}</time>
+  </li>
+}

@@ -1,0 +1,39 @@
+// Everything that has been done to a platform's plan, and who did it.
+import server/backend { User }
+import ../share/platforms { Platform }
+import ./account
+import ./state { Action, State }
+
+// `deed` follows the name, as in "Ann" and "removed release 5.2".
+pub data Entry { key id: Text, by: Text, deed: Text, at: Moment }
+
+// `next` is what to pass as `before` for the following page, if there is one.
+pub data HistoryPage { entries: List<Entry>, next: Text? = none }
+
+const page_size = 40
+
+// The newest comes first.
+export query page(_: User, db: State, platform: Platform, before: Text?) -> HistoryPage {
+  newest_first = db.history.all().under(platform.name).reversed()
+  found = newest_first.page(before else "", page_size, (key, event) => Entry {
+    id: key.1,
+    deed: describe(platform, event.action),
+    by: account.name_of(db, event.by),
+    at: event.at,
+  })
+
+  HistoryPage { entries: found.items, next: found.next }
+}
+
+fn describe(platform: Platform, action: Action) -> Text {
+  match action {
+    :listed(release) =>
+      "listed release {release.version}, which needs {platform.system_name(release.oldest_system)}"
+    :edited(was, now) if was.oldest_system != now.oldest_system => {
+      needs = platform.system_name(now.oldest_system)
+      "changed release {now.version} to need {needs}, from {platform.system_name(was.oldest_system)}"
+    }
+    :edited(_, now) => "edited the date or the note of release {now.version}"
+    :removed(release) => "removed release {release.version}"
+  }
+}
