@@ -6,6 +6,7 @@ import ../share/roles { Role }
 
 pub table Work  | role: Role | refusal: Str {
   list_releases | :developer | "Only a developer can change the list of releases."
+  enter_counts  | :analyst   | "Only an analyst can change the counts."
   manage_people | :admin     | "Only an admin can manage people."
 }
 

@@ -2,11 +2,14 @@ import calls { Edit }
 import server/access_test { Customer }
 import server/scenarios { anonymous }
 import server/two_worlds
+import ../share/platforms { Platform }
 import ../share/versions { app }
 import ./account { joined, signed_in }
+import ./groups { line }
 import ./main { play }
 import ./people { invited }
-import ./releases { needing }
+import ./releases { day, needing }
+import ./counts
 
 // This finds each export by itself, and fails if a role can use one that isn't its work. The whole
 // team works on one plan, so those routes are listed as shared.
@@ -15,7 +18,7 @@ test "each route keeps users apart" with scenarios {
   access_test.run(play, set_up_users, [
     :shared("/_calls/account/join"),
     :shared("/_calls/reset/*"),
-    :shared("/_calls/releases/* /_calls/history/*"),
+    :shared("/_calls/releases/* /_calls/counts/* /_calls/history/*"),
   ])
 }
 
@@ -38,10 +41,11 @@ test "only an admin can tell what a member's email address is" with scenarios {
 // refused too, until it's listed here.
 const open_to_all = """
   /_calls/* except /_calls/account/* /_calls/reset/* /_calls/session /_calls/sign_out
-  /_calls/releases/list /_calls/history/page
+  /_calls/releases/list /_calls/history/page /_calls/counts/list /_calls/counts/one
   """
 
 const developers_work = "/_calls/releases/*"
+const analysts_work = "/_calls/counts/*"
 
 // This is called twice, on one server. If the test can't make an export work, it prints a line to
 // add here.
@@ -52,9 +56,16 @@ fn set_up_users(name: Str) -> Customer {
   (analyst, _) = invited("analyst-{name}", :analyst)
   (manager, _) = invited("manager-{name}", :manager)
   (leaver, leaver_id) = invited("left-{name}", :manager)
-  version = app(if name == access_test.names[0] { "1.0" } else { "2.0" })
-  developer.send(Server.releases.add(:android, version, needing("8")))
-  _ = developer.send(Server.releases.change(:android, version, Edit.of(needing("8"), needing("9"))))
+  platform = if name == access_test.names[0] { Platform.android } else { :ios }
+  for version in ["1.0", "2.0", "3.0", "4.0"] {
+    developer.send(Server.releases.add(platform, app(version), needing("8")))
+  }
+
+  _ = developer.send(
+    Server.releases.change(platform, app("4.0"), Edit.of(needing("8"), needing("9")))
+  )
+  _ = analyst.send(Server.counts.add(platform, day("2027-02-01"), [line("1.0", "8", 5)]))
+  _ = analyst.send(Server.counts.correct(platform, 1, day("2027-02-01"), [line("1.0", "8", 6)]))
 
   Customer {
     people: [copy manager, copy developer, copy analyst, copy viewer],
@@ -64,7 +75,7 @@ fn set_up_users(name: Str) -> Customer {
       (signed_out, "/_calls/account/me"),
       (viewer, open_to_all),
       (developer, "{open_to_all} {developers_work}"),
-      (analyst, open_to_all),
+      (analyst, "{open_to_all} {analysts_work}"),
       (manager, open_to_all),
       (copy admin, "{open_to_all} /_calls/people/*"),
     ],

@@ -1,11 +1,15 @@
 // Everything that has been done to a platform's plan, and who did it.
+import time
 import server/backend { User }
 import ../share/platforms { Platform }
+import ../share/wording { customers }
 import ./account
 import ./state { Action, State }
 
 // `deed` follows the name, as in "Ann" and "removed release 5.2".
-pub data Entry { key id: Text, by: Text, deed: Text, at: Moment }
+pub data Entry { key id: Text, by: Text, deed: Text, counts: CountLink?, at: Moment }
+
+pub data CountLink { number: Int, date: time.Date }
 
 // `next` is what to pass as `before` for the following page, if there is one.
 pub data HistoryPage { entries: List<Entry>, next: Text? = none }
@@ -19,6 +23,7 @@ export query page(_: User, db: State, platform: Platform, before: Text?) -> Hist
     id: key.1,
     deed: describe(platform, event.action),
     by: account.name_of(db, event.by),
+    counts: counts_behind(event.action),
     at: event.at,
   })
 
@@ -35,5 +40,19 @@ fn describe(platform: Platform, action: Action) -> Text {
     }
     :edited(_, now) => "edited the date or the note of release {now.version}"
     :removed(release) => "removed release {release.version}"
+    :counted(count) => "entered counts of {customers(count.total)}"
+    :corrected(was, now) =>
+      "corrected counts of {customers(was.total)} to {now.total.with_commas()}"
+    :withdrew_count(count) => "withdrew counts of {customers(count.total)}"
+  }
+}
+
+fn counts_behind(action: Action) -> CountLink? {
+  match action {
+    :counted(count) | :corrected(_, count) | :withdrew_count(count) => CountLink {
+      number: count.number,
+      date: count.date,
+    }
+    else => none
   }
 }

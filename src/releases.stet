@@ -71,8 +71,19 @@ export mutation remove(edit db: State, edit tx: Tx, platform: Platform, seen: Se
   access.permit(tx, :list_releases)
   saved = find(db, platform, seen.value.version)
   seen.check_unchanged(Listing(saved))
+  check_unused(db, platform, saved.version)
   db.releases.remove(version_key(platform, saved.version))
   db.record(edit tx, platform, :removed(saved))
+}
+
+fn check_unused(db: State, platform: Platform, version: AppVersion) {
+  for count in db.counts_of(platform).filter(it => it.status is :standing) {
+    if db.lines_of(platform, count).any(line => line.release == version) {
+      fail calls.invalid(
+        "Release {version} can't be removed, since the counts of {count.date} have customers on it."
+      )
+    }
+  }
 }
 
 pub fn find(db: State, platform: Platform, version: AppVersion) -> Release {

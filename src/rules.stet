@@ -9,7 +9,7 @@ pub State is saved_state.Stored {
 
   fn rules(before: State, after: State, edit tx: saved_state.Tx) {
     // A new table won't compile until it's listed here.
-    State { names, releases, history } = after
+    State { names, releases, counts, lines, history } = after
 
     only_own_name = names.all_changes(before.names, (member_id, _, _) => member_id == tx.user_id)
     tx.guard_rule(
@@ -21,10 +21,25 @@ pub State is saved_state.Stored {
     releases_by_developer = releases.all_changes(before.releases, (_, _, _) => is_developer)
     tx.guard_rule("only a developer changes releases", releases_by_developer)
 
+    is_analyst = tx.role == Role.analyst.rank()
+    counts_by_analyst = counts.all_changes(before.counts, (_, _, _) => is_analyst)
+      and lines.all_changes(before.lines, (_, _, _) => is_analyst)
+    tx.guard_rule("only an analyst changes counts", counts_by_analyst)
+
+    counts_are_fixed = lines.all_old_rows(before.lines, _ => false)
+      and counts.all_changes(before.counts, (_, was, now) => keeps_figures(was, now))
+    tx.guard_rule("saved counts are never rewritten", counts_are_fixed)
+
     history_is_fixed = history.all_old_rows(before.history, _ => false)
     tx.guard_rule("the history is never rewritten", history_is_fixed)
 
     in_own_name = history.all_new_values(before.history, event => event.by, id => id == tx.user_id)
     tx.guard_rule("the history names whoever acted", in_own_name)
   }
+}
+
+// All that can happen to saved counts is that they stop standing.
+fn keeps_figures(was: Count?, now: Count?) -> Bool {
+  saved = was else return true
+  saved.status is :standing and now is some(count) and Count { ..count, status: :standing } == saved
 }

@@ -2,6 +2,7 @@
 // the reply is sent. rules.stet has the rules that every change has to follow.
 part rules
 
+import json { Json }
 import time
 import server/members
 import server/saved_state
@@ -28,7 +29,28 @@ pub type Customers = Int where 0 <= it <= 1_000_000_000, "Enter a number from 0 
 // How many customers have one release on one phone system.
 pub data Line { release: AppVersion, system: SystemVersion, customers: Customers }
 
-pub type Action = listed(Release) | edited(was: Release, now: Release) | removed(Release)
+// The whole of a line is meant for the page, and comes from it.
+pub Line is Json
+
+pub type CountStatus = standing | replaced | withdrawn
+
+// One set of counts, without its lines. A platform's are numbered from 1, as they arrive.
+pub data Count {
+  number: Int,
+  date: time.Date,
+  total: Int,
+  by: Text,
+  at: Moment,
+  status: CountStatus = :standing,
+}
+
+pub type Action =
+  | listed(Release)
+  | edited(was: Release, now: Release)
+  | removed(Release)
+  | counted(Count)
+  | corrected(was: Count, now: Count)
+  | withdrew_count(Count)
 
 pub data Event { action: Action, by: Text, at: Moment }
 
@@ -44,7 +66,9 @@ pub type State {
   // By user id. Show these to others, and not email addresses.
   pub names: store.Table<Text, UserName> = store.Table(),
   pub releases: store.Table<VersionKey, Release> = store.Table(),
-  pub history: store.Table<(Text, Text), Event> = store.Table(),  // by platform and id
+  pub counts: store.Table<(Text, Int), Count> = store.Table(),      // by platform and number
+  pub lines: store.Table<(Text, Int), List<Line>> = store.Table(),  // by their count's key
+  pub history: store.Table<(Text, Text), Event> = store.Table(),    // by platform and id
 }
 
 pub State is store.Tables
@@ -63,6 +87,28 @@ pub const store_options: saved_state.Options = saved_state.Options {
 // The oldest comes first.
 pub fn State.releases_of(self, platform: Platform) -> List<Release> {
   @releases.all().under(platform.name).values()
+}
+
+pub fn State.counts_of(self, platform: Platform) -> List<Count> {
+  @counts.all().under(platform.name).values()
+}
+
+// This only goes up, since counts are never removed.
+pub fn State.counts_received(self, platform: Platform) -> Int { @counts.count_under(platform.name) }
+
+pub fn State.count_in_use(self, platform: Platform) -> Count? { latest(@counts_of(platform)) }
+
+fn latest(counts: [Count]) -> Count? {
+  claim if result is some(found) { counts.has(found) and found.status is :standing }
+  claim every count in counts {
+    if count.status is :standing { result is some(found) and count.date <= found.date }
+  }
+
+  counts.filter(count => count.status is :standing).max_by(count => count.date)
+}
+
+pub fn State.lines_of(self, platform: Platform, count: Count) -> List<Line> {
+  @lines.get((platform.name, count.number)) else panic("a count is saved with its lines")
 }
 
 pub fn State.record(edit self, edit tx: saved_state.Tx, platform: Platform, take action: Action) {

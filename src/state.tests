@@ -17,10 +17,20 @@ fn put_event(edit db: State, id: Str, by: Str) {
   db.history.put(("android", id), Event { action, by, at: Moment.epoch() })
 }
 
+fn put_count(edit db: State, number: Int, customers: Customers, status: CountStatus = :standing) {
+  at = Moment.epoch()
+  key = ("android", number)
+  db.counts.put(key, Count { number, date: time.date(at), total: customers, by: "ann", at, status })
+
+  db.lines.put(key, [Line { release: app("4.0"), system: os("8"), customers }])
+}
+
 fn starting_state() -> State {
   var db = State {}
   put_release(edit db, "4.0", "7")
   put_release(edit db, "5.0", "9")
+  put_count(edit db, 1, 5, :withdrawn)
+  put_count(edit db, 2, 10)
   put_event(edit db, "1", "bo")
   db
 }
@@ -50,6 +60,20 @@ test "only a developer changes releases" {
   expect_only(:developer, rule, db => put_release(edit db, "6.0", "10"))
   expect_only(:developer, rule, db => put_release(edit db, "5.0", "8"))
   expect_only(:developer, rule, db => db.releases.remove(version_key(:android, app("5.0"))))
+}
+
+test "only an analyst changes counts" {
+  rule = "only an analyst changes counts"
+  expect_only(:analyst, rule, db => put_count(edit db, 3, 7))
+  expect_only(:analyst, rule, db => put_count(edit db, 2, 10, :withdrawn))
+}
+
+test "saved counts are never rewritten" {
+  rule = "saved counts are never rewritten"
+  expect broken_rule(:analyst, db => put_count(edit db, 2, 11)) == rule
+  expect broken_rule(:analyst, db => put_count(edit db, 1, 5, :standing)) == rule
+  expect broken_rule(:analyst, db => db.counts.remove(("android", 2))) == rule
+  expect broken_rule(:analyst, db => db.lines.put(("android", 2), [])) == rule
 }
 
 test "the history is only added to, in one's own name" {

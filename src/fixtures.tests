@@ -1,0 +1,56 @@
+// A team and a plan for scenes to start from, small enough to work out by hand.
+import server/scenarios { TestClient }
+import ../share/versions { app }
+import ./counts
+import ./groups { line }
+import ./people { invited }
+import ./releases { day, needing }
+import ./state { Line }
+
+pub data Team { developer: TestClient, analyst: TestClient, manager: TestClient }
+
+// The developer has listed four Android releases. 5.0 and 5.1 need the same system.
+pub fn team_with_releases() -> Team {
+  team = Team {
+    developer: invited("dev", :developer).0,
+    analyst: invited("ana", :analyst).0,
+    manager: invited("mia", :manager).0,
+  }
+
+  for (version, system) in [("4.0", "7"), ("5.0", "9"), ("5.1", "9"), ("6.0", "11")] {
+    team.developer.send(Server.releases.add(:android, app(version), needing(system)))
+  }
+
+  team
+}
+
+// These 10,000 customers divide as follows.
+//
+//     Minimum   Unaffected   Can update   Stranded
+//     4.0           10,000            0          0
+//     5.0            9,500          380        120
+//     5.1            8,000        1,880        120
+//     6.0            5,000        3,500      1,500
+pub fn february_lines() -> List<Line> {
+  [
+    line("4.0", "7", 20),
+    line("4.0", "8", 100),
+    line("4.0", "9", 80),
+    line("4.0", "12", 300),
+    line("5.0", "9", 500),
+    line("5.0", "12", 1_000),
+    line("5.1", "9", 800),
+    line("5.1", "12", 2_200),
+    line("6.0", "12", 5_000),
+  ]
+}
+
+pub fn Team.count(self, date: Str, lines: List<Line>) {
+  _ = @analyst.send(Server.counts.add(:android, day(date), lines))
+}
+
+pub fn team_with_counts() -> Team {
+  team = team_with_releases()
+  team.count("2027-02-20", february_lines())
+  team
+}
