@@ -1,5 +1,6 @@
 import calls { Seen }
 import tasks
+import test_tabs { css }
 import server/scenarios { TestClient, wait }
 import ../share/roles { Role }
 import ./fixtures { team_with_counts, team_with_releases }
@@ -114,5 +115,49 @@ test "a release can't be removed while counts that stand have customers on it" {
     expect team.developer.send(removal) fails e and e.message.contains("2027-02-20 have customers")
     team.analyst.send(Server.counts.withdraw(:android, 1))
     team.developer.send(removal)
+  })
+}
+
+// ## Through the page
+
+test "the list shows each set's total and standing, latest date first" with test_tabs {
+  play(() => {
+    team = team_with_counts()
+    team.count("2027-01-20", [line("4.0", "8", 7)])
+    _ = team.analyst.send(Server.counts.correct(:android, 2, day("2027-01-20"), [
+      line("4.0", "8", 8),
+    ]))
+    tab = team.manager.open_tab("/android/counts")
+    expect tab.texts(css("tbody .row-link")) == ["Feb 20, 2027", "Jan 20, 2027", "Jan 20, 2027"]
+    expect tab.texts(css("tbody .total")) == ["10,000", "8", "7"]
+    expect tab.texts(css("tbody .badge")) == ["In use", "Earlier", "Replaced"]
+    tab.click("History")
+    expect tab.texts(css(".history .what"))[..2]
+      == ["ana corrected counts of 7 customers to 8", "ana entered counts of 7 customers"]
+    tab.visit("/ios/counts")
+    expect tab.is_visible("No iOS customers have been counted yet.")
+  })
+}
+
+test "a set's figures are laid out by release and system" with test_tabs {
+  play(() => {
+    tab = team_with_counts().manager.open_tab("/android/counts")
+    tab.click("Feb 20, 2027")
+    expect tab.texts(css("thead th"))
+      == ["Release", "Android 7", "Android 8", "Android 9", "Android 12"]
+    expect tab.texts(css("tbody strong")) == ["6.0", "5.1", "5.0", "4.0"]
+    expect tab.texts(css(".square")).join(" ")
+      == "– – – 5,000 – – 800 2,200 – – 500 1,000 20 100 80 300"
+    expect not tab.is_visible("Withdraw")
+  })
+}
+
+test "an analyst withdraws a set of counts" with test_tabs {
+  play(() => {
+    team = team_with_counts()
+    tab = team.analyst.open_tab("/android/counts/1")
+    tab.click("Withdraw")
+    tab.click("Withdraw counts")
+    expect tab.is_visible("Withdrawn") and total_in_use(team.analyst) is none
   })
 }

@@ -18,7 +18,7 @@ view HistoryScreen(
   </hgroup>
   if @page.entries.is_empty() { <p class="empty">"Nothing has happened yet."</p> }
   <ol class="list history">
-    for entry in @page.entries { <EntryRow entry={entry}/> }
+    for entry in @page.entries { <EntryRow platform={platform} entry={entry}/> }
   </ol>
   <nav class="row" aria-label="Pages">
     if before is not none { <a href="/{platform}/history">"Newest"</a> }
@@ -28,11 +28,16 @@ view HistoryScreen(
   </nav>
 }
 
-view EntryRow(entry: Entry) {
+view EntryRow(platform: Platform, entry: Entry) {
   <li>
     <Avatar name={entry.by}/>
     <div>
       <p class="what"><strong>{entry.by}</strong> " {entry.deed}"</p>
+      if entry.counts is some(counts) {
+        <small>
+          <a href="/{platform}/counts/{counts.number}">"Counts of {locale.date(counts.date)}"</a>
+        </small>
+      }
     </div>
     <time class="muted">{locale.date_time(entry.at)}</time>
   </li>

@@ -12,6 +12,9 @@ pub view PlatformLayout(platform: Platform, children: view()) at "/{platform}" i
       <a href="/{platform}/releases" aria-current={if @section == "releases" { "page" }}>
         "Releases"
       </a>
+      <a href="/{platform}/counts" aria-current={if @section == "counts" { "page" }}>
+        "Counts"
+      </a>
       <a href="/{platform}/history" aria-current={if @section == "history" { "page" }}>
         "History"
       </a>

@@ -1,0 +1,53 @@
+// A table with a row for each release and a column for each phone system.
+import fields
+import extra/data_table { Column }
+import ../../share/platforms { Platform }
+import ../../share/versions { AppVersion, SystemVersion }
+import ./tables { drawn_column }
+
+data MatrixRow { release: AppVersion }
+
+MatrixRow is fields.Fields
+
+// The newest release is at the top, and the oldest system on the left. Either list may have
+// repeats, and be in any order.
+pub view Matrix(
+  platform: Platform,
+  label: Str,
+  releases: List<AppVersion>,
+  systems: List<SystemVersion>,
+  square: view(AppVersion, SystemVersion),
+) {
+  live rows = in_order(releases).reversed().map(release => MatrixRow { release })
+  live columns = columns_for(platform, systems)
+  live table = data_table.table(@rows, row => "{row.release}", @columns)
+
+  <data_table.Table table={@table} label={label} cards={false} class="matrix pin-first">
+    view cell(row, field) {
+      if SystemVersion.read(field) is some(system) {
+        square(row.release, system)
+      } else {
+        <strong>"{row.release}"</strong>
+      }
+    }
+  </data_table.Table>
+  if @table.page_count > 1 { <data_table.Footer table={@table}/> }
+}
+
+fn columns_for(platform: Platform, systems: [SystemVersion]) -> List<Column> {
+  var columns: List<Column> = [drawn_column("release", "Release")]
+  for system in in_order(systems) {
+    columns.push(drawn_column("{system}", platform.system_name(system), numeric: true))
+  }
+
+  columns
+}
+
+fn in_order<T: Ordered + Equal + Copy + Owned>(items: [T]) -> List<T> {
+  var distinct = List<T>()
+  for item in items.sorted() {
+    if distinct.last() != item { distinct.push(item) }
+  }
+
+  distinct
+}
