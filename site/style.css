@@ -24,3 +24,10 @@ fieldset[name=code] { display: contents }
 .platform-bar nav a:hover, .platform-bar nav a[aria-current] { color: var(--foreground) }
 .platform-bar nav a[aria-current] { border-color: var(--primary) }
 .row-buttons { display: flex; justify-content: end; gap: .25rem }
+
+/* Counts */
+.toolbar { align-items: end }
+.running-total { margin-inline-end: auto; font-variant-numeric: tabular-nums }
+.system-adder { width: 14rem }
+.figure { width: 100%; min-width: 5rem; text-align: end; font-variant-numeric: tabular-nums }
+.figure.unsupported { background: repeating-linear-gradient(-45deg, transparent 0 5px, var(--muted) 5px 8px) }

@@ -13,6 +13,11 @@ pub table Work  | role: Role | refusal: Str {
 // The page offers only this work, and `permit` refuses the rest.
 pub fn allowed(user: User) -> List<Work> { Work.all.filter(work => work.role.rank() == user.role) }
 
+// For a screen that's only of use to someone who may do the work.
+pub fn check_allowed(user: User, work: Work) {
+  if not allowed(user).has(work) { fail calls.forbidden(work.refusal) }
+}
+
 // This goes by the transaction's role, which is the one that `State.rules` sees.
 pub fn permit(tx: Tx, work: Work) {
   claim succeeds == (tx.role == work.role.rank())

@@ -8,6 +8,7 @@ import ../share/versions { AppVersion, SystemVersion }
 import ./access
 import ./account
 import ./dates
+import ./releases { Listing }
 import ./state { Count, CountStatus, Line, State, version_key }
 
 pub data Summary {
@@ -42,6 +43,25 @@ export query one(_: User, db: State, platform: Platform, number: Int) -> Figures
   Figures {
     summary: summary(db, count, db.count_in_use(platform)),
     lines: db.lines_of(platform, count),
+  }
+}
+
+// What an empty grid is drawn from. `last_total` is that of the counts in use.
+pub data Blank { releases: List<Listing>, systems: List<SystemVersion>, last_total: Int? }
+
+export query blank(user: User, db: State, platform: Platform) -> Blank {
+  access.check_allowed(user, :enter_counts)
+  listed = db.releases_of(platform)
+  in_use = db.count_in_use(platform)
+  var systems = Set.of(listed.map(release => release.oldest_system))
+  if in_use is some(count) {
+    for line in db.lines_of(platform, count) { systems.add(line.system) }
+  }
+
+  Blank {
+    releases: listed.map(release => Listing(release)),
+    systems: systems.keys(),
+    last_total: in_use?.total,
   }
 }
 

@@ -161,3 +161,70 @@ test "an analyst withdraws a set of counts" with test_tabs {
     expect tab.is_visible("Withdrawn") and total_in_use(team.analyst) is none
   })
 }
+
+test "an analyst types in counts, with a column for a new system" with test_tabs {
+  play(() => {
+    team = team_with_releases()
+    tab = team.analyst.open_tab("/android/counts")
+    tab.click("Enter counts")
+    tab.type("Counted on", "2027-02-28")
+    tab.type("4.0 on Android 7", "1,200")
+    tab.type("Another Android version", "14")
+    tab.click("Add column")
+    tab.type("6.0 on Android 14", "3.5")
+    tab.click("Save counts")
+    expect tab.is_visible("“3.5” isn't a number of customers. Check release 6.0 on Android 14.")
+    tab.type("6.0 on Android 14", "35")
+    expect tab.texts(css(".running-total")) == ["1,235 customers"]
+    tab.click("Save counts")
+
+    expect tab.address() == "/android/counts/1"
+    saved = team.manager.send(Server.counts.one(:android, 1))
+    expect saved.summary.date == day("2027-02-28")
+    expect saved.lines == [line("4.0", "7", 1_200), line("6.0", "14", 35)]
+  })
+}
+
+test "typed counts outlast a reload, and are saved once if the reply is lost" with test_tabs {
+  play(() => {
+    team = team_with_releases()
+    tab = team.analyst.open_tab("/android/counts/new")
+    tab.type("5.0 on Android 9", "42")
+    wait(2s)
+    tab.reload()
+    expect tab.value("5.0 on Android 9") == "42"
+    tab.set_network(:lost_reply(1))
+    tab.click("Save counts")
+    wait(45s)
+    expect tab.address() == "/android/counts/1"
+    expect team.manager.send(Server.counts.list(:android)).map(it => it.total) == [42]
+    tab.visit("/android/counts/new")
+    expect tab.value("5.0 on Android 9") == ""
+  })
+}
+
+test "a correction starts from the saved figures, and a big drop is queried" with test_tabs {
+  play(() => {
+    team = team_with_counts()
+    tab = team.analyst.open_tab("/android/counts/1")
+    tab.click("Correct")
+    expect tab.value("6.0 on Android 12") == "5,000" and tab.value("Counted on") == "2027-02-20"
+    tab.type("6.0 on Android 12", "500")
+    tab.click("Save counts")
+    expect tab.is_visible("You've entered 5,500 customers, and the counts in use have 10,000.")
+    tab.click("Keep editing")
+    expect total_in_use(team.manager) == 10_000
+    tab.click("Save counts")
+    tab.click("Save anyway")
+    expect total_in_use(team.manager) == 5_500
+  })
+}
+
+test "only an analyst is offered the grid" with test_tabs {
+  play(() => {
+    tab = team_with_counts().manager.open_tab("/android/counts")
+    expect not tab.is_visible("Enter counts")
+    tab.visit("/android/counts/new")
+    expect tab.is_visible("Only an analyst can change the counts.")
+  })
+}

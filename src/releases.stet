@@ -16,7 +16,7 @@ pub data Listing { key version: AppVersion, details: Details }
 
 pub Listing is fields.Fields
 
-fn Listing.new(release: Release) -> Listing {
+pub fn Listing.new(release: Release) -> Listing {
   Release { version, oldest_system, released_on, note } = release
   Listing { version, details: Details { oldest_system, released_on, note } }
 }

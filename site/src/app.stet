@@ -3,6 +3,7 @@ import calls { CallError }
 import site
 import ./layout { Layout }
 import ./account_screen
+import ./count_editor
 import ./counts_screens
 import ./history_screen
 import ./overview_screen

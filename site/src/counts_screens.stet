@@ -1,4 +1,5 @@
 // A platform's sets of counts, and the figures in one of them.
+import icons { Icon }
 import locale
 import extra/data_table
 import widgets/dialog
@@ -11,6 +12,7 @@ import ./platform_layout { PlatformLayout }
 import ./tables { drawn_column }
 
 view CountsScreen(platform: Platform) at "/{platform}/counts" in PlatformLayout {
+  live me = await Server.account.me()
   live summaries = await Server.counts.list(platform)
   live columns = [
     data_table.column("date", "Counted on"),
@@ -27,6 +29,11 @@ view CountsScreen(platform: Platform) at "/{platform}/counts" in PlatformLayout 
       <h2>"Counts"</h2>
       <p>"Customers by release and phone system. The plan uses the latest date's."</p>
     </hgroup>
+    if @me.may.has(:enter_counts) {
+      <a class="button primary" href="/{platform}/counts/new">
+        <Icon name={icons.plus}/>"Enter counts"
+      </a>
+    }
   </header>
   <data_table.Table
     table={@table}
@@ -76,6 +83,7 @@ view FiguresScreen(
     </hgroup>
     if @me.may.has(:enter_counts) and @summary.status is :standing {
       <button class="ghost" on.click={await withdraw(platform, @summary)}>"Withdraw"</button>
+      <a class="button" href="/{platform}/counts/{number}/correct">"Correct"</a>
     }
   </header>
   <Matrix

@@ -4,10 +4,10 @@ import widgets/dialog
 import ../../share/platforms { Platform }
 import ../../src/releases { Listing }
 import ./layout { Field }
-import ./wording
+import ./calendar
 
 pub view NewReleaseDialog(platform: Platform, on.close) {
-  var today = wording.today()
+  var today = calendar.today()
 
   <dialog.Dialog aria-label="New release" on.close={on.close()}>
     <h2>"New {platform.label} release"</h2>

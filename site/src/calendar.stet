@@ -1,4 +1,4 @@
-// How figures are put into words.
+// Dates as they are where the reader is.
 import locale
 import time
 

@@ -1,0 +1,120 @@
+// Where an analyst types in a new set of counts, or corrects one.
+import calls
+import drafts
+import editing { Draft }
+import locale
+import router
+import time
+import widgets/dialog
+import widgets/toasts
+import ../../share/platforms { Platform }
+import ../../share/wording { customers }
+import ../../src/counts { Blank, Figures }
+import ./count_grid { CountGrid }
+import ./layout { Field }
+import ./platform_layout { PlatformLayout }
+import ./sheet { Cell }
+import ./calendar
+
+view NewCountsScreen(platform: Platform) at "/{platform}/counts/new" in PlatformLayout {
+  live blank = await Server.counts.blank(platform)
+
+  <title>"Enter {platform.label} counts"</title>
+  <h2>"Enter counts"</h2>
+  if @blank.releases.is_empty() {
+    <p class="empty">"A developer has to list the {platform.label} releases first."</p>
+  } else {
+    <CountForm platform={platform} blank={@blank}/>
+  }
+}
+
+view CorrectionScreen(
+  platform: Platform,
+  number: Int,
+) at "/{platform}/counts/{number}/correct" in PlatformLayout {
+  live blank = await Server.counts.blank(platform)
+  live figures = await Server.counts.one(platform, number)
+
+  <title>"Correct {platform.label} counts"</title>
+  <h2>"Correct the counts of {locale.date(@figures.summary.date)}"</h2>
+  <CountForm platform={platform} blank={@blank} correcting={@figures}/>
+}
+
+data Entered { date: time.Date, cells: List<Cell> }
+
+fn starting_from(correcting: Figures?, today: time.Date) -> Entered {
+  figures = correcting else return Entered { date: today, cells: [] }
+  Entered { date: figures.summary.date, cells: sheet.cells_of(figures.lines) }
+}
+
+view CountForm(platform: Platform, blank: Blank, correcting: Figures? = none) {
+  var today = calendar.today()
+  var draft = Draft.of(starting_from(correcting, @today))
+  live cells = @draft.cells.value() else []
+
+  // Returns the saved counts' number, or none if the analyst thought again.
+  fn save(entered: Entered) -> Int? {
+    lines = sheet.lines_of(platform, entered.cells)
+    if not await is_total_intended(sheet.total_so_far(entered.cells), blank.last_total) {
+      return none
+    }
+
+    match correcting {
+      some(figures) =>
+        await Server.counts.correct(platform, figures.summary.number, entered.date, lines)
+      none => await Server.counts.add(platform, entered.date, lines)
+    }
+  }
+
+  <form
+    class="count-form"
+    edits={edit @draft}
+    key={1}
+    on.submit={
+      number = await save(form) else return
+      form.reset()
+      toasts.show("The counts are saved.", kind: :success)
+      router.push("/{platform}/counts/{number}")
+    }
+  >
+    <drafts.Autosave name="counts"/>
+    <div class="row toolbar">
+      <Field label="Counted on" type="date" value={edit @draft.date} required/>
+    </div>
+    <CountGrid
+      platform={platform}
+      blank={blank}
+      cells={@cells}
+      on.change={@draft.cells.set(value)}
+    />
+    <footer>
+      <p class="running-total">
+        <strong>{customers(sheet.total_so_far(@cells))}</strong>
+        if blank.last_total is some(last) {
+          <span class="muted">" against {last.with_commas()} in the counts in use"</span>
+        }
+      </p>
+      <button
+        type="button"
+        on.click={
+          form.reset()
+          router.push("/{platform}/counts")
+        }
+      >
+        "Cancel"
+      </button>
+      <button class="primary">"Save counts"</button>
+    </footer>
+  </form>
+}
+
+fn is_total_intended(total: Int, last_total: Int?) -> Bool {
+  last = last_total else return true
+  if total == 0 or not sheet.is_surprising(total, last) { return true }
+  await dialog.confirm(
+    "Are these all of the customers?",
+    detail: "You've entered {customers(total)}, and the counts in use have {last.with_commas()}.",
+    accept: "Save anyway",
+    decline: "Keep editing",
+  )
+}

@@ -1,0 +1,69 @@
+// The grid that counts are typed into.
+import ../../share/platforms { Platform }
+import ../../share/versions { AppVersion, SystemVersion }
+import ../../src/counts { Blank }
+import ./matrix { Matrix }
+import ./sheet { Cell }
+
+pub view CountGrid(platform: Platform, blank: Blank, cells: List<Cell>, on.change: List<Cell>) {
+  live typed = Map.of(cells, cell => ((cell.release, cell.system), cell.typed))
+  live oldest_systems = Map.of(blank.releases, it => (it.version, it.details.oldest_system))
+
+  // A figure stays in view, so that it can be cleared, even if its release has just been removed.
+  live releases = @oldest_systems.keys() + cells.map(cell => cell.release)
+  live systems = blank.systems + cells.map(cell => cell.system)
+
+  fn enter(release: AppVersion, system: SystemVersion, text: Str) {
+    on.change(sheet.with_cell(cells, Cell { release, system, typed: text }))
+  }
+
+  <Matrix platform={platform} label="Customers" releases={@releases} systems={@systems}>
+    view square(release, system) {
+      text = @typed.get((release, system)) else ""
+      <input
+        class="figure"
+        class.unsupported={@oldest_systems.get(release) is some(oldest) and system < oldest}
+        inputmode="numeric"
+        autocomplete="off"
+        aria-label="{release} on {platform.system_name(system)}"
+        aria-invalid={if sheet.read_customers(text) is none { "true" }}
+        value={text}
+        on.input={enter(release, system, value)}
+        on.keydown.enter={event.prevent_default()}
+      />
+    }
+  </Matrix>
+  <div class="row">
+    <SystemAdder
+      platform={platform}
+      on.add={
+        if not @systems.has(value) and @releases.max() is some(newest) { enter(newest, value, "") }
+      }
+    />
+    <small class="muted end">
+      "A blank is nobody. A hatched square is a phone that the release doesn't support."
+    </small>
+  </div>
+}
+
+view SystemAdder(platform: Platform, on.add: SystemVersion) {
+  var text = ""
+  live system = SystemVersion.read(@text)
+
+  fn add() {
+    on.add(@system else return)
+    @text = ""
+  }
+
+  <input
+    class="system-adder"
+    aria-label="Another {platform.label} version"
+    placeholder="Another {platform.label} version"
+    value={edit @text}
+    on.keydown.enter={
+      event.prevent_default()
+      add()
+    }
+  />
+  <button type="button" disabled={@system is none} on.click={add()}>"Add column"</button>
+}
