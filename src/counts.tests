@@ -220,6 +220,24 @@ test "a correction starts from the saved figures, and a big drop is queried" wit
   })
 }
 
+test "pasted rows replace what's in the grid, once they can all be read" with test_tabs {
+  play(() => {
+    team = team_with_releases()
+    tab = team.analyst.open_tab("/android/counts/new")
+    tab.type("5.0 on Android 9", "42")
+    tab.click("Paste from a spreadsheet")
+    tab.type("Rows", "4.0\t8\t100\n7.0\t15\t2,000")
+    tab.click("Fill the grid")
+    expect tab.is_visible("Row 2 has release 7.0, which a developer has to list first.")
+    tab.type("Rows", "4.0\t8\t100\n6.0\t15\t2,000")
+    tab.click("Fill the grid")
+    expect tab.value("6.0 on Android 15") == "2,000"
+    tab.click("Save counts")
+    expect team.manager.send(Server.counts.one(:android, 1)).lines
+      == [line("4.0", "8", 100), line("6.0", "15", 2_000)]
+  })
+}
+
 test "only an analyst is offered the grid" with test_tabs {
   play(() => {
     tab = team_with_counts().manager.open_tab("/android/counts")

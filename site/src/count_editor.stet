@@ -2,6 +2,7 @@
 import calls
 import drafts
 import editing { Draft }
+import icons { Icon }
 import locale
 import router
 import time
@@ -12,6 +13,7 @@ import ../../share/wording { customers }
 import ../../src/counts { Blank, Figures }
 import ./count_grid { CountGrid }
 import ./layout { Field }
+import ./paste_dialog { PasteDialog }
 import ./platform_layout { PlatformLayout }
 import ./sheet { Cell }
 import ./calendar
@@ -50,6 +52,7 @@ fn starting_from(correcting: Figures?, today: time.Date) -> Entered {
 view CountForm(platform: Platform, blank: Blank, correcting: Figures? = none) {
   var today = calendar.today()
   var draft = Draft.of(starting_from(correcting, @today))
+  var is_pasting = false
   live cells = @draft.cells.value() else []
 
   // Returns the saved counts' number, or none if the analyst thought again.
@@ -80,6 +83,10 @@ view CountForm(platform: Platform, blank: Blank, correcting: Figures? = none) {
     <drafts.Autosave name="counts"/>
     <div class="row toolbar">
       <Field label="Counted on" type="date" value={edit @draft.date} required/>
+      <button type="button" class="end" on.click={@is_pasting = true}>
+        <Icon name={icons.clipboard_paste}/>
+        "Paste from a spreadsheet"
+      </button>
     </div>
     <CountGrid
       platform={platform}
@@ -106,6 +113,14 @@ view CountForm(platform: Platform, blank: Blank, correcting: Figures? = none) {
       <button class="primary">"Save counts"</button>
     </footer>
   </form>
+  if @is_pasting {
+    <PasteDialog
+      platform={platform}
+      listed={blank.releases.map(release => release.version)}
+      on.read={@draft.cells.set(value)}
+      on.close={@is_pasting = false}
+    />
+  }
 }
 
 fn is_total_intended(total: Int, last_total: Int?) -> Bool {

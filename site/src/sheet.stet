@@ -7,6 +7,10 @@ import ../../src/state { Customers, Line }
 // A square that hasn't been touched has no Cell.
 pub data Cell { release: AppVersion, system: SystemVersion, typed: Text }
 
+pub fn Cell.is_at(self, release: AppVersion, system: SystemVersion) -> Bool {
+  @release == release and @system == system
+}
+
 pub fn cells_of(lines: [Line]) -> List<Cell> {
   lines.map(line => Cell {
     release: line.release,
@@ -16,7 +20,7 @@ pub fn cells_of(lines: [Line]) -> List<Cell> {
 }
 
 pub fn with_cell(cells: [Cell], cell: Cell) -> List<Cell> {
-  cells.filter(other => (other.release, other.system) != (cell.release, cell.system)) + [cell]
+  cells.filter(other => not other.is_at(cell.release, cell.system)) + [cell]
 }
 
 // Commas or spaces may set off the thousands. "1.200" and "1,20" are refused, since they mean
