@@ -7,6 +7,7 @@ import ../share/roles { Role }
 pub table Work  | role: Role | refusal: Str {
   list_releases | :developer | "Only a developer can change the list of releases."
   enter_counts  | :analyst   | "Only an analyst can change the counts."
+  set_limit     | :manager   | "Only the service manager can set the limit."
   manage_people | :admin     | "Only an admin can manage people."
 }
 

@@ -10,6 +10,7 @@ import ./main { play }
 import ./people { invited }
 import ./releases { day, needing }
 import ./counts
+import ./limits
 
 // This finds each export by itself, and fails if a role can use one that isn't its work. The whole
 // team works on one plan, so those routes are listed as shared.
@@ -19,6 +20,7 @@ test "each route keeps users apart" with scenarios {
     :shared("/_calls/account/join"),
     :shared("/_calls/reset/*"),
     :shared("/_calls/releases/* /_calls/counts/* /_calls/history/*"),
+    :shared("/_calls/limits/* /_calls/plan/*"),
   ])
 }
 
@@ -41,11 +43,12 @@ test "only an admin can tell what a member's email address is" with scenarios {
 // refused too, until it's listed here.
 const open_to_all = """
   /_calls/* except /_calls/account/* /_calls/reset/* /_calls/session /_calls/sign_out
-  /_calls/releases/list /_calls/history/page /_calls/counts/list /_calls/counts/one
+  /_calls/releases/list /_calls/history/page /_calls/counts/list /_calls/counts/one /_calls/plan/*
   """
 
 const developers_work = "/_calls/releases/*"
 const analysts_work = "/_calls/counts/*"
+const managers_work = "/_calls/limits/*"
 
 // This is called twice, on one server. If the test can't make an export work, it prints a line to
 // add here.
@@ -66,6 +69,7 @@ fn set_up_users(name: Str) -> Customer {
   )
   _ = analyst.send(Server.counts.add(platform, day("2027-02-01"), [line("1.0", "8", 5)]))
   _ = analyst.send(Server.counts.correct(platform, 1, day("2027-02-01"), [line("1.0", "8", 6)]))
+  _ = manager.send(Server.limits.set(platform, Edit.of(none, some(100))))
 
   Customer {
     people: [copy manager, copy developer, copy analyst, copy viewer],
@@ -76,7 +80,7 @@ fn set_up_users(name: Str) -> Customer {
       (viewer, open_to_all),
       (developer, "{open_to_all} {developers_work}"),
       (analyst, "{open_to_all} {analysts_work}"),
-      (manager, open_to_all),
+      (manager, "{open_to_all} {managers_work}"),
       (copy admin, "{open_to_all} /_calls/people/*"),
     ],
     leavers: [(leaver, admin.new_call(Server.people.set_disabled(leaver_id, true)))],

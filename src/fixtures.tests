@@ -1,11 +1,14 @@
 // A team and a plan for scenes to start from, small enough to work out by hand.
+import calls { Edit }
 import server/scenarios { TestClient }
 import ../share/versions { app }
 import ./counts
 import ./groups { line }
+import ./limits
 import ./people { invited }
+import ./plan { Plan }
 import ./releases { day, needing }
-import ./state { Line }
+import ./state { Customers, Line }
 
 pub data Team { developer: TestClient, analyst: TestClient, manager: TestClient }
 
@@ -53,4 +56,10 @@ pub fn team_with_counts() -> Team {
   team = team_with_releases()
   team.count("2027-02-20", february_lines())
   team
+}
+
+pub fn Team.plan(self) -> Plan { copy @manager.send(Server.plan.explore(:android, none)).plan }
+
+pub fn Team.set_limit(self, limit: Customers) {
+  _ = @manager.send(Server.limits.set(:android, Edit.of(@plan().limit, some(limit))))
 }

@@ -44,6 +44,8 @@ fn describe(platform: Platform, action: Action) -> Text {
     :corrected(was, now) =>
       "corrected counts of {customers(was.total)} to {now.total.with_commas()}"
     :withdrew_count(count) => "withdrew counts of {customers(count.total)}"
+    :set_limit(none, now) => "set the limit to {customers(now)}"
+    :set_limit(some(was), now) => "changed the limit from {was.with_commas()} to {customers(now)}"
   }
 }
 

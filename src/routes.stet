@@ -5,7 +5,9 @@ import ./account
 import ./account_mail
 import ./counts
 import ./history
+import ./limits
 import ./people
+import ./plan
 import ./releases
 import ./reset
 import ./state { database }
@@ -22,7 +24,9 @@ pub fn add(edit router: backend.Router) {
   account.add_routes(edit router)
   counts.add_routes(edit router)
   history.add_routes(edit router)
+  limits.add_routes(edit router)
   people.add_routes(edit router)
+  plan.add_routes(edit router)
   releases.add_routes(edit router)
   reset.add_routes(edit router)
   backend.add_sign_out(edit router, database)

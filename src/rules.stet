@@ -9,7 +9,7 @@ pub State is saved_state.Stored {
 
   fn rules(before: State, after: State, edit tx: saved_state.Tx) {
     // A new table won't compile until it's listed here.
-    State { names, releases, counts, lines, history } = after
+    State { names, releases, counts, lines, limits, history } = after
 
     only_own_name = names.all_changes(before.names, (member_id, _, _) => member_id == tx.user_id)
     tx.guard_rule(
@@ -29,6 +29,10 @@ pub State is saved_state.Stored {
     counts_are_fixed = lines.all_old_rows(before.lines, _ => false)
       and counts.all_changes(before.counts, (_, was, now) => keeps_figures(was, now))
     tx.guard_rule("saved counts are never rewritten", counts_are_fixed)
+
+    is_manager = tx.role == Role.manager.rank()
+    limits_by_manager = limits.all_changes(before.limits, (_, _, _) => is_manager)
+    tx.guard_rule("only the manager sets the limit", limits_by_manager)
 
     history_is_fixed = history.all_old_rows(before.history, _ => false)
     tx.guard_rule("the history is never rewritten", history_is_fixed)

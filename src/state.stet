@@ -51,6 +51,7 @@ pub type Action =
   | counted(Count)
   | corrected(was: Count, now: Count)
   | withdrew_count(Count)
+  | set_limit(was: Customers?, now: Customers)
 
 pub data Event { action: Action, by: Text, at: Moment }
 
@@ -68,6 +69,7 @@ pub type State {
   pub releases: store.Table<VersionKey, Release> = store.Table(),
   pub counts: store.Table<(Text, Int), Count> = store.Table(),      // by platform and number
   pub lines: store.Table<(Text, Int), List<Line>> = store.Table(),  // by their count's key
+  pub limits: store.Table<Text, Customers> = store.Table(),         // by platform
   pub history: store.Table<(Text, Text), Event> = store.Table(),    // by platform and id
 }
 
@@ -110,6 +112,12 @@ fn latest(counts: [Count]) -> Count? {
 pub fn State.lines_of(self, platform: Platform, count: Count) -> List<Line> {
   @lines.get((platform.name, count.number)) else panic("a count is saved with its lines")
 }
+
+pub fn State.lines_in_use(self, platform: Platform) -> List<Line> {
+  @lines_of(platform, @count_in_use(platform) else return [])
+}
+
+pub fn State.limit_of(self, platform: Platform) -> Customers? { @limits.get(platform.name) }
 
 pub fn State.record(edit self, edit tx: saved_state.Tx, platform: Platform, take action: Action) {
   @history.insert((platform.name, tx.new_id()), Event { action, by: tx.user_id, at: tx.now })

@@ -76,6 +76,10 @@ test "saved counts are never rewritten" {
   expect broken_rule(:analyst, db => db.lines.put(("android", 2), [])) == rule
 }
 
+test "only the manager sets the limit" {
+  expect_only(:manager, "only the manager sets the limit", db => db.limits.put("android", 99))
+}
+
 test "the history is only added to, in one's own name" {
   role = each(Role.all)
   expect broken_rule(role, db => put_event(edit db, "2", "ann")) is none

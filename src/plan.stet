@@ -1,0 +1,98 @@
+// What each possible minimum would do to a platform's customers.
+import fields
+import time
+import server/backend { Now, User }
+import ../share/platforms { Platform }
+import ../share/versions { AppVersion, SystemVersion }
+import ./counts { Summary }
+import ./groups { Group, Split }
+import ./state { Customers, Line, Release, State }
+
+const days_until_stale = 30
+
+// A listed release, as a minimum. Whoever is behind it can update if their phone has `needs` or
+// later.
+pub data Choice { key minimum: AppVersion, needs: SystemVersion?, split: Split, over_limit_by: Int }
+
+pub Choice is fields.Fields
+
+// `choices` has the newest first, and is empty until there are counts. `highest` is the highest
+// minimum within the limit.
+pub data Plan {
+  release_count: Int,
+  counts: Summary?,
+  are_counts_stale: Bool,
+  limit: Customers?,
+  highest: AppVersion?,
+  choices: List<Choice>,
+}
+
+pub data Square { release: AppVersion, system: SystemVersion, customers: Int, group: Group }
+
+// One choice in detail.
+pub data Impact { choice: Choice, squares: List<Square> }
+
+// These come in one reply, so that a screen never mixes figures from before and after a change.
+pub data Planner { plan: Plan, impact: Impact? }
+
+// If `minimum` is none or isn't listed, the impact is that of the likeliest choice.
+export query explore(
+  _: User,
+  db: State,
+  now: Now,
+  platform: Platform,
+  minimum: AppVersion?,
+) -> Planner {
+  plan = plan_of(db, now, platform)
+  chosen = plan.choice(minimum) else plan.choice(plan.highest) else plan.choices.first()
+  impact = chosen.map(choice => impact_of(db, platform, choice))
+  Planner { plan, impact }
+}
+
+fn Plan.choice(self, minimum: AppVersion?) -> Choice? {
+  @choices.first_where(choice => choice.minimum == minimum)
+}
+
+fn plan_of(db: State, now: Moment, platform: Platform) -> Plan {
+  releases = db.releases_of(platform)
+  in_use = db.count_in_use(platform)
+  limit = db.limit_of(platform)
+  var plan = Plan {
+    release_count: releases.size,
+    counts: none,
+    are_counts_stale: false,
+    limit,
+    highest: none,
+    choices: [],
+  }
+
+  count = in_use else return plan
+  lines = db.lines_of(platform, count)
+  plan.counts = counts.summary(db, count, in_use)
+  plan.are_counts_stale = time.days_between(count.date, time.date(now)) > days_until_stale
+  plan.choices = releases.reversed().map(it => choice_of(it.version, lines, releases, limit))
+  if limit is some(most) { plan.highest = groups.highest_within(most, lines, releases) }
+  plan
+}
+
+fn choice_of(minimum: AppVersion, lines: [Line], releases: [Release], limit: Customers?) -> Choice {
+  split = groups.split(lines, releases, minimum)
+  Choice {
+    minimum,
+    needs: groups.cutoff(releases, minimum).oldest_served,
+    split,
+    over_limit_by: if limit is some(most) { max(0, split.stranded - most) } else { 0 },
+  }
+}
+
+fn impact_of(db: State, platform: Platform, choice: Choice) -> Impact {
+  cutoff = groups.cutoff(db.releases_of(platform), choice.minimum)
+  squares = db.lines_in_use(platform).map(line => Square {
+    release: line.release,
+    system: line.system,
+    customers: line.customers,
+    group: cutoff.group_of(line),
+  })
+
+  Impact { choice, squares }
+}
