@@ -5,3 +5,15 @@ pub fn customers(count: Int) -> Text {
 }
 
 expect [0, 1, 12_400].map(customers) == ["0 customers", "1 customer", "12,400 customers"]
+
+// A few customers are never rounded to none of them, or nearly all to all.
+pub fn share(part: Int, whole: Int) -> Text {
+  if part == 0 or whole == 0 { return "0%" }
+  if part == whole { return "100%" }
+  tenths = (part * 1_000 + whole / 2) / whole
+  if tenths == 0 { return "under 0.1%" }
+  if tenths == 1_000 { "over 99.9%" } else { "{tenths / 10}.{tenths % 10}%" }
+}
+
+expect [0, 4, 125, 9_996, 10_000].map(part => share(part, 10_000))
+  == ["0%", "under 0.1%", "1.3%", "over 99.9%", "100%"]

@@ -34,3 +34,31 @@ fieldset[name=code] { display: contents }
 .system-adder { width: 14rem }
 .figure { width: 100%; min-width: 5rem; text-align: end; font-variant-numeric: tabular-nums }
 .figure.unsupported { background: repeating-linear-gradient(-45deg, transparent 0 5px, var(--muted) 5px 8px) }
+
+/* The three groups. Their colors differ in lightness too, for those who can't tell hues apart. */
+.group-unaffected { --tone: light-dark(#a9bbd8, #4f6288) }
+.group-can_update { --tone: light-dark(#eaa928, #e5b04a) }
+.group-stranded { --tone: light-dark(#b4233c, #f0627a) }
+.split-bar { display: flex; gap: 2px; min-width: 4rem; height: .6rem }
+.split-bar > span { flex-basis: 0; min-width: 3px; border-radius: 2px; background: var(--tone); print-color-adjust: exact }
+.split-figures { display: grid; grid-template-columns: repeat(3, 1fr); gap: 1rem; margin: 0 }
+.split-figures dt { color: var(--foreground); font-weight: 500 }
+.split-figures dd { margin: 0 }
+.split-figures .size { font-size: clamp(1.25rem, 5vw, 1.9rem); font-weight: 650; line-height: 1.3; font-variant-numeric: tabular-nums }
+.split-figures .muted { font-size: .85rem }
+.split-figures dt::before, .legend li::before { content: ""; display: inline-block; width: .65rem; height: .65rem; margin-inline-end: .4rem; border-radius: 2px; background: var(--tone) }
+.legend, .stranded-phones { display: flex; flex-wrap: wrap; align-items: center; gap: .4rem; margin: 0; padding: 0; list-style: none }
+.legend { column-gap: 1rem }
+.square[class*=group-] { display: block; padding: .3rem .5rem; border-radius: 4px; background: color-mix(in srgb, var(--tone) 30%, transparent); print-color-adjust: exact }
+.square.group-stranded { background: var(--tone); color: light-dark(white, #1b0509); font-weight: 600 }
+
+/* The plan */
+.facts > div { padding-top: 0; border-top: 0 }
+.facts dd:first-of-type a { color: inherit; text-decoration: none }
+.planner { margin-top: 2rem; display: grid; grid-template-columns: repeat(auto-fit, minmax(min(26rem, 100%), 1fr)); align-items: start; gap: 2rem 2.5rem }
+.choices h2 { margin-bottom: .5rem }
+.choices td:nth-child(2) { width: 26% }
+.choice-name { display: flex; flex-wrap: wrap; align-items: center; gap: .3rem }
+.choice-name a { min-width: 2.4rem; font-weight: 600 }
+.over-limit { color: var(--destructive); font-weight: 600 }
+.impact .split-bar { height: 1.5rem }

@@ -12,7 +12,7 @@ const days_until_stale = 30
 
 // A listed release, as a minimum. Whoever is behind it can update if their phone has `needs` or
 // later.
-pub data Choice { key minimum: AppVersion, needs: SystemVersion?, split: Split, over_limit_by: Int }
+pub data Choice { key minimum: AppVersion, needs: SystemVersion, split: Split, over_limit_by: Int }
 
 pub Choice is fields.Fields
 
@@ -79,7 +79,7 @@ fn choice_of(minimum: AppVersion, lines: [Line], releases: [Release], limit: Cus
   split = groups.split(lines, releases, minimum)
   Choice {
     minimum,
-    needs: groups.cutoff(releases, minimum).oldest_served,
+    needs: groups.cutoff(releases, minimum).oldest_served else panic("the minimum is listed"),
     split,
     over_limit_by: if limit is some(most) { max(0, split.stranded - most) } else { 0 },
   }

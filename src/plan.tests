@@ -1,4 +1,5 @@
 import calls { Edit }
+import test_tabs { css }
 import server/scenarios { wait }
 import ../share/roles { Role }
 import ../share/versions { app }
@@ -68,5 +69,82 @@ test "only the manager sets the limit, and not from a screen that's behind" {
     expect team.manager.send(setting) fails e and e.code == "changed_elsewhere"
     expect team.manager.send(Server.limits.set(:android, Edit.of(some(100), none))) fails _
     expect team.plan().limit == 100
+  })
+}
+
+// ## Through the page
+
+test "the planner shows each minimum's figures, and which are over the limit" with test_tabs {
+  play(() => {
+    team = team_with_counts()
+    team.set_limit(1_000)
+    tab = team.analyst.open_tab("/android")
+    expect tab.texts(css(".facts dd")) == [
+      "5.1", "Strands 120 customers",
+      "1,000", "10.0% of customers",
+      "10,000", "On Feb 20, 2027",
+    ]
+    expect tab.texts(css(".choices .row-link")) == ["6.0", "5.1", "5.0", "4.0"]
+    expect tab.texts(css(".choices .updating")) == ["3,500", "1,880", "380", "0"]
+    expect tab.texts(css(".choices .stranded")) == ["1,500", "120", "120", "0"]
+    expect tab.texts(css(".choices .badge")) == ["Over limit", "Highest"]
+    expect tab.is_visible("If the minimum were 5.1")
+    expect tab.is_visible("Within the limit, with 880 to spare.")
+    expect not tab.is_visible("Set the Android limit")
+  })
+}
+
+test "picking a minimum shows who is in each group" with test_tabs {
+  play(() => {
+    team = team_with_counts()
+    team.set_limit(1_000)
+    tab = team.developer.open_tab("/android")
+    tab.click("Try 6.0")
+    expect tab.texts(css(".impact .size")) == ["5,000", "3,500", "1,500"]
+    expect tab.texts(css(".impact .share")) == ["50.0%", "35.0%", "15.0%"]
+    expect tab.is_visible("On an older release, with a phone before Android 11")
+    expect tab.texts(css(".stranded-phones .badge"))
+      == ["20 on Android 7", "100 on Android 8", "1,380 on Android 9"]
+    expect tab.is_visible("Over the limit by 500 customers.")
+    expect tab.texts(css(".square")) == [
+      "5,000 Unaffected",
+      "800 Stranded", "2,200 Can update",
+      "500 Stranded", "1,000 Can update",
+      "20 Stranded", "100 Stranded", "80 Stranded", "300 Can update",
+    ]
+  })
+}
+
+test "the bar's parts are as wide as their groups are large" with test_tabs {
+  play(() => {
+    tab = team_with_counts().manager.open_tab("/android?minimum=6.0")
+    widths = tab.bounding_boxes(css(".impact .split-bar span")).map(box => box.width)
+    expect widths.map(width => (width * 100.0 / widths.sum()).round()) == [50.0, 35.0, 15.0]
+  })
+}
+
+test "the manager sets her limit, and sees the highest minimum move" with test_tabs {
+  play(() => {
+    tab = team_with_counts().manager.open_tab("/android")
+    expect tab.is_visible("Nothing can be approved until the service manager sets a limit.")
+    tab.click("Set the Android limit")
+    tab.type("Most customers to strand", "-1")
+    tab.click("Save limit")
+    expect tab.is_visible("Enter a number from 0 to a billion.")
+    tab.type("Most customers to strand", "1500")
+    tab.click("Save limit")
+    expect tab.is_visible("Strands 1,500 customers") and tab.is_visible("If the minimum were 6.0")
+    tab.click("History")
+    expect tab.texts(css(".history .what"))[0] == "mia set the limit to 1,500 customers"
+  })
+}
+
+test "a plan says what it's waiting for, and when its counts are old" with test_tabs {
+  play(() => {
+    team = team_with_releases()
+    expect team.manager.open_tab("/ios").is_visible("lists the iOS releases")
+    expect team.manager.open_tab("/android").is_visible("enters the Android counts")
+    team.count("2026-12-01", [line("4.0", "8", 1)])
+    expect team.manager.open_tab("/android").has_text(css("main"), "over 30 days old")
   })
 }

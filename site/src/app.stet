@@ -8,6 +8,7 @@ import ./counts_screens
 import ./history_screen
 import ./overview_screen
 import ./people_screen
+import ./plan_screen
 import ./releases_screen
 import ./reset_screens
 import ./sign_in { SignInForm }

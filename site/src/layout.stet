@@ -41,7 +41,7 @@ pub view Shell(children: view()) in Layout {
           "Overview"
         </a>
         for platform in Platform.all {
-          <a href="/{platform}/releases" aria-current={if @section == platform.name { "page" }}>
+          <a href="/{platform}" aria-current={if @section == platform.name { "page" }}>
             {platform.label}
           </a>
         }

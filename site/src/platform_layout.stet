@@ -9,6 +9,9 @@ pub view PlatformLayout(platform: Platform, children: view()) at "/{platform}" i
   <div class="platform-bar">
     <h1>{platform.label}</h1>
     <nav aria-label={platform.label}>
+      <a href="/{platform}" aria-current={if @section == "" { "page" }}>
+        "Plan"
+      </a>
       <a href="/{platform}/releases" aria-current={if @section == "releases" { "page" }}>
         "Releases"
       </a>

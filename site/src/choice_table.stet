@@ -1,0 +1,54 @@
+// Every listed release as a possible minimum. Picking one shows it in detail.
+import extra/data_table
+import ../../share/platforms { Platform }
+import ../../share/versions { AppVersion }
+import ../../src/plan { Choice, Plan }
+import ./split_views { SplitBar }
+import ./tables { drawn_column }
+
+pub view ChoiceTable(platform: Platform, plan: Plan, chosen: AppVersion) {
+  live columns = [
+    drawn_column("release", "Minimum"),
+    drawn_column("bar", "Customers"),
+    drawn_column("updating", "Can update", numeric: true),
+    drawn_column("stranded", "Stranded", numeric: true),
+  ]
+  live table = data_table.table(plan.choices, choice => "{choice.minimum}", @columns)
+
+  <section class="choices">
+    <h2>"Possible minimums"</h2>
+    <data_table.Table table={@table} label="Possible minimums" cards={false}>
+      view cell(choice, field) {
+        match field {
+          "release" => <ChoiceName
+            platform={platform}
+            plan={plan}
+            choice={choice}
+            is_chosen={choice.minimum == chosen}
+          />
+          "bar" => <SplitBar split={choice.split}/>
+          "updating" => <span class="updating">{choice.split.can_update.with_commas()}</span>
+          else => <span class="stranded" class.over-limit={choice.over_limit_by > 0}>
+            {choice.split.stranded.with_commas()}
+          </span>
+        }
+      }
+    </data_table.Table>
+    if @table.page_count > 1 { <data_table.Footer table={@table}/> }
+  </section>
+}
+
+view ChoiceName(platform: Platform, plan: Plan, choice: Choice, is_chosen: Bool) {
+  <div class="choice-name">
+    <a
+      class="row-link"
+      href="/{platform}?minimum={choice.minimum}"
+      aria-label="Try {choice.minimum}"
+      aria-current={if is_chosen { "true" }}
+    >
+      "{choice.minimum}"
+    </a>
+    if choice.over_limit_by > 0 { <span class="badge danger">"Over limit"</span> }
+    if choice.minimum == plan.highest { <span class="badge success">"Highest"</span> }
+  </div>
+}

@@ -1,0 +1,29 @@
+// Where everyone weighs a platform's possible minimums.
+import ../../share/platforms { Platform }
+import ../../share/versions { AppVersion }
+import ../../src/account
+import ../../src/plan { Plan }
+import ./choice_table { ChoiceTable }
+import ./impact { CustomerMap, ImpactCard }
+import ./plan_facts { PlanFacts, PlanWarnings }
+import ./platform_layout { PlatformLayout }
+
+view PlanScreen(
+  platform: Platform,
+  minimum: AppVersion? = none,
+) at "/{platform}" in PlatformLayout {
+  live me = await Server.account.me()
+  live planner = await Server.plan.explore(platform, minimum)
+  live current = @planner.plan
+
+  <title>"{platform.label} plan"</title>
+  <PlanFacts platform={platform} plan={@current} may_set_limit={@me.may.has(:set_limit)}/>
+  <PlanWarnings platform={platform} plan={@current}/>
+  if @planner.impact is some(impact) {
+    <div class="planner">
+      <ChoiceTable platform={platform} plan={@current} chosen={impact.choice.minimum}/>
+      <ImpactCard platform={platform} plan={@current} impact={impact}/>
+    </div>
+    <CustomerMap platform={platform} impact={impact}/>
+  }
+}
