@@ -8,6 +8,7 @@ pub table Work  | role: Role | refusal: Str {
   list_releases | :developer | "Only a developer can change the list of releases."
   enter_counts  | :analyst   | "Only an analyst can change the counts."
   set_limit     | :manager   | "Only the service manager can set the limit."
+  approve       | :manager   | "Only the service manager can approve a minimum."
   manage_people | :admin     | "Only an admin can manage people."
 }
 

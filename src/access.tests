@@ -1,4 +1,4 @@
-import calls { Edit }
+import calls { Edit, Seen }
 import server/access_test { Customer }
 import server/scenarios { anonymous }
 import server/two_worlds
@@ -8,7 +8,9 @@ import ./account { joined, signed_in }
 import ./groups { line }
 import ./main { play }
 import ./people { invited }
+import ./plan
 import ./releases { day, needing }
+import ./approvals
 import ./counts
 import ./limits
 
@@ -20,7 +22,7 @@ test "each route keeps users apart" with scenarios {
     :shared("/_calls/account/join"),
     :shared("/_calls/reset/*"),
     :shared("/_calls/releases/* /_calls/counts/* /_calls/history/*"),
-    :shared("/_calls/limits/* /_calls/plan/*"),
+    :shared("/_calls/limits/* /_calls/approvals/* /_calls/plan/*"),
   ])
 }
 
@@ -48,7 +50,7 @@ const open_to_all = """
 
 const developers_work = "/_calls/releases/*"
 const analysts_work = "/_calls/counts/*"
-const managers_work = "/_calls/limits/*"
+const managers_work = "/_calls/limits/* /_calls/approvals/*"
 
 // This is called twice, on one server. If the test can't make an export work, it prints a line to
 // add here.
@@ -70,6 +72,8 @@ fn set_up_users(name: Str) -> Customer {
   _ = analyst.send(Server.counts.add(platform, day("2027-02-01"), [line("1.0", "8", 5)]))
   _ = analyst.send(Server.counts.correct(platform, 1, day("2027-02-01"), [line("1.0", "8", 6)]))
   _ = manager.send(Server.limits.set(platform, Edit.of(none, some(100))))
+  basis = manager.send(Server.plan.explore(platform, none)).plan.basis
+  manager.send(Server.approvals.approve(platform, app("2.0"), Seen.of(basis)))
 
   Customer {
     people: [copy manager, copy developer, copy analyst, copy viewer],

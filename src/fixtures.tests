@@ -1,7 +1,8 @@
 // A team and a plan for scenes to start from, small enough to work out by hand.
-import calls { Edit }
+import calls { Edit, Seen }
 import server/scenarios { TestClient }
 import ../share/versions { app }
+import ./approvals
 import ./counts
 import ./groups { line }
 import ./limits
@@ -62,4 +63,14 @@ pub fn Team.plan(self) -> Plan { copy @manager.send(Server.plan.explore(:android
 
 pub fn Team.set_limit(self, limit: Customers) {
   _ = @manager.send(Server.limits.set(:android, Edit.of(@plan().limit, some(limit))))
+}
+
+pub fn team_with_limit(limit: Customers) -> Team {
+  team = team_with_counts()
+  team.set_limit(limit)
+  team
+}
+
+pub fn Team.approve(self, minimum: Str) {
+  @manager.send(Server.approvals.approve(:android, app(minimum), Seen.of(@plan().basis)))
 }

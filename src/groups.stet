@@ -1,12 +1,15 @@
 // Divides customers into those whom a minimum doesn't affect, those who can update, and those who
 // would be stranded. The spec functions say what's meant, as the brief words it. The code takes a
 // quicker way, and is proved to agree with them.
+import json { Json }
 import ../share/versions { AppVersion, SystemVersion }
 import ./state { Line, Release }
 
 pub type Group = unaffected | can_update | stranded
 
 pub data Split { unaffected: Int = 0, can_update: Int = 0, stranded: Int = 0 }
+
+pub Split is Json
 
 // ## What's meant
 

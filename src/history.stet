@@ -4,10 +4,10 @@ import server/backend { User }
 import ../share/platforms { Platform }
 import ../share/wording { customers }
 import ./account
-import ./state { Action, State }
+import ./state { Action, Approval, State }
 
 // `deed` follows the name, as in "Ann" and "removed release 5.2".
-pub data Entry { key id: Text, by: Text, deed: Text, counts: CountLink?, at: Moment }
+pub data Entry { key id: Text, by: Text, deed: Text, remark: Text, counts: CountLink?, at: Moment }
 
 pub data CountLink { number: Int, date: time.Date }
 
@@ -23,6 +23,7 @@ export query page(_: User, db: State, platform: Platform, before: Text?) -> Hist
     id: key.1,
     deed: describe(platform, event.action),
     by: account.name_of(db, event.by),
+    remark: remark_on(event.action),
     counts: counts_behind(event.action),
     at: event.at,
   })
@@ -46,6 +47,24 @@ fn describe(platform: Platform, action: Action) -> Text {
     :withdrew_count(count) => "withdrew counts of {customers(count.total)}"
     :set_limit(none, now) => "set the limit to {customers(now)}"
     :set_limit(some(was), now) => "changed the limit from {was.with_commas()} to {customers(now)}"
+    :approved(approval) => describe_approval(approval)
+  }
+}
+
+fn describe_approval(approval: Approval) -> Text {
+  deed: Text = "approved {approval.minimum} as the minimum"
+  was = approval.was else return deed
+  if was < approval.minimum { "{deed}, up from {was}" } else { "{deed}, down from {was}" }
+}
+
+fn remark_on(action: Action) -> Text {
+  match action {
+    :approved(Approval { split, limit, .. }) => {
+      rest: Text =
+        "{split.unaffected.with_commas()} unaffected, {split.can_update.with_commas()} could update"
+      "{rest} and {split.stranded.with_commas()} stranded, against a limit of {limit.with_commas()}."
+    }
+    else => ""
   }
 }
 
@@ -55,6 +74,7 @@ fn counts_behind(action: Action) -> CountLink? {
       number: count.number,
       date: count.date,
     }
+    :approved(approval) => CountLink { number: approval.count.number, date: approval.count.date }
     else => none
   }
 }

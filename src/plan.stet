@@ -4,6 +4,8 @@ import time
 import server/backend { Now, User }
 import ../share/platforms { Platform }
 import ../share/versions { AppVersion, SystemVersion }
+import ./account
+import ./approvals { Basis }
 import ./counts { Summary }
 import ./groups { Group, Split }
 import ./state { Customers, Line, Release, State }
@@ -16,10 +18,13 @@ pub data Choice { key minimum: AppVersion, needs: SystemVersion, split: Split, o
 
 pub Choice is fields.Fields
 
+pub data Minimum { version: AppVersion, approved_by: Text, approved_at: Moment }
+
 // `choices` has the newest first, and is empty until there are counts. `highest` is the highest
 // minimum within the limit.
 pub data Plan {
-  release_count: Int,
+  basis: Basis,
+  minimum: Minimum?,
   counts: Summary?,
   are_counts_stale: Bool,
   limit: Customers?,
@@ -58,7 +63,12 @@ fn plan_of(db: State, now: Moment, platform: Platform) -> Plan {
   in_use = db.count_in_use(platform)
   limit = db.limit_of(platform)
   var plan = Plan {
-    release_count: releases.size,
+    basis: approvals.basis_of(db, platform),
+    minimum: db.approvals.get(platform.name).map(approval => Minimum {
+      version: approval.minimum,
+      approved_by: account.name_of(db, approval.by),
+      approved_at: approval.at,
+    }),
     counts: none,
     are_counts_stale: false,
     limit,

@@ -77,6 +77,10 @@ export mutation remove(edit db: State, edit tx: Tx, platform: Platform, seen: Se
 }
 
 fn check_unused(db: State, platform: Platform, version: AppVersion) {
+  if db.minimum_of(platform) == version {
+    fail calls.invalid("Release {version} can't be removed while it's the minimum.")
+  }
+
   for count in db.counts_of(platform).filter(it => it.status is :standing) {
     if db.lines_of(platform, count).any(line => line.release == version) {
       fail calls.invalid(

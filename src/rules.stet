@@ -9,7 +9,7 @@ pub State is saved_state.Stored {
 
   fn rules(before: State, after: State, edit tx: saved_state.Tx) {
     // A new table won't compile until it's listed here.
-    State { names, releases, counts, lines, limits, history } = after
+    State { names, releases, counts, lines, limits, approvals, history } = after
 
     only_own_name = names.all_changes(before.names, (member_id, _, _) => member_id == tx.user_id)
     tx.guard_rule(
@@ -34,6 +34,23 @@ pub State is saved_state.Stored {
     limits_by_manager = limits.all_changes(before.limits, (_, _, _) => is_manager)
     tx.guard_rule("only the manager sets the limit", limits_by_manager)
 
+    approvals_by_manager = approvals.all_changes(before.approvals, (_, _, _) => is_manager)
+    tx.guard_rule("only the manager approves", approvals_by_manager)
+
+    on_newest_counts = approvals.all_changes(before.approvals, (platform, _, approval) => {
+      approval?.counts_seen == before.counts.count_under(platform)
+    })
+
+    tx.guard_rule("no counts have arrived since the manager looked", on_newest_counts)
+
+    within_limit = approvals.all_changes(before.approvals, (name, was, now) => {
+      approval = now else return true
+      (was is some(higher) and approval.minimum < higher.minimum)
+        or Platform.all.any(it => it.name == name and before.is_within_limit(it, approval.minimum))
+    })
+
+    tx.guard_rule("the minimum is never raised past the limit", within_limit)
+
     history_is_fixed = history.all_old_rows(before.history, _ => false)
     tx.guard_rule("the history is never rewritten", history_is_fixed)
 
@@ -46,4 +63,10 @@ pub State is saved_state.Stored {
 fn keeps_figures(was: Count?, now: Count?) -> Bool {
   saved = was else return true
   saved.status is :standing and now is some(count) and Count { ..count, status: :standing } == saved
+}
+
+fn State.is_within_limit(self, platform: Platform, minimum: AppVersion) -> Bool {
+  count = @count_in_use(platform) else return false
+  limit = @limit_of(platform) else return false
+  groups.split(@lines_of(platform, count), @releases_of(platform), minimum).stranded <= limit
 }

@@ -10,6 +10,7 @@ import server/store
 import ../share/platforms { Platform }
 import ../share/roles { Role }
 import ../share/versions { AppVersion, SystemVersion }
+import ./groups { Split }
 
 // A form shows the message that follows each `where`.
 pub type UserName = Text
@@ -44,6 +45,19 @@ pub data Count {
   status: CountStatus = :standing,
 }
 
+// A minimum, with the figures that it was approved on. `counts_seen` is how many sets of counts had
+// arrived when the manager looked, as her screen reported it.
+pub data Approval {
+  minimum: AppVersion,
+  was: AppVersion?,
+  count: Count,
+  counts_seen: Int,
+  split: Split,
+  limit: Customers,
+  by: Text,
+  at: Moment,
+}
+
 pub type Action =
   | listed(Release)
   | edited(was: Release, now: Release)
@@ -52,6 +66,7 @@ pub type Action =
   | corrected(was: Count, now: Count)
   | withdrew_count(Count)
   | set_limit(was: Customers?, now: Customers)
+  | approved(Approval)
 
 pub data Event { action: Action, by: Text, at: Moment }
 
@@ -70,6 +85,7 @@ pub type State {
   pub counts: store.Table<(Text, Int), Count> = store.Table(),      // by platform and number
   pub lines: store.Table<(Text, Int), List<Line>> = store.Table(),  // by their count's key
   pub limits: store.Table<Text, Customers> = store.Table(),         // by platform
+  pub approvals: store.Table<Text, Approval> = store.Table(),       // each platform's latest
   pub history: store.Table<(Text, Text), Event> = store.Table(),    // by platform and id
 }
 
@@ -118,6 +134,10 @@ pub fn State.lines_in_use(self, platform: Platform) -> List<Line> {
 }
 
 pub fn State.limit_of(self, platform: Platform) -> Customers? { @limits.get(platform.name) }
+
+pub fn State.minimum_of(self, platform: Platform) -> AppVersion? {
+  @approvals.get(platform.name)?.minimum
+}
 
 pub fn State.record(edit self, edit tx: saved_state.Tx, platform: Platform, take action: Action) {
   @history.insert((platform.name, tx.new_id()), Event { action, by: tx.user_id, at: tx.now })

@@ -25,12 +25,28 @@ fn put_count(edit db: State, number: Int, customers: Customers, status: CountSta
   db.lines.put(key, [Line { release: app("4.0"), system: os("8"), customers }])
 }
 
+fn put_approval(edit db: State, minimum: Str, counts_seen: Int = 2) {
+  db.approvals.put("android", Approval {
+    minimum: app(minimum),
+    was: none,
+    count: db.count_in_use(:android) else panic("there are counts"),
+    counts_seen,
+    split: Split {},
+    limit: 9,
+    by: "ann",
+    at: Moment.epoch(),
+  })
+}
+
+// A minimum of 5.0 would strand ten customers here, which is one too many.
 fn starting_state() -> State {
   var db = State {}
   put_release(edit db, "4.0", "7")
   put_release(edit db, "5.0", "9")
   put_count(edit db, 1, 5, :withdrawn)
   put_count(edit db, 2, 10)
+  put_release(edit db, "4.5", "8")
+  db.limits.put("android", 9)
   put_event(edit db, "1", "bo")
   db
 }
@@ -78,6 +94,24 @@ test "saved counts are never rewritten" {
 
 test "only the manager sets the limit" {
   expect_only(:manager, "only the manager sets the limit", db => db.limits.put("android", 99))
+}
+
+test "only the manager approves" {
+  expect_only(:manager, "only the manager approves", db => put_approval(edit db, "4.5"))
+}
+
+test "no counts have arrived since the manager looked" {
+  expect broken_rule(:manager, db => put_approval(edit db, "4.5", counts_seen: 1))
+    == "no counts have arrived since the manager looked"
+}
+
+test "the minimum is never raised past the limit, even if the limit goes up with it" {
+  rule = "the minimum is never raised past the limit"
+  expect broken_rule(:manager, db => put_approval(edit db, "5.0")) == rule
+  expect broken_rule(:manager, db => {
+    db.limits.put("android", 10)
+    put_approval(edit db, "5.0")
+  }) == rule
 }
 
 test "the history is only added to, in one's own name" {

@@ -85,7 +85,7 @@ view LimitDialog(platform: Platform, plan: Plan, on.close) {
 }
 
 pub view PlanWarnings(platform: Platform, plan: Plan) {
-  if plan.release_count == 0 {
+  if plan.basis.releases.is_empty() {
     <p class="empty">
       <span>
         "To begin, a developer "

@@ -1,0 +1,96 @@
+// The service manager's approval of a minimum.
+import calls { Seen }
+import server/backend { Tx }
+import ../share/platforms { Platform }
+import ../share/versions { AppVersion, SystemVersion }
+import ../share/wording { customers }
+import ./access
+import ./groups
+import ./releases
+import ./state { Approval, Customers, State }
+
+// Everything that the manager's decision rests on. Her screen is sent this with the figures, and
+// sends it back with her approval.
+pub data Basis {
+  counts_received: Int,
+  count_in_use: Int?,
+  releases: List<(AppVersion, SystemVersion)>,
+  limit: Customers?,
+  minimum: AppVersion?,
+}
+
+pub fn basis_of(db: State, platform: Platform) -> Basis {
+  Basis {
+    counts_received: db.counts_received(platform),
+    count_in_use: db.count_in_use(platform)?.number,
+    releases: db.releases_of(platform).map(release => (release.version, release.oldest_system)),
+    limit: db.limit_of(platform),
+    minimum: db.minimum_of(platform),
+  }
+}
+
+export mutation approve(
+  edit db: State,
+  edit tx: Tx,
+  platform: Platform,
+  minimum: AppVersion,
+  seen: Seen<Basis>,
+) {
+  access.permit(tx, :approve)
+  current = basis_of(db, platform)
+  seen.check_unchanged(
+    current,
+    "Nothing was approved. {what_changed(seen.value, current)} Check the figures, and approve again if they still suit you.",
+  )
+
+  count = db.count_in_use(platform) else fail calls.invalid("There are no counts to go by yet.")
+  limit = current.limit else fail calls.invalid("Set your limit on stranded customers first.")
+  _ = releases.find(db, platform, minimum)
+  split = groups.split(db.lines_of(platform, count), db.releases_of(platform), minimum)
+  check_move(current.minimum, minimum, split.stranded, limit)
+
+  approval = Approval {
+    minimum,
+    was: current.minimum,
+    count,
+    counts_seen: seen.value.counts_received,
+    split,
+    limit,
+    by: tx.user_id,
+    at: tx.now,
+  }
+
+  db.approvals.put(platform.name, approval)
+  db.record(edit tx, platform, :approved(approval))
+}
+
+fn what_changed(seen: Basis, current: Basis) -> Str {
+  if seen.counts_received != current.counts_received {
+    return "New counts have arrived since you looked."
+  }
+
+  if seen.count_in_use != current.count_in_use {
+    return "The counts that you saw have been withdrawn."
+  }
+
+  if seen.releases != current.releases { return "The releases have changed since you looked." }
+  if seen.limit != current.limit { return "The limit has changed since you looked." }
+  "The minimum has changed since you looked."
+}
+
+// The rules would all hold if every approval were refused, so this claims exactly when a move is
+// allowed. Lowering the minimum strands nobody new, so the limit doesn't stand in its way.
+fn check_move(from: AppVersion?, to: AppVersion, stranded: Int, limit: Customers) {
+  claim succeeds == (from != to and (stranded <= limit or (from is some(higher) and to < higher)))
+
+  if from is some(current) {
+    if to == current { fail calls.invalid("{to} is already the minimum.") }
+    if to < current { return }
+  }
+
+  if stranded > limit {
+    fail calls.invalid(
+      "{to} would strand {customers(stranded)}, and your limit is {limit.with_commas()}."
+    )
+  }
+}

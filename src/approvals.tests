@@ -1,0 +1,197 @@
+import calls { Edit, ExportCall }
+import tasks
+import server/scenarios { anonymous, kill, start }
+import ../share/roles { Role }
+import ../share/versions { app }
+import ./fixtures { Team, team_with_counts, team_with_limit, team_with_releases }
+import ./groups { line }
+import ./history
+import ./main { play }
+import ./people { invited }
+import ./releases { day, needing }
+import ./plan
+import ./counts
+
+with scenarios
+
+// The call that the manager's screen would make, as of now.
+fn approval_of(team: Team, minimum: Str) -> ExportCall<()> {
+  Server.approvals.approve(:android, app(minimum), Seen.of(team.plan().basis))
+}
+
+// Returns why the call was refused, after checking that it changed nothing.
+fn refusal(team: Team, call: ExportCall<()>) -> Text {
+  before = team.plan()
+  team.manager.send(call) catch error {
+    expect team.plan() == before
+    return copy error.message
+  }
+
+  panic("it was approved")
+}
+
+fn approvals_in_history(team: Team) -> Int {
+  entries = team.manager.send(Server.history.page(:android, none)).entries
+  entries.count(entry => entry.deed.starts_with("approved"))
+}
+
+test "the manager approves a minimum that strands just as many as her limit" {
+  play(() => {
+    team = team_with_limit(119)
+    expect refusal(team, approval_of(team, "5.1"))
+      == "5.1 would strand 120 customers, and your limit is 119."
+    team.set_limit(120)
+    team.approve("5.1")
+    kill()
+    start([])
+    expect team.plan().minimum?.version == app("5.1")
+    expect team.manager.send(Server.plan.explore(:ios, none)).plan.minimum is none
+  })
+}
+
+test "an approval needs counts, a limit, and a listed release that isn't the minimum" {
+  play(() => {
+    team = team_with_releases()
+    expect refusal(team, approval_of(team, "5.0")) == "There are no counts to go by yet."
+    team.count("2027-02-20", [line("6.0", "12", 1)])
+    expect refusal(team, approval_of(team, "5.0")) == "Set your limit on stranded customers first."
+    team.set_limit(0)
+    expect refusal(team, approval_of(team, "5.5")) == "Android release 5.5 isn't listed."
+    team.approve("5.0")
+    expect refusal(team, approval_of(team, "5.0")) == "5.0 is already the minimum."
+  })
+}
+
+test "nobody but the manager approves" {
+  play(() => {
+    team = team_with_limit(1_000)
+    (other, _) = invited("other", each(Role.viewer, :developer, :analyst, :admin))
+    expect other.send(approval_of(team, "5.0")) fails e
+      and e.message == "Only the service manager can approve a minimum."
+    expect anonymous().send(approval_of(team, "5.0")) fails e and e.kind is :signed_out
+    expect team.plan().minimum is none
+  })
+}
+
+type Arrival = later_date | earlier_date | correction | since_withdrawn
+
+test "an approval is refused if any counts have arrived since she looked" {
+  play(() => {
+    team = team_with_limit(1_000)
+    approval = approval_of(team, "5.0")
+    lines = [line("6.0", "12", 1)]  // These strand nobody, so only their arrival is in the way.
+    match each(Arrival.all) {
+      :later_date => team.count("2027-02-21", lines)
+      :earlier_date => team.count("2027-01-01", lines)
+      :correction =>
+        _ = team.analyst.send(Server.counts.correct(:android, 1, day("2027-02-20"), lines))
+      :since_withdrawn => {
+        team.count("2027-02-21", lines)
+        team.analyst.send(Server.counts.withdraw(:android, 2))
+      }
+    }
+
+    expect refusal(team, approval).contains("New counts have arrived since you looked.")
+    team.approve("5.0")
+  })
+}
+
+test "an approval is refused if anything else that it rests on has changed" {
+  play(() => {
+    team = team_with_limit(1_000)
+    var approval = approval_of(team, "5.1")
+    _ = team.developer.send(
+      Server.releases.change(:android, app("5.1"), Edit.of(needing("9"), needing("8")))
+    )
+    expect refusal(team, approval).contains("The releases have changed")
+
+    approval = approval_of(team, "5.1")
+    team.set_limit(999)
+    expect refusal(team, approval).contains("The limit has changed")
+
+    approval = approval_of(team, "5.0")
+    team.approve("5.1")
+    expect refusal(team, approval).contains("The minimum has changed")
+
+    approval = approval_of(team, "5.0")
+    team.analyst.send(Server.counts.withdraw(:android, 1))
+    expect refusal(team, approval).contains("The counts that you saw have been withdrawn.")
+  })
+}
+
+test "the other platform's counts don't stop an approval" {
+  play(() => {
+    team = team_with_limit(1_000)
+    approval = approval_of(team, "5.0")
+    team.developer.send(Server.releases.add(:ios, app("5.0"), needing("15")))
+    _ = team.analyst.send(Server.counts.add(:ios, day("2027-02-21"), [line("5.0", "15", 1)]))
+    team.manager.send(approval)
+  })
+}
+
+test "a minimum can be lowered even while it's over the limit, but not raised" {
+  play(() => {
+    team = team_with_limit(1_500)
+    team.approve("6.0")
+    team.set_limit(10)
+    team.approve("5.0")
+    expect refusal(team, approval_of(team, "5.1")).contains("your limit is 10")
+  })
+}
+
+test "the minimum's release can't be removed" {
+  play(() => {
+    team = team_with_limit(1_000)
+    team.approve("5.1")
+    team.analyst.send(Server.counts.withdraw(:android, 1))
+    listing = copy team.developer.send(Server.releases.list(:android))[1]
+    expect team.developer.send(Server.releases.remove(:android, Seen.of(listing))) fails e
+      and e.message == "Release 5.1 can't be removed while it's the minimum."
+  })
+}
+
+test "when counts race an approval, it's either refused or saved before them" {
+  play(() => {
+    team = team_with_limit(1_000)
+    approval = approval_of(team, "5.1")
+    counting = Server.counts.add(:android, day("2027-02-21"), [line("4.0", "7", 9_000)])
+    simulate(only: [], () => {
+      statuses = tasks.map_index(2, i => {
+        if i == 0 {
+          team.manager.post_call(approval).status()
+        } else {
+          team.analyst.post_call(counting).status()
+        }
+      })
+
+      newest = copy team.manager.send(Server.history.page(:android, none)).entries[0]
+      expect newest.deed == "entered counts of 9,000 customers"
+      expect (statuses[0] == 200) == (team.plan().minimum is not none)
+    })
+  })
+}
+
+test "of two managers who approve at once, one is refused" {
+  play(() => {
+    team = team_with_limit(1_000)
+    managers = [copy team.manager, invited("max", :manager).0]
+    approvals = [approval_of(team, "5.0"), approval_of(team, "5.1")]
+    simulate(only: [], () => {
+      replies = tasks.map_index(2, i => managers[i].post_call(approvals[i]))
+      expect replies.count(reply => reply.status() == 200) == 1
+      expect approvals_in_history(team) == 1
+    })
+  })
+}
+
+test "an approval is saved once, even if the server crashes or its disk fails" {
+  set_time_limit(2m)
+  play(() => {
+    team = team_with_limit(1_000)
+    approval = approval_of(team, "5.1")
+    same_call = team.manager.with_header("idempotency-key", "first-approval")
+    _ = simulate(() => same_call.post_call(approval))
+    same_call.send(approval)
+    expect approvals_in_history(team) == 1
+  })
+}
