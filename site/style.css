@@ -62,3 +62,5 @@ fieldset[name=code] { display: contents }
 .choice-name a { min-width: 2.4rem; font-weight: 600 }
 .over-limit { color: var(--destructive); font-weight: 600 }
 .impact .split-bar { height: 1.5rem }
+.actions { justify-content: end }
+.actions:not(:has(button)) { display: none }

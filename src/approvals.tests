@@ -1,6 +1,7 @@
 import calls { Edit, ExportCall }
 import tasks
-import server/scenarios { anonymous, kill, start }
+import test_tabs { css }
+import server/scenarios { anonymous, becomes_true, kill, start, wait }
 import ../share/roles { Role }
 import ../share/versions { app }
 import ./fixtures { Team, team_with_counts, team_with_limit, team_with_releases }
@@ -193,5 +194,95 @@ test "an approval is saved once, even if the server crashes or its disk fails" {
     _ = simulate(() => same_call.post_call(approval))
     same_call.send(approval)
     expect approvals_in_history(team) == 1
+  })
+}
+
+// ## Through the page
+
+test "the manager approves the highest minimum, and everyone sees it" with test_tabs {
+  play(() => {
+    team = team_with_limit(1_000)
+    (tab, onlooker) = (team.manager.open_tab("/android"), team.developer.open_tab("/android"))
+    expect not onlooker.is_visible("Approve this minimum")
+    tab.click("Try 6.0")
+    expect tab.is_disabled("Approve this minimum")
+    tab.click("Try 5.1")
+    tab.click("Approve this minimum")
+    expect tab.is_visible(
+      "By the counts of Feb 20, 2027, 120 customers would be stranded, and 1,880 would have to update."
+    )
+    tab.set_network(each(:ok, :lost_reply(1)))
+    tab.click("Approve 5.1")
+    expect becomes_true(45s, () => tab.is_visible("5.1 is now the Android minimum."))
+    expect becomes_true(15s, () => onlooker.is_visible("Approved by mia on Mar 1, 2027"))
+    onlooker.click("Try 6.0")
+    expect onlooker.is_visible("Today's minimum already strands 120 of them.")
+
+    tab.click("History")
+    expect tab.texts(css(".history .what"))[0] == "mia approved 5.1 as the minimum"
+    expect tab.texts(css(".history .remark"))
+      == ["8,000 unaffected, 1,880 could update and 120 stranded, against a limit of 1,000."]
+  })
+}
+
+test "counts that are drawn before or while she's asked stop her once" with test_tabs {
+  play(() => {
+    team = team_with_limit(1_000)
+    tab = team.manager.open_tab("/android?minimum=5.1")
+    is_already_asked = each(true, false)
+    if is_already_asked { tab.click("Approve this minimum") }
+    team.count("2027-02-21", [line("4.0", "8", 900)])
+    wait(15s)
+    if not is_already_asked { tab.click("Approve this minimum") }
+    tab.click("Approve 5.1")
+    expect tab.has_text(css("body"), "Nothing was approved. New counts")
+    expect team.plan().minimum is none and tab.texts(css(".impact .size")) == ["0", "0", "900"]
+
+    tab.click("Approve this minimum")
+    tab.click("Approve 5.1")
+    expect team.plan().minimum?.version == app("5.1")
+  })
+}
+
+test "a question that new counts have overtaken can't approve anything" with test_tabs {
+  play(() => {
+    team = team_with_limit(1_000)
+    tab = team.manager.open_tab("/android")
+    tab.click("Approve this minimum")
+    team.count("2027-02-21", [line("6.0", "12", 900)])  // The screen behind moves on to 6.0.
+    wait(15s)
+    tab.click("Approve 5.1")
+    expect tab.has_text(css("body"), "Nothing was approved.") and team.plan().minimum is none
+  })
+}
+
+test "counts that overtake her approval on the way refuse it" with test_tabs {
+  play(() => {
+    team = team_with_limit(1_000)
+    tab = team.manager.open_tab("/android")
+    tab.click("Approve this minimum")
+    tab.set_network(:late_request(5s))
+    tab.click("Approve 5.1")
+    team.count("2027-02-21", [line("4.0", "8", 900)])
+    expect becomes_true(
+      20s,
+      () => tab.has_text(css("body"), "New counts have arrived since you looked."),
+    )
+    wait(10s)  // By then the late copy of her request has arrived too.
+    expect team.plan().minimum is none
+  })
+}
+
+test "she's warned when today's minimum goes over the limit, and can lower it" with test_tabs {
+  play(() => {
+    team = team_with_limit(1_500)
+    team.approve("6.0")
+    team.set_limit(100)
+    tab = team.manager.open_tab("/android?minimum=5.0")
+    expect tab.is_visible("Today's minimum now strands more customers than the limit.")
+    tab.click("Lower the minimum to this")
+    tab.click("Approve 5.0")
+    tab.click("History")
+    expect tab.texts(css(".history .what"))[0] == "mia approved 5.0 as the minimum, down from 6.0"
   })
 }

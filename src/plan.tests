@@ -80,6 +80,7 @@ test "the planner shows each minimum's figures, and which are over the limit" wi
     team.set_limit(1_000)
     tab = team.analyst.open_tab("/android")
     expect tab.texts(css(".facts dd")) == [
+      "None", "Every release is allowed",
       "5.1", "Strands 120 customers",
       "1,000", "10.0% of customers",
       "10,000", "On Feb 20, 2027",

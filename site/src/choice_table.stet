@@ -48,6 +48,7 @@ view ChoiceName(platform: Platform, plan: Plan, choice: Choice, is_chosen: Bool)
     >
       "{choice.minimum}"
     </a>
+    if choice.minimum == plan.minimum?.version { <span class="badge primary">"Today"</span> }
     if choice.over_limit_by > 0 { <span class="badge danger">"Over limit"</span> }
     if choice.minimum == plan.highest { <span class="badge success">"Highest"</span> }
   </div>

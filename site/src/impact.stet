@@ -6,12 +6,18 @@ import ../../src/plan { Choice, Impact, Plan, Square }
 import ./matrix { Matrix }
 import ./split_views { Legend, SplitBar, SplitFigures }
 
-pub view ImpactCard(platform: Platform, plan: Plan, impact: Impact) {
+pub view ImpactCard(platform: Platform, plan: Plan, impact: Impact, children: view()) {
   live choice = impact.choice
   live needed = platform.system_name(@choice.needs)
 
   <section class="card stack impact">
-    <h2>"If the minimum were {@choice.minimum}"</h2>
+    <h2>
+      if plan.minimum?.version == @choice.minimum {
+        "At today's minimum, {@choice.minimum}"
+      } else {
+        "If the minimum were {@choice.minimum}"
+      }
+    </h2>
     <SplitBar split={@choice.split}/>
     <SplitFigures split={@choice.split}>
       view explanation(group) {
@@ -30,7 +36,11 @@ pub view ImpactCard(platform: Platform, plan: Plan, impact: Impact) {
         }
       </p>
     }
+    if already_stranded(plan, @choice) is some(count) and count > 0 {
+      <p class="muted">"Today's minimum already strands {count.with_commas()} of them."</p>
+    }
     if plan.limit is some(limit) { <Verdict choice={@choice} limit={limit}/> }
+    <div class="row actions">children()</div>
   </section>
 }
 
@@ -41,6 +51,13 @@ fn stranded_by_system(squares: [Square]) -> List<(SystemVersion, Int)> {
   }
 
   counts.keys().sorted().map(system => (system, counts.get(system) else 0))
+}
+
+// Whoever a lower minimum strands is stranded by a higher one too.
+fn already_stranded(plan: Plan, choice: Choice) -> Int? {
+  current = try plan.minimum
+  if choice.minimum <= current.version { return none }
+  plan.choices.first_where(it => it.minimum == current.version)?.split.stranded
 }
 
 view Verdict(choice: Choice, limit: Int) {

@@ -14,6 +14,16 @@ pub view PlanFacts(platform: Platform, plan: Plan, may_set_limit: Bool) {
 
   <dl class="stats facts">
     <div>
+      <dt>"Minimum today"</dt>
+      if plan.minimum is some(minimum) {
+        <dd><a href="/{platform}?minimum={minimum.version}">"{minimum.version}"</a></dd>
+        <dd>"Approved by {minimum.approved_by} on {locale.moment_date(minimum.approved_at)}"</dd>
+      } else {
+        <dd>"None"</dd>
+        <dd>"Every release is allowed"</dd>
+      }
+    </div>
+    <div>
       <dt>"Highest within the limit"</dt>
       if @best is some(choice) {
         <dd><a href="/{platform}?minimum={choice.minimum}">"{choice.minimum}"</a></dd>
@@ -103,6 +113,9 @@ pub view PlanWarnings(platform: Platform, plan: Plan) {
     <p class="alert">"Nothing can be approved until the service manager sets a limit."</p>
   } else if plan.highest is none {
     <p class="alert warning">"Every listed release would strand more customers than the limit."</p>
+  }
+  if plan.choices.any(it => it.minimum == plan.minimum?.version and it.over_limit_by > 0) {
+    <p class="alert danger">"Today's minimum now strands more customers than the limit."</p>
   }
   if plan.are_counts_stale {
     <p class="alert warning">"These counts are over 30 days old. Ask an analyst for newer ones."</p>

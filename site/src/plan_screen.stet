@@ -3,6 +3,7 @@ import ../../share/platforms { Platform }
 import ../../share/versions { AppVersion }
 import ../../src/account
 import ../../src/plan { Plan }
+import ./approve_button { ApproveButton }
 import ./choice_table { ChoiceTable }
 import ./impact { CustomerMap, ImpactCard }
 import ./plan_facts { PlanFacts, PlanWarnings }
@@ -22,7 +23,11 @@ view PlanScreen(
   if @planner.impact is some(impact) {
     <div class="planner">
       <ChoiceTable platform={platform} plan={@current} chosen={impact.choice.minimum}/>
-      <ImpactCard platform={platform} plan={@current} impact={impact}/>
+      <ImpactCard platform={platform} plan={@current} impact={impact}>
+        if @me.may.has(:approve) {
+          <ApproveButton platform={platform} plan={@current} choice={impact.choice}/>
+        }
+      </ImpactCard>
     </div>
     <CustomerMap platform={platform} impact={impact}/>
   }
