@@ -3,12 +3,15 @@
 import calls
 import server/backend { Tx, User }
 import ../share/roles { Role }
+import ./state { Proposal }
 
 pub table Work  | role: Role | refusal: Str {
   list_releases | :developer | "Only a developer can change the list of releases."
+  propose       | :developer | "Only a developer can propose a minimum."
   enter_counts  | :analyst   | "Only an analyst can change the counts."
   set_limit     | :manager   | "Only the service manager can set the limit."
   approve       | :manager   | "Only the service manager can approve a minimum."
+  decline       | :manager   | "Only the service manager can decline a proposal."
   manage_people | :admin     | "Only an admin can manage people."
 }
 
@@ -25,4 +28,14 @@ pub fn permit(tx: Tx, work: Work) {
   claim succeeds == (tx.role == work.role.rank())
 
   if tx.role != work.role.rank() { fail calls.forbidden(work.refusal) }
+}
+
+pub fn may_withdraw(user: User, proposal: Proposal) -> Bool {
+  allowed(user).has(:propose) and proposal.by == user.id
+}
+
+pub fn check_author(tx: Tx, proposal: Proposal) {
+  if proposal.by != tx.user_id {
+    fail calls.forbidden("You can only withdraw your own proposal.")
+  }
 }

@@ -9,6 +9,7 @@ import ./groups { line }
 import ./main { play }
 import ./people { invited }
 import ./plan
+import ./proposals
 import ./releases { day, needing }
 import ./approvals
 import ./counts
@@ -22,7 +23,7 @@ test "each route keeps users apart" with scenarios {
     :shared("/_calls/account/join"),
     :shared("/_calls/reset/*"),
     :shared("/_calls/releases/* /_calls/counts/* /_calls/history/*"),
-    :shared("/_calls/limits/* /_calls/approvals/* /_calls/plan/*"),
+    :shared("/_calls/limits/* /_calls/approvals/* /_calls/plan/* /_calls/proposals/*"),
   ])
 }
 
@@ -48,9 +49,9 @@ const open_to_all = """
   /_calls/releases/list /_calls/history/page /_calls/counts/list /_calls/counts/one /_calls/plan/*
   """
 
-const developers_work = "/_calls/releases/*"
+const developers_work = "/_calls/releases/* /_calls/proposals/propose /_calls/proposals/withdraw"
 const analysts_work = "/_calls/counts/*"
-const managers_work = "/_calls/limits/* /_calls/approvals/*"
+const managers_work = "/_calls/limits/* /_calls/approvals/* /_calls/proposals/decline"
 
 // This is called twice, on one server. If the test can't make an export work, it prints a line to
 // add here.
@@ -72,6 +73,7 @@ fn set_up_users(name: Str) -> Customer {
   _ = analyst.send(Server.counts.add(platform, day("2027-02-01"), [line("1.0", "8", 5)]))
   _ = analyst.send(Server.counts.correct(platform, 1, day("2027-02-01"), [line("1.0", "8", 6)]))
   _ = manager.send(Server.limits.set(platform, Edit.of(none, some(100))))
+  developer.send(Server.proposals.propose(platform, app("3.0"), "{name} says so"))
   basis = manager.send(Server.plan.explore(platform, none)).plan.basis
   manager.send(Server.approvals.approve(platform, app("2.0"), Seen.of(basis)))
 

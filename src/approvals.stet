@@ -7,7 +7,7 @@ import ../share/wording { customers }
 import ./access
 import ./groups
 import ./releases
-import ./state { Approval, Customers, State }
+import ./state { Approval, Customers, State, version_key }
 
 // Everything that the manager's decision rests on. Her screen is sent this with the figures, and
 // sends it back with her approval.
@@ -17,6 +17,7 @@ pub data Basis {
   releases: List<(AppVersion, SystemVersion)>,
   limit: Customers?,
   minimum: AppVersion?,
+  proposal_ids: List<Text>,
 }
 
 pub fn basis_of(db: State, platform: Platform) -> Basis {
@@ -26,6 +27,7 @@ pub fn basis_of(db: State, platform: Platform) -> Basis {
     releases: db.releases_of(platform).map(release => (release.version, release.oldest_system)),
     limit: db.limit_of(platform),
     minimum: db.minimum_of(platform),
+    proposal_ids: db.proposals_of(platform).map(proposal => proposal.id),
   }
 }
 
@@ -62,6 +64,12 @@ export mutation approve(
 
   db.approvals.put(platform.name, approval)
   db.record(edit tx, platform, :approved(approval))
+  close_proposals_through(edit db, platform, minimum)
+}
+
+fn close_proposals_through(edit db: State, platform: Platform, minimum: AppVersion) {
+  met = db.proposals.all().under(platform.name).through(version_key(platform, minimum))
+  for key in met.keys() { db.proposals.remove(key) }
 }
 
 fn what_changed(seen: Basis, current: Basis) -> Str {
@@ -75,7 +83,8 @@ fn what_changed(seen: Basis, current: Basis) -> Str {
 
   if seen.releases != current.releases { return "The releases have changed since you looked." }
   if seen.limit != current.limit { return "The limit has changed since you looked." }
-  "The minimum has changed since you looked."
+  if seen.minimum != current.minimum { return "The minimum has changed since you looked." }
+  "The proposals have changed since you looked."
 }
 
 // The rules would all hold if every approval were refused, so this claims exactly when a move is

@@ -8,6 +8,7 @@ import ./groups { line }
 import ./limits
 import ./people { invited }
 import ./plan { Plan }
+import ./proposals
 import ./releases { day, needing }
 import ./state { Customers, Line }
 
@@ -73,4 +74,8 @@ pub fn team_with_limit(limit: Customers) -> Team {
 
 pub fn Team.approve(self, minimum: Str) {
   @manager.send(Server.approvals.approve(:android, app(minimum), Seen.of(@plan().basis)))
+}
+
+pub fn Team.propose(self, minimum: Str) {
+  @developer.send(Server.proposals.propose(:android, app(minimum), "It has the security fix."))
 }

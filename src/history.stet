@@ -47,6 +47,9 @@ fn describe(platform: Platform, action: Action) -> Text {
     :withdrew_count(count) => "withdrew counts of {customers(count.total)}"
     :set_limit(none, now) => "set the limit to {customers(now)}"
     :set_limit(some(was), now) => "changed the limit from {was.with_commas()} to {customers(now)}"
+    :proposed(proposal) => "proposed {proposal.minimum} as the minimum"
+    :withdrew_proposal(proposal) => "withdrew the proposal of {proposal.minimum}"
+    :declined(proposal, _) => "declined the proposal of {proposal.minimum}"
     :approved(approval) => describe_approval(approval)
   }
 }
@@ -64,6 +67,8 @@ fn remark_on(action: Action) -> Text {
         "{split.unaffected.with_commas()} unaffected, {split.can_update.with_commas()} could update"
       "{rest} and {split.stranded.with_commas()} stranded, against a limit of {limit.with_commas()}."
     }
+    :proposed(proposal) => "“{proposal.reason}”"
+    :declined(_, reason) => "“{reason}”"
     else => ""
   }
 }

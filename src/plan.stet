@@ -8,6 +8,7 @@ import ./account
 import ./approvals { Basis }
 import ./counts { Summary }
 import ./groups { Group, Split }
+import ./proposals { OpenProposal }
 import ./state { Customers, Line, Release, State }
 
 const days_until_stale = 30
@@ -30,6 +31,7 @@ pub data Plan {
   limit: Customers?,
   highest: AppVersion?,
   choices: List<Choice>,
+  proposals: List<OpenProposal>,
 }
 
 pub data Square { release: AppVersion, system: SystemVersion, customers: Int, group: Group }
@@ -40,16 +42,20 @@ pub data Impact { choice: Choice, squares: List<Square> }
 // These come in one reply, so that a screen never mixes figures from before and after a change.
 pub data Planner { plan: Plan, impact: Impact? }
 
-// If `minimum` is none or isn't listed, the impact is that of the likeliest choice.
+// If `minimum` is none or isn't listed, the impact is that of the highest proposal, or else the
+// highest minimum within the limit, or else the newest release.
 export query explore(
-  _: User,
+  user: User,
   db: State,
   now: Now,
   platform: Platform,
   minimum: AppVersion?,
 ) -> Planner {
-  plan = plan_of(db, now, platform)
-  chosen = plan.choice(minimum) else plan.choice(plan.highest) else plan.choices.first()
+  plan = plan_of(db, user, now, platform)
+  chosen = plan.choice(minimum)
+    else plan.choice(plan.proposals.first()?.minimum)
+    else plan.choice(plan.highest)
+    else plan.choices.first()
   impact = chosen.map(choice => impact_of(db, platform, choice))
   Planner { plan, impact }
 }
@@ -58,7 +64,7 @@ fn Plan.choice(self, minimum: AppVersion?) -> Choice? {
   @choices.first_where(choice => choice.minimum == minimum)
 }
 
-fn plan_of(db: State, now: Moment, platform: Platform) -> Plan {
+fn plan_of(db: State, user: User, now: Moment, platform: Platform) -> Plan {
   releases = db.releases_of(platform)
   in_use = db.count_in_use(platform)
   limit = db.limit_of(platform)
@@ -74,6 +80,7 @@ fn plan_of(db: State, now: Moment, platform: Platform) -> Plan {
     limit,
     highest: none,
     choices: [],
+    proposals: proposals.open_for(db, user, platform),
   }
 
   count = in_use else return plan

@@ -81,6 +81,10 @@ fn check_unused(db: State, platform: Platform, version: AppVersion) {
     fail calls.invalid("Release {version} can't be removed while it's the minimum.")
   }
 
+  if db.proposals.has(version_key(platform, version)) {
+    fail calls.invalid("Release {version} can't be removed while it's proposed.")
+  }
+
   for count in db.counts_of(platform).filter(it => it.status is :standing) {
     if db.lines_of(platform, count).any(line => line.release == version) {
       fail calls.invalid(

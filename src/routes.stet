@@ -9,6 +9,7 @@ import ./history
 import ./limits
 import ./people
 import ./plan
+import ./proposals
 import ./releases
 import ./reset
 import ./state { database }
@@ -29,6 +30,7 @@ pub fn add(edit router: backend.Router) {
   limits.add_routes(edit router)
   people.add_routes(edit router)
   plan.add_routes(edit router)
+  proposals.add_routes(edit router)
   releases.add_routes(edit router)
   reset.add_routes(edit router)
   backend.add_sign_out(edit router, database)

@@ -9,7 +9,7 @@ pub State is saved_state.Stored {
 
   fn rules(before: State, after: State, edit tx: saved_state.Tx) {
     // A new table won't compile until it's listed here.
-    State { names, releases, counts, lines, limits, approvals, history } = after
+    State { names, releases, counts, lines, limits, proposals, approvals, history } = after
 
     only_own_name = names.all_changes(before.names, (member_id, _, _) => member_id == tx.user_id)
     tx.guard_rule(
@@ -33,6 +33,13 @@ pub State is saved_state.Stored {
     is_manager = tx.role == Role.manager.rank()
     limits_by_manager = limits.all_changes(before.limits, (_, _, _) => is_manager)
     tx.guard_rule("only the manager sets the limit", limits_by_manager)
+
+    own_proposals = proposals.all_changes(before.proposals, (_, was, now) => match now {
+      some(proposal) => was is none and is_developer and proposal.by == tx.user_id
+      none => is_manager or was?.by == tx.user_id
+    })
+
+    tx.guard_rule("a developer proposes, and only they or the manager close it", own_proposals)
 
     approvals_by_manager = approvals.all_changes(before.approvals, (_, _, _) => is_manager)
     tx.guard_rule("only the manager approves", approvals_by_manager)

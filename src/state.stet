@@ -18,6 +18,9 @@ pub type UserName = Text
 
 pub type Note = Text where it.char_count() <= 500, "Keep it to 500 characters."
 
+pub type Reason = Text
+  where not it.is_blank() and it.char_count() <= 500, "Give a reason, in up to 500 characters."
+
 pub data Release {
   version: AppVersion,
   oldest_system: SystemVersion,
@@ -45,6 +48,8 @@ pub data Count {
   status: CountStatus = :standing,
 }
 
+pub data Proposal { id: Text, minimum: AppVersion, reason: Reason, by: Text, at: Moment }
+
 // A minimum, with the figures that it was approved on. `counts_seen` is how many sets of counts had
 // arrived when the manager looked, as her screen reported it.
 pub data Approval {
@@ -66,6 +71,9 @@ pub type Action =
   | corrected(was: Count, now: Count)
   | withdrew_count(Count)
   | set_limit(was: Customers?, now: Customers)
+  | proposed(Proposal)
+  | withdrew_proposal(Proposal)
+  | declined(proposal: Proposal, reason: Reason)
   | approved(Approval)
 
 pub data Event { action: Action, by: Text, at: Moment }
@@ -82,11 +90,12 @@ pub type State {
   // By user id. Show these to others, and not email addresses.
   pub names: store.Table<Text, UserName> = store.Table(),
   pub releases: store.Table<VersionKey, Release> = store.Table(),
-  pub counts: store.Table<(Text, Int), Count> = store.Table(),      // by platform and number
-  pub lines: store.Table<(Text, Int), List<Line>> = store.Table(),  // by their count's key
-  pub limits: store.Table<Text, Customers> = store.Table(),         // by platform
-  pub approvals: store.Table<Text, Approval> = store.Table(),       // each platform's latest
-  pub history: store.Table<(Text, Text), Event> = store.Table(),    // by platform and id
+  pub counts: store.Table<(Text, Int), Count> = store.Table(),       // by platform and number
+  pub lines: store.Table<(Text, Int), List<Line>> = store.Table(),   // by their count's key
+  pub limits: store.Table<Text, Customers> = store.Table(),          // by platform
+  pub proposals: store.Table<VersionKey, Proposal> = store.Table(),  // only the open ones
+  pub approvals: store.Table<Text, Approval> = store.Table(),        // each platform's latest
+  pub history: store.Table<(Text, Text), Event> = store.Table(),     // by platform and id
 }
 
 pub State is store.Tables
@@ -134,6 +143,10 @@ pub fn State.lines_in_use(self, platform: Platform) -> List<Line> {
 }
 
 pub fn State.limit_of(self, platform: Platform) -> Customers? { @limits.get(platform.name) }
+
+pub fn State.proposals_of(self, platform: Platform) -> List<Proposal> {
+  @proposals.all().under(platform.name).values()
+}
 
 pub fn State.minimum_of(self, platform: Platform) -> AppVersion? {
   @approvals.get(platform.name)?.minimum

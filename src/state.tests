@@ -25,6 +25,18 @@ fn put_count(edit db: State, number: Int, customers: Customers, status: CountSta
   db.lines.put(key, [Line { release: app("4.0"), system: os("8"), customers }])
 }
 
+fn put_proposal(edit db: State, minimum: Str, by: Str) {
+  proposal = Proposal {
+    id: minimum,
+    minimum: app(minimum),
+    reason: "Fixes",
+    by,
+    at: Moment.epoch(),
+  }
+
+  db.proposals.put(version_key(:android, proposal.minimum), proposal)
+}
+
 fn put_approval(edit db: State, minimum: Str, counts_seen: Int = 2) {
   db.approvals.put("android", Approval {
     minimum: app(minimum),
@@ -47,6 +59,7 @@ fn starting_state() -> State {
   put_count(edit db, 2, 10)
   put_release(edit db, "4.5", "8")
   db.limits.put("android", 9)
+  put_proposal(edit db, "5.0", "bo")
   put_event(edit db, "1", "bo")
   db
 }
@@ -94,6 +107,14 @@ test "saved counts are never rewritten" {
 
 test "only the manager sets the limit" {
   expect_only(:manager, "only the manager sets the limit", db => db.limits.put("android", 99))
+}
+
+test "a developer proposes, and only they or the manager close it" {
+  rule = "a developer proposes, and only they or the manager close it"
+  expect_only(:developer, rule, db => put_proposal(edit db, "4.5", "ann"))
+  expect_only(:manager, rule, db => db.proposals.remove(version_key(:android, app("5.0"))))
+  expect broken_rule(:developer, db => put_proposal(edit db, "4.5", "bo")) == rule
+  expect broken_rule(:developer, db => put_proposal(edit db, "5.0", "ann")) == rule
 }
 
 test "only the manager approves" {
