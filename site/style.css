@@ -64,3 +64,7 @@ fieldset[name=code] { display: contents }
 .impact .split-bar { height: 1.5rem }
 .actions { justify-content: end }
 .actions:not(:has(button)) { display: none }
+.proposals { display: grid; gap: .5rem; margin-top: 1.5rem; padding: 0; list-style: none }
+.proposals > li { display: flex; flex-wrap: wrap; align-items: center; gap: .5rem .75rem; padding: .75rem 1rem; border-inline-start: 3px solid var(--primary) }
+.proposal { flex: 1 1 14rem; min-width: 0; overflow-wrap: anywhere }
+.proposal a { margin-inline-end: .6rem; font-weight: 600 }

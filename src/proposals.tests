@@ -1,4 +1,5 @@
 import calls { Seen }
+import test_tabs { css }
 import server/scenarios
 import ../share/roles { Role }
 import ../share/versions { app }
@@ -82,5 +83,56 @@ test "a release can't be removed while it's proposed" {
     listing = copy team.developer.send(Server.releases.list(:android))[0]
     expect team.developer.send(Server.releases.remove(:android, Seen.of(listing))) fails e
       and e.message == "Release 6.0 can't be removed while it's proposed."
+  })
+}
+
+// ## Through the page
+
+test "a developer proposes a minimum, and the manager opens on it and approves" with test_tabs {
+  play(() => {
+    team = team_with_limit(1_000)
+    tab = team.developer.open_tab("/android?minimum=5.0")
+    tab.click("Propose this minimum")
+    tab.click("Propose 5.0")
+    expect tab.is_visible("Give a reason, in up to 500 characters.")
+    tab.type("Why should the older releases be retired?", "4.0 uses the old certificate.")
+    tab.click("Propose 5.0")
+    expect tab.texts(css(".proposals .badge")) == ["Strands 120"]
+    expect not tab.is_visible("Propose this minimum") and not tab.is_visible("Decline 5.0")
+
+    office = team.manager.open_tab("/android")
+    expect office.is_visible("dev proposes 5.0")
+      and office.is_visible("4.0 uses the old certificate.")
+    expect office.texts(css(".impact .size")) == ["9,500", "380", "120"]
+    expect office.texts(css(".choices .badge")) == ["Over limit", "Highest", "Proposed"]
+    expect not office.is_visible("Withdraw 5.0") and not office.is_visible("Propose this minimum")
+    office.click("Approve this minimum")
+    office.click("Approve 5.0")
+    expect office.count(css(".proposals li")) == 0
+  })
+}
+
+test "one proposal is declined and another withdrawn, and the history says why" with test_tabs {
+  play(() => {
+    team = team_with_limit(1_000)
+    for minimum in ["5.0", "6.0"] { team.propose(minimum) }
+    office = team.manager.open_tab("/android")
+    expect office.texts(css(".proposals .badge"))
+      == ["Strands 1,500, over the limit", "Strands 120"]
+    office.click("Decline 6.0")
+    office.type("Why are you declining it?", "Ask again in June.")
+    office.click("Decline proposal")
+
+    tab = team.developer.open_tab("/android")
+    tab.click("Withdraw 5.0")
+    tab.click("Withdraw proposal")
+    expect open_minimums(team).is_empty()
+    tab.click("History")
+    expect tab.texts(css(".history .what"))[..3] == [
+      "dev withdrew the proposal of 5.0",
+      "mia declined the proposal of 6.0",
+      "dev proposed 6.0 as the minimum",
+    ]
+    expect tab.texts(css(".history .remark"))[0] == "“Ask again in June.”"
   })
 }

@@ -49,6 +49,9 @@ view ChoiceName(platform: Platform, plan: Plan, choice: Choice, is_chosen: Bool)
       "{choice.minimum}"
     </a>
     if choice.minimum == plan.minimum?.version { <span class="badge primary">"Today"</span> }
+    if plan.proposals.any(it => it.minimum == choice.minimum) {
+      <span class="badge">"Proposed"</span>
+    }
     if choice.over_limit_by > 0 { <span class="badge danger">"Over limit"</span> }
     if choice.minimum == plan.highest { <span class="badge success">"Highest"</span> }
   </div>

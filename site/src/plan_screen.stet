@@ -2,12 +2,13 @@
 import ../../share/platforms { Platform }
 import ../../share/versions { AppVersion }
 import ../../src/account
-import ../../src/plan { Plan }
+import ../../src/plan
 import ./approve_button { ApproveButton }
 import ./choice_table { ChoiceTable }
 import ./impact { CustomerMap, ImpactCard }
 import ./plan_facts { PlanFacts, PlanWarnings }
 import ./platform_layout { PlatformLayout }
+import ./proposal_views { ProposalList, ProposeButton }
 
 view PlanScreen(
   platform: Platform,
@@ -20,12 +21,16 @@ view PlanScreen(
   <title>"{platform.label} plan"</title>
   <PlanFacts platform={platform} plan={@current} may_set_limit={@me.may.has(:set_limit)}/>
   <PlanWarnings platform={platform} plan={@current}/>
+  <ProposalList platform={platform} plan={@current} may_decline={@me.may.has(:decline)}/>
   if @planner.impact is some(impact) {
     <div class="planner">
       <ChoiceTable platform={platform} plan={@current} chosen={impact.choice.minimum}/>
       <ImpactCard platform={platform} plan={@current} impact={impact}>
         if @me.may.has(:approve) {
           <ApproveButton platform={platform} plan={@current} choice={impact.choice}/>
+        }
+        if @me.may.has(:propose) {
+          <ProposeButton platform={platform} plan={@current} choice={impact.choice}/>
         }
       </ImpactCard>
     </div>
