@@ -36,9 +36,10 @@ fieldset[name=code] { display: contents }
 .figure.unsupported { background: repeating-linear-gradient(-45deg, transparent 0 5px, var(--muted) 5px 8px) }
 
 /* The three groups. Their colors differ in lightness too, for those who can't tell hues apart. */
+:root { --stranded: light-dark(#b4233c, #f0627a) }
 .group-unaffected { --tone: light-dark(#a9bbd8, #4f6288) }
 .group-can_update { --tone: light-dark(#eaa928, #e5b04a) }
-.group-stranded { --tone: light-dark(#b4233c, #f0627a) }
+.group-stranded { --tone: var(--stranded) }
 .split-bar { display: flex; gap: 2px; min-width: 4rem; height: .6rem }
 .split-bar > span { flex-basis: 0; min-width: 3px; border-radius: 2px; background: var(--tone); print-color-adjust: exact }
 .split-figures { display: grid; grid-template-columns: repeat(3, 1fr); gap: 1rem; margin: 0 }

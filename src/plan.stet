@@ -12,6 +12,7 @@ import ./proposals { OpenProposal }
 import ./state { Customers, Line, Release, State }
 
 const days_until_stale = 30
+const trend_length = 12
 
 // A listed release, as a minimum. Whoever is behind it can update if their phone has `needs` or
 // later.
@@ -36,8 +37,10 @@ pub data Plan {
 
 pub data Square { release: AppVersion, system: SystemVersion, customers: Int, group: Group }
 
-// One choice in detail.
-pub data Impact { choice: Choice, squares: List<Square> }
+pub data TrendPoint { key date: time.Date, stranded: Int }
+
+// One choice in detail. The trend has the earliest date first.
+pub data Impact { choice: Choice, squares: List<Square>, trend: List<TrendPoint> }
 
 // These come in one reply, so that a screen never mixes figures from before and after a change.
 pub data Planner { plan: Plan, impact: Impact? }
@@ -111,5 +114,14 @@ fn impact_of(db: State, platform: Platform, choice: Choice) -> Impact {
     group: cutoff.group_of(line),
   })
 
-  Impact { choice, squares }
+  Impact { choice, squares, trend: trend_of(db, platform, choice.minimum) }
+}
+
+fn trend_of(db: State, platform: Platform, minimum: AppVersion) -> List<TrendPoint> {
+  releases = db.releases_of(platform)
+  standing = db.counts_of(platform).filter(it => it.status is :standing).sorted_by(it => it.date)
+  standing[max(0, standing.size - trend_length)..].map(count => TrendPoint {
+    date: count.date,
+    stranded: groups.split(db.lines_of(platform, count), releases, minimum).stranded,
+  })
 }

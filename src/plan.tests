@@ -72,6 +72,19 @@ test "only the manager sets the limit, and not from a screen that's behind" {
   })
 }
 
+test "the trend has the last twelve sets of counts that stand, in order of date" {
+  play(() => {
+    team = team_with_releases()
+    for day in reverse 1..=14 {
+      team.count("2027-02-{day.zero_pad(2)}", [line("4.0", "8", day)])
+    }
+
+    team.analyst.send(Server.counts.withdraw(:android, 2))
+    impact = team.manager.send(Server.plan.explore(:android, app("5.0"))).impact else panic("none")
+    expect impact.trend.map(point => point.stranded) == [2, 3, 4, 5, 6, 7, 8, 9, 10, 11, 12, 14]
+  })
+}
+
 // ## Through the page
 
 test "the planner shows each minimum's figures, and which are over the limit" with test_tabs {
@@ -121,6 +134,40 @@ test "the bar's parts are as wide as their groups are large" with test_tabs {
     tab = team_with_counts().manager.open_tab("/android?minimum=6.0")
     widths = tab.bounding_boxes(css(".impact .split-bar span")).map(box => box.width)
     expect widths.map(width => (width * 100.0 / widths.sum()).round()) == [50.0, 35.0, 15.0]
+  })
+}
+
+test "the trend's columns and its limit are drawn to one scale" with test_tabs {
+  play(() => {
+    team = team_with_counts()
+    team.count("2027-01-20", [line("4.0", "8", 480), line("4.0", "9", 7)])
+    team.set_limit(240)
+    tab = team.manager.open_tab("/android?minimum=5.0")
+    expect tab.texts(css(".trend time")) == ["Jan 20, 2027", "Feb 20, 2027"]
+    expect tab.texts(css(".trend span")) == ["480", "120"]
+    expect tab.texts(css(".trend .over-limit span")) == ["480"]
+
+    [january, february] = tab.bounding_boxes(css(".trend li")) else panic("two columns")
+    limit = tab.bounding_box(css(".limit-line"))
+    expect (january.height / 4.0 - february.height).abs() < 1.0
+    expect (january.y + january.height / 2.0 - (limit.y + limit.height)).abs() < 1.0
+  })
+}
+
+test "the groups can be downloaded as a spreadsheet" with test_tabs {
+  play(() => {
+    team = team_with_releases()
+    team.count("2027-02-20", [line("5.0", "9", 1_200), line("4.0", "9", 30), line("4.0", "8", 4)])
+    tab = team.manager.open_tab("/android?minimum=5.0")
+    tab.click("Download CSV")
+    [file] = tab.downloads() else panic("one download")
+    expect file.name == "android-minimum-5.0-counts-2027-02-20.csv"
+    expect file.text().lines() == [
+      "Release,Phone system,Customers,Group",
+      "v4.0,Android 8,4,Stranded",
+      "v4.0,Android 9,30,Can update",
+      "v5.0,Android 9,1200,Unaffected",
+    ]
   })
 }
 

@@ -1,10 +1,13 @@
 // What one minimum would do, and to whom.
+import icons { Icon }
+import time
 import ../../share/platforms { Platform }
 import ../../share/versions { SystemVersion }
 import ../../share/wording { customers }
 import ../../src/plan { Choice, Impact, Plan, Square }
 import ./matrix { Matrix }
 import ./split_views { Legend, SplitBar, SplitFigures }
+import ./spreadsheet
 
 pub view ImpactCard(platform: Platform, plan: Plan, impact: Impact, children: view()) {
   live choice = impact.choice
@@ -70,13 +73,17 @@ view Verdict(choice: Choice, limit: Int) {
   }
 }
 
-pub view CustomerMap(platform: Platform, impact: Impact) {
+pub view CustomerMap(platform: Platform, counted_on: time.Date, impact: Impact) {
   live by_pair = Map.of(impact.squares, square => ((square.release, square.system), square))
 
   <section>
     <header>
       <h2>"Where each customer falls at {impact.choice.minimum}"</h2>
       <Legend/>
+      <button class="ghost small" on.click={spreadsheet.download(platform, counted_on, impact)}>
+        <Icon name={icons.download}/>
+        "Download CSV"
+      </button>
     </header>
     <Matrix
       platform={platform}

@@ -9,6 +9,7 @@ import ./impact { CustomerMap, ImpactCard }
 import ./plan_facts { PlanFacts, PlanWarnings }
 import ./platform_layout { PlatformLayout }
 import ./proposal_views { ProposalList, ProposeButton }
+import ./trend { Trend }
 
 view PlanScreen(
   platform: Platform,
@@ -34,6 +35,11 @@ view PlanScreen(
         }
       </ImpactCard>
     </div>
-    <CustomerMap platform={platform} impact={impact}/>
+    if @current.counts is some(counts) {
+      <CustomerMap platform={platform} counted_on={counts.date} impact={impact}/>
+    }
+    if impact.trend.size > 1 {
+      <Trend minimum={impact.choice.minimum} points={impact.trend} limit={@current.limit}/>
+    }
   }
 }
