@@ -62,10 +62,24 @@ fieldset[name=code] { display: contents }
 .choice-name { display: flex; flex-wrap: wrap; align-items: center; gap: .3rem }
 .choice-name a { min-width: 2.4rem; font-weight: 600 }
 .over-limit { color: var(--destructive); font-weight: 600 }
-.impact .split-bar { height: 1.5rem }
+:is(.impact, .platform) .split-bar { height: 1.5rem }
 .actions { justify-content: end }
 .actions:not(:has(button)) { display: none }
 .proposals { display: grid; gap: .5rem; margin-top: 1.5rem; padding: 0; list-style: none }
 .proposals > li { display: flex; flex-wrap: wrap; align-items: center; gap: .5rem .75rem; padding: .75rem 1rem; border-inline-start: 3px solid var(--primary) }
 .proposal { flex: 1 1 14rem; min-width: 0; overflow-wrap: anywhere }
+.proposal p { margin: 0 }
 .proposal a { margin-inline-end: .6rem; font-weight: 600 }
+
+/* The overview */
+.platforms { display: grid; grid-template-columns: repeat(auto-fit, minmax(min(24rem, 100%), 1fr)); align-items: start; gap: 1.5rem }
+.platform h2 { font-size: 1.35rem }
+.journey { display: flex; align-items: end; gap: 1.5rem; color: var(--muted-foreground) }
+.journey p { margin: 0 }
+.journey strong { display: block; color: var(--foreground); font-size: 2.5rem; line-height: 1.15 }
+.journey svg { flex: none; width: 1.5rem; height: 1.5rem; margin-bottom: .7rem }
+.platform .split-figures .size { font-size: 1.25rem }
+.next-steps { display: grid; gap: .4rem; margin: 0; padding: 0; list-style: none }
+.next-steps:not(:has(li)) { display: none }
+.next-steps li { margin: 0 }
+.next-steps a { display: flex; align-items: center; justify-content: space-between; padding: .65rem .85rem; border-radius: var(--radius); background: color-mix(in srgb, var(--primary) 10%, transparent); font-weight: 500; text-decoration: none }

@@ -25,13 +25,15 @@ pub data Minimum { version: AppVersion, approved_by: Text, approved_at: Moment }
 // `choices` has the newest first, and is empty until there are counts. `highest` is the highest
 // minimum within the limit.
 pub data Plan {
+  platform: Platform,
   basis: Basis,
   minimum: Minimum?,
-  counts: Summary?,
-  are_counts_stale: Bool,
+  is_minimum_over_limit: Bool = false,
+  counts: Summary? = none,
+  are_counts_stale: Bool = false,
   limit: Customers?,
-  highest: AppVersion?,
-  choices: List<Choice>,
+  highest: AppVersion? = none,
+  choices: List<Choice> = [],
   proposals: List<OpenProposal>,
 }
 
@@ -44,6 +46,10 @@ pub data Impact { choice: Choice, squares: List<Square>, trend: List<TrendPoint>
 
 // These come in one reply, so that a screen never mixes figures from before and after a change.
 pub data Planner { plan: Plan, impact: Impact? }
+
+export query overview(user: User, db: State, now: Now) -> List<Plan> {
+  Platform.all.map(platform => plan_of(db, user, now, platform))
+}
 
 // If `minimum` is none or isn't listed, the impact is that of the highest proposal, or else the
 // highest minimum within the limit, or else the newest release.
@@ -72,17 +78,14 @@ fn plan_of(db: State, user: User, now: Moment, platform: Platform) -> Plan {
   in_use = db.count_in_use(platform)
   limit = db.limit_of(platform)
   var plan = Plan {
+    platform,
     basis: approvals.basis_of(db, platform),
     minimum: db.approvals.get(platform.name).map(approval => Minimum {
       version: approval.minimum,
       approved_by: account.name_of(db, approval.by),
       approved_at: approval.at,
     }),
-    counts: none,
-    are_counts_stale: false,
     limit,
-    highest: none,
-    choices: [],
     proposals: proposals.open_for(db, user, platform),
   }
 
@@ -91,6 +94,8 @@ fn plan_of(db: State, user: User, now: Moment, platform: Platform) -> Plan {
   plan.counts = counts.summary(db, count, in_use)
   plan.are_counts_stale = time.days_between(count.date, time.date(now)) > days_until_stale
   plan.choices = releases.reversed().map(it => choice_of(it.version, lines, releases, limit))
+  plan.is_minimum_over_limit =
+    plan.choice(plan.minimum?.version) is some(today) and today.over_limit_by > 0
   if limit is some(most) { plan.highest = groups.highest_within(most, lines, releases) }
   plan
 }

@@ -196,3 +196,39 @@ test "a plan says what it's waiting for, and when its counts are old" with test_
     expect team.manager.open_tab("/android").has_text(css("main"), "over 30 days old")
   })
 }
+
+test "the overview shows each platform's minimum and how far it could go" with test_tabs {
+  play(() => {
+    team = team_with_counts()
+    team.set_limit(1_000)
+    team.approve("5.0")
+    tab = invited("vic").0.open_tab("/")
+    expect tab.texts(css("#at-android .journey strong")) == ["5.0", "5.1"]
+    expect tab.texts(css("#at-android .size")) == ["8,000", "1,880", "120"]
+    expect tab.texts(css("#at-ios .journey strong")) == ["–", "–"]
+    expect tab.is_visible("No iOS customers have been counted yet.")
+    expect tab.count(css(".next-steps li")) == 0
+  })
+}
+
+test "the overview tells each person what's waiting for them" with test_tabs {
+  play(() => {
+    team = team_with_releases()
+    steps = css(".next-steps li")
+    expect team.developer.open_tab("/").texts(css("#at-ios .next-steps li"))
+      == ["List the releases"]
+    expect team.analyst.open_tab("/").texts(steps) == ["Enter the first counts"]
+
+    team.count("2026-12-01", [line("4.0", "8", 5)])
+    team.set_limit(5)
+    team.approve("5.0")
+    team.set_limit(4)
+    team.propose("6.0")
+    expect team.analyst.open_tab("/").texts(steps) == ["Enter newer counts"]
+    tab = team.manager.open_tab("/")
+    expect tab.texts(steps)
+      == ["Today's minimum is over your limit", "Decide on dev's proposal of 6.0", "Set your limit"]
+    tab.click("Decide on dev's proposal of 6.0")
+    expect tab.is_visible("If the minimum were 6.0")
+  })
+}

@@ -114,7 +114,7 @@ pub view PlanWarnings(platform: Platform, plan: Plan) {
   } else if plan.highest is none {
     <p class="alert warning">"Every listed release would strand more customers than the limit."</p>
   }
-  if plan.choices.any(it => it.minimum == plan.minimum?.version and it.over_limit_by > 0) {
+  if plan.is_minimum_over_limit {
     <p class="alert danger">"Today's minimum now strands more customers than the limit."</p>
   }
   if plan.are_counts_stale {
