@@ -38,6 +38,13 @@ export mutation approve(
   minimum: AppVersion,
   seen: Seen<Basis>,
 ) {
+  // What's saved is what she asked for, on the counts that she saw.
+  claim if succeeds {
+    seen.value.counts_received == (old db).counts.count_under(platform.name)
+      and seen.value.count_in_use == (old db).count_in_use(platform)?.number
+      and db.approvals.row(platform.name)?.minimum == minimum
+  }
+
   access.permit(tx, :approve)
   current = basis_of(db, platform)
   seen.check_unchanged(

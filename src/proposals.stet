@@ -7,7 +7,7 @@ import ../share/versions { AppVersion }
 import ./access
 import ./account
 import ./releases
-import ./state { Proposal, Reason, State, version_key }
+import ./state { Proposal, Reason, State, VersionKey, version_key }
 
 pub data OpenProposal {
   key minimum: AppVersion,
@@ -54,22 +54,22 @@ export mutation propose(
 
 export mutation withdraw(edit db: State, edit tx: Tx, platform: Platform, id: Text) {
   access.permit(tx, :propose)
-  proposal = find(db, platform, id)
+  (key, proposal) = find(db, platform, id)
   access.check_author(tx, proposal)
-  db.proposals.remove(version_key(platform, proposal.minimum))
+  db.proposals.remove(key)
   db.record(edit tx, platform, :withdrew_proposal(proposal))
 }
 
 export mutation decline(edit db: State, edit tx: Tx, platform: Platform, id: Text, reason: Reason) {
   access.permit(tx, :decline)
-  proposal = find(db, platform, id)
-  db.proposals.remove(version_key(platform, proposal.minimum))
+  (key, proposal) = find(db, platform, id)
+  db.proposals.remove(key)
   db.record(edit tx, platform, :declined(proposal, reason))
 }
 
 // A proposal is never edited, and one that's made again has a new id. So its id alone says what the
 // person saw.
-fn find(db: State, platform: Platform, id: Str) -> Proposal {
-  db.proposals_of(platform).first_where(proposal => proposal.id == id)
+fn find(db: State, platform: Platform, id: Str) -> (VersionKey, Proposal) {
+  db.proposals.all().under(platform.name).to_list().first_where(((_, it)) => it.id == id)
     else fail calls.invalid("That proposal is no longer open. The history says what became of it.")
 }

@@ -1,4 +1,6 @@
 // These run after every change, whichever mutation made it. If one is broken, nothing is saved.
+// Each `proved require` also has it proved that no mutation can break that rule.
+//
 // They name each role themselves, and don't ask access.stet, so that a slip there can't hide here.
 part of state
 
@@ -19,50 +21,59 @@ pub State is saved_state.Stored {
 
     is_developer = tx.role == Role.developer.rank()
     releases_by_developer = releases.all_changes(before.releases, (_, _, _) => is_developer)
-    tx.guard_rule("only a developer changes releases", releases_by_developer)
+    kept_releases_by_developer =
+      tx.keeps_rule("only a developer changes releases", releases_by_developer)
+    proved require kept_releases_by_developer
 
     is_analyst = tx.role == Role.analyst.rank()
     counts_by_analyst = counts.all_changes(before.counts, (_, _, _) => is_analyst)
       and lines.all_changes(before.lines, (_, _, _) => is_analyst)
-    tx.guard_rule("only an analyst changes counts", counts_by_analyst)
+    kept_counts_by_analyst = tx.keeps_rule("only an analyst changes counts", counts_by_analyst)
+    proved require kept_counts_by_analyst
 
     counts_are_fixed = lines.all_old_rows(before.lines, _ => false)
       and counts.all_changes(before.counts, (_, was, now) => keeps_figures(was, now))
-    tx.guard_rule("saved counts are never rewritten", counts_are_fixed)
+    kept_counts_are_fixed = tx.keeps_rule("saved counts are never rewritten", counts_are_fixed)
+    proved require kept_counts_are_fixed
 
     is_manager = tx.role == Role.manager.rank()
     limits_by_manager = limits.all_changes(before.limits, (_, _, _) => is_manager)
-    tx.guard_rule("only the manager sets the limit", limits_by_manager)
+    kept_limits_by_manager = tx.keeps_rule("only the manager sets the limit", limits_by_manager)
+    proved require kept_limits_by_manager
 
     own_proposals = proposals.all_changes(before.proposals, (_, was, now) => match now {
       some(proposal) => was is none and is_developer and proposal.by == tx.user_id
       none => is_manager or was?.by == tx.user_id
     })
 
-    tx.guard_rule("a developer proposes, and only they or the manager close it", own_proposals)
+    kept_own_proposals =
+      tx.keeps_rule("a developer proposes, and only they or the manager close it", own_proposals)
+    proved require kept_own_proposals
 
     approvals_by_manager = approvals.all_changes(before.approvals, (_, _, _) => is_manager)
-    tx.guard_rule("only the manager approves", approvals_by_manager)
+    kept_approvals_by_manager = tx.keeps_rule("only the manager approves", approvals_by_manager)
+    proved require kept_approvals_by_manager
 
     on_newest_counts = approvals.all_changes(before.approvals, (platform, _, approval) => {
       approval?.counts_seen == before.counts.count_under(platform)
     })
 
-    tx.guard_rule("no counts have arrived since the manager looked", on_newest_counts)
+    kept_on_newest_counts =
+      tx.keeps_rule("no counts have arrived since the manager looked", on_newest_counts)
+    proved require kept_on_newest_counts
 
-    within_limit = approvals.all_changes(before.approvals, (name, was, now) => {
-      approval = now else return true
-      (was is some(higher) and approval.minimum < higher.minimum)
-        or Platform.all.any(it => it.name == name and before.is_within_limit(it, approval.minimum))
-    })
-
-    tx.guard_rule("the minimum is never raised past the limit", within_limit)
+    within_limit =
+      approvals.all_changes(before.approvals, (name, was, now) => before.allows(name, was, now))
+    kept_within_limit = tx.keeps_rule("the minimum is never raised past the limit", within_limit)
+    proved require kept_within_limit
 
     history_is_fixed = history.all_old_rows(before.history, _ => false)
-    tx.guard_rule("the history is never rewritten", history_is_fixed)
+    kept_history_is_fixed = tx.keeps_rule("the history is never rewritten", history_is_fixed)
+    proved require kept_history_is_fixed
 
     in_own_name = history.all_new_values(before.history, event => event.by, id => id == tx.user_id)
-    tx.guard_rule("the history names whoever acted", in_own_name)
+    kept_in_own_name = tx.keeps_rule("the history names whoever acted", in_own_name)
+    proved require kept_in_own_name
   }
 }
 
@@ -70,6 +81,13 @@ pub State is saved_state.Stored {
 fn keeps_figures(was: Count?, now: Count?) -> Bool {
   saved = was else return true
   saved.status is :standing and now is some(count) and Count { ..count, status: :standing } == saved
+}
+
+// Whether the limit lets the named platform's minimum move from one approval to the next.
+fn State.allows(self, name: Str, was: Approval?, now: Approval?) -> Bool {
+  approval = now else return true
+  (was is some(higher) and approval.minimum < higher.minimum)
+    or Platform.all.any(it => it.name == name and @is_within_limit(it, approval.minimum))
 }
 
 fn State.is_within_limit(self, platform: Platform, minimum: AppVersion) -> Bool {

@@ -51,6 +51,8 @@ fn starting_from(correcting: Figures?, today: time.Date) -> Entered {
 
 view CountForm(platform: Platform, blank: Blank, correcting: Figures? = none) {
   var today = calendar.today()
+
+  // allow(unchecked-edit): saved figures never change, and a second correction of them is refused.
   var draft = Draft.of(starting_from(correcting, @today))
   var is_pasting = false
   live cells = @draft.cells.value() else []

@@ -11,6 +11,7 @@ pub view NewReleaseDialog(platform: Platform, on.close) {
 
   <dialog.Dialog aria-label="New release" on.close={on.close()}>
     <h2>"New {platform.label} release"</h2>
+    // allow(unchecked-edit): the form only suggests today's date.
     <form
       on.submit={
         await Server.releases.add(platform, form)
