@@ -17,7 +17,9 @@ fieldset[name=code] { display: contents }
 .me { display: flex; align-items: center; gap: .5rem; color: inherit; text-decoration: none; line-height: 1.2 }
 .me small { display: block; color: var(--muted-foreground) }
 .short-form { max-width: 28rem }
-.duties { padding: 0; list-style: none; font-size: .85rem }
+.people > li { align-items: center; column-gap: .75rem }
+.history { overflow-wrap: anywhere }
+.duties { display: grid; gap: .35rem; padding: 0; list-style: none; font-size: .85rem }
 .platform-bar { margin-bottom: 1.5rem; display: flex; flex-wrap: wrap; align-items: baseline; gap: .5rem 2.5rem; border-bottom: 1px solid var(--border) }
 .platform-bar nav { display: flex; gap: 1.5rem }
 .platform-bar nav a { padding-block: .6rem .85rem; margin-bottom: -1px; border-bottom: 2px solid transparent; color: var(--muted-foreground); font-weight: 500; text-decoration: none }
@@ -30,7 +32,7 @@ fieldset[name=code] { display: contents }
 .pasted { min-height: 10rem; font-family: ui-monospace, monospace }
 .matrix :is(td, th):not(:first-child) { padding-inline: .3rem }
 .toolbar { align-items: end }
-.running-total { margin-inline-end: auto; font-variant-numeric: tabular-nums }
+.running-total { align-self: center; margin-inline-end: auto; font-variant-numeric: tabular-nums }
 .system-adder { width: 14rem }
 .figure { width: 100%; min-width: 5rem; text-align: end; font-variant-numeric: tabular-nums }
 .figure.unsupported { background: repeating-linear-gradient(-45deg, transparent 0 5px, var(--muted) 5px 8px) }
@@ -61,6 +63,7 @@ fieldset[name=code] { display: contents }
 .choices td:nth-child(2) { width: 26% }
 .choice-name { display: flex; flex-wrap: wrap; align-items: center; gap: .3rem }
 .choice-name a { min-width: 2.4rem; font-weight: 600 }
+@media (width < 30rem) { .choices :is(th, td):nth-child(2) { display: none } }
 .over-limit { color: var(--destructive); font-weight: 600 }
 :is(.impact, .platform) .split-bar { height: 1.5rem }
 .actions { justify-content: end }

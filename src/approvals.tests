@@ -209,7 +209,7 @@ test "the manager approves the highest minimum, and everyone sees it" with test_
     tab.click("Try 5.1")
     tab.click("Approve this minimum")
     expect tab.is_visible(
-      "By the counts of Feb 20, 2027, 120 customers would be stranded, and 1,880 would have to update."
+      "This would strand 120 customers, and 1,880 would have to update, by the counts of Feb 20, 2027."
     )
     tab.set_network(each(:ok, :lost_reply(1)))
     tab.click("Approve 5.1")

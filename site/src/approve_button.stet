@@ -47,7 +47,7 @@ fn consequences(plan: Plan, choice: Choice) -> Text {
   counts = plan.counts else return ""
   stranded = customers(choice.split.stranded)
   updating = choice.split.can_update.with_commas()
-  "By the counts of {locale.date(counts.date)}, {stranded} would be stranded, and {updating} would have to update."
+  "This would strand {stranded}, and {updating} would have to update, by the counts of {locale.date(counts.date)}."
 }
 
 // The server says just what has changed. When the page itself stops the call, its words are vaguer.

@@ -4,7 +4,7 @@ import ../../share/platforms { Platform }
 import ../../share/versions { AppVersion }
 import ../../src/plan { Choice, Plan }
 import ./split_views { SplitBar }
-import ./tables { drawn_column }
+import ./tables { Pager, drawn_column }
 
 pub view ChoiceTable(platform: Platform, plan: Plan, chosen: AppVersion) {
   live columns = [
@@ -13,11 +13,23 @@ pub view ChoiceTable(platform: Platform, plan: Plan, chosen: AppVersion) {
     drawn_column("updating", "Can update", numeric: true),
     drawn_column("stranded", "Stranded", numeric: true),
   ]
-  live table = data_table.table(plan.choices, choice => "{choice.minimum}", @columns)
+  var query = tables.long_pages
+  live table = data_table.table(
+    plan.choices,
+    choice => "{choice.minimum}",
+    @columns,
+    @query,
+    on.query: @query = value,
+  )
 
   <section class="choices">
     <h2>"Possible minimums"</h2>
-    <data_table.Table table={@table} label="Possible minimums" cards={false}>
+    <data_table.Table
+      table={@table}
+      label="Possible minimums"
+      cards={false}
+      style.max-height="36rem"
+    >
       view cell(choice, field) {
         match field {
           "release" => <ChoiceName
@@ -34,7 +46,7 @@ pub view ChoiceTable(platform: Platform, plan: Plan, chosen: AppVersion) {
         }
       }
     </data_table.Table>
-    if @table.page_count > 1 { <data_table.Footer table={@table}/> }
+    <Pager table={@table}/>
   </section>
 }
 

@@ -9,7 +9,7 @@ import ../../src/account
 import ../../src/counts { Summary }
 import ./matrix { Matrix }
 import ./platform_layout { PlatformLayout }
-import ./tables { drawn_column }
+import ./tables { Pager, drawn_column }
 
 view CountsScreen(platform: Platform) at "/{platform}/counts" in PlatformLayout {
   live me = await Server.account.me()
@@ -27,7 +27,7 @@ view CountsScreen(platform: Platform) at "/{platform}/counts" in PlatformLayout 
   <header>
     <hgroup>
       <h2>"Counts"</h2>
-      <p>"Customers by release and phone system. The plan uses the latest date's."</p>
+      <p>"Customers by release and phone system. The plan uses the set with the latest date."</p>
     </hgroup>
     if @me.may.has(:enter_counts) {
       <a class="button primary" href="/{platform}/counts/new">
@@ -52,7 +52,7 @@ view CountsScreen(platform: Platform) at "/{platform}/counts" in PlatformLayout 
       }
     }
   </data_table.Table>
-  if @table.page_count > 1 { <data_table.Footer table={@table}/> }
+  <Pager table={@table}/>
 }
 
 view StatusBadge(summary: Summary) {

@@ -33,7 +33,7 @@ view EntryRow(platform: Platform, entry: Entry) {
     <Avatar name={entry.by}/>
     <div>
       <p class="what"><strong>{entry.by}</strong> " {entry.deed}"</p>
-      if not entry.remark.is_empty() { <p class="remark">{entry.remark}</p> }
+      if not entry.remark.is_empty() { <p class="remark muted">{entry.remark}</p> }
       if entry.counts is some(counts) {
         <small>
           <a href="/{platform}/counts/{counts.number}">"Counts of {locale.date(counts.date)}"</a>

@@ -38,15 +38,18 @@ pub view Shell(children: view()) in Layout {
       <a class="brand" href="/"><Icon name={icons.smartphone}/>"Minimum Version"</a>
       <nav aria-label="Main">
         <a href="/" aria-current={if @section == "" { "page" }}>
+          <Icon name={icons.gauge}/>
           "Overview"
         </a>
         for platform in Platform.all {
           <a href="/{platform}" aria-current={if @section == platform.name { "page" }}>
+            <Icon name={if platform is :ios { icons.apple } else { icons.bot }}/>
             {platform.label}
           </a>
         }
         if @me.may.has(:manage_people) {
           <a href="/people" aria-current={if @section == "people" { "page" }}>
+            <Icon name={icons.users}/>
             "People"
           </a>
         }

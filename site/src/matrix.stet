@@ -3,7 +3,7 @@ import fields
 import extra/data_table { Column }
 import ../../share/platforms { Platform }
 import ../../share/versions { AppVersion, SystemVersion }
-import ./tables { drawn_column }
+import ./tables { Pager, drawn_column }
 
 data MatrixRow { release: AppVersion }
 
@@ -20,9 +20,17 @@ pub view Matrix(
 ) {
   live rows = in_order(releases).reversed().map(release => MatrixRow { release })
   live columns = columns_for(platform, systems)
-  live table = data_table.table(@rows, row => "{row.release}", @columns)
+  var query = tables.long_pages
+  live table =
+    data_table.table(@rows, row => "{row.release}", @columns, @query, on.query: @query = value)
 
-  <data_table.Table table={@table} label={label} cards={false} class="matrix pin-first">
+  <data_table.Table
+    table={@table}
+    label={label}
+    cards={false}
+    class="matrix pin-first"
+    style.max-height="65vh"
+  >
     view cell(row, field) {
       if SystemVersion.read(field) is some(system) {
         square(row.release, system)
@@ -31,7 +39,7 @@ pub view Matrix(
       }
     }
   </data_table.Table>
-  if @table.page_count > 1 { <data_table.Footer table={@table}/> }
+  <Pager table={@table}/>
 }
 
 fn columns_for(platform: Platform, systems: [SystemVersion]) -> List<Column> {

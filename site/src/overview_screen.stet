@@ -17,7 +17,7 @@ view OverviewScreen() at "/" in Shell {
   <header>
     <hgroup>
       <h1>"Overview"</h1>
-      <p>"{@me.role.label}: {@me.role.duty}"</p>
+      <p>"How far each platform's minimum could be raised, and who that would affect."</p>
     </hgroup>
     if @me.may.has(:manage_people) {
       <a class="button primary" href="/people">"Invite the team"</a>

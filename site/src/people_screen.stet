@@ -11,7 +11,7 @@ view PeopleScreen() at "/people" in Shell {
   <title>"People"</title>
   <h1>"People"</h1>
   <div class="columns">
-    <ul class="list wide">
+    <ul class="list wide people">
       for person in @everyone { <PersonRow person={person}/> }
     </ul>
     <InvitationForm/>

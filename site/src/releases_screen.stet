@@ -6,10 +6,11 @@ import icons { Icon }
 import locale
 import widgets/dialog
 import ../../share/platforms { Platform }
+import ../../share/versions { AppVersion }
 import ../../src/releases { Listing }
 import ./platform_layout { PlatformLayout }
 import ./release_forms { NewReleaseDialog, ReleaseEditor }
-import ./tables { actions_if, drawn_column }
+import ./tables { Pager, actions_if, drawn_column }
 import ../../src/account
 
 view ReleasesScreen(platform: Platform) at "/{platform}/releases" in PlatformLayout {
@@ -37,6 +38,7 @@ view ReleasesScreen(platform: Platform) at "/{platform}/releases" in PlatformLay
 }
 
 view ReleaseTable(platform: Platform, listings: List<Listing>, may_change: Bool) {
+  var editing: AppVersion? = none
   live columns = [
     drawn_column("release", "Release"),
     drawn_column("needs", "Oldest phone system"),
@@ -56,19 +58,25 @@ view ReleaseTable(platform: Platform, listings: List<Listing>, may_change: Bool)
         "needs" => <span class="needs">{platform.system_name(listing.details.oldest_system)}</span>
         "released" => "{locale.date(listing.details.released_on)}"
         "note" => <span class="muted">{listing.details.note}</span>
-        else => <ReleaseButtons platform={platform} listing={listing}/>
+        else => <ReleaseButtons
+          platform={platform}
+          listing={listing}
+          on.edit={@editing = listing.version}
+        />
       }
     }
   </data_table.Table>
-  if @table.page_count > 1 { <data_table.Footer table={@table}/> }
+  <Pager table={@table}/>
+  if listings.first_where(it => it.version == @editing) is some(listing) {
+    <ReleaseEditor platform={platform} listing={listing} on.close={@editing = none}/>
+  }
 }
 
-view ReleaseButtons(platform: Platform, listing: Listing) {
+view ReleaseButtons(platform: Platform, listing: Listing, on.edit) {
   live decision = calls.deciding_on(listing)
-  var is_editing = false
 
   <div class="row-buttons">
-    <button class="ghost small" aria-label="Edit {listing.version}" on.click={@is_editing = true}>
+    <button class="ghost small" aria-label="Edit {listing.version}" on.click={on.edit()}>
       "Edit"
     </button>
     <button
@@ -84,7 +92,4 @@ view ReleaseButtons(platform: Platform, listing: Listing) {
       "Remove"
     </button>
   </div>
-  if @is_editing {
-    <ReleaseEditor platform={platform} listing={listing} on.close={@is_editing = false}/>
-  }
 }
