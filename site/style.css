@@ -62,7 +62,7 @@ fieldset[name=code] { display: contents }
 .choices h2 { margin-bottom: .5rem }
 .choices td:nth-child(2) { width: 26% }
 .choice-name { display: flex; flex-wrap: wrap; align-items: center; gap: .3rem }
-.choice-name a { min-width: 2.4rem; font-weight: 600 }
+.choice-name button { width: auto; text-align: start; min-width: 2.4rem; font-weight: 600 }
 @media (width < 30rem) { .choices :is(th, td):nth-child(2) { display: none } }
 .over-limit { color: var(--destructive); font-weight: 600 }
 :is(.impact, .platform) .split-bar { height: 1.5rem }

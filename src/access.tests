@@ -39,6 +39,12 @@ test "only an admin can tell what a member's email address is" with scenarios {
       () => admin.post_call(Server.people.invite("Ann", "ann@example.com", :viewer)),
       () => admin.post_call(Server.people.invite("Ann", "amy@example.com", :viewer)),
     )
+
+    // two_worlds can't make up an approval by itself.
+    basis = bo.send(Server.plan.explore(:android, none)).plan.basis
+    for outsider in [bo, anonymous()] {
+      _ = outsider.post_call(Server.approvals.approve(:android, app("1.0"), Seen.of(basis)))
+    }
   })
 }
 

@@ -114,6 +114,7 @@ test "picking a minimum shows who is in each group" with test_tabs {
     team.set_limit(1_000)
     tab = team.developer.open_tab("/android")
     tab.click("Try 6.0")
+    expect tab.address() == "/android?minimum=6.0"
     expect tab.texts(css(".impact .size")) == ["5,000", "3,500", "1,500"]
     expect tab.texts(css(".impact .share")) == ["50.0%", "35.0%", "15.0%"]
     expect tab.is_visible("On an older release, with a phone before Android 11")

@@ -1,12 +1,11 @@
 // Every listed release as a possible minimum. Picking one shows it in detail.
 import extra/data_table
-import ../../share/platforms { Platform }
 import ../../share/versions { AppVersion }
 import ../../src/plan { Choice, Plan }
 import ./split_views { SplitBar }
 import ./tables { Pager, drawn_column }
 
-pub view ChoiceTable(platform: Platform, plan: Plan, chosen: AppVersion) {
+pub view ChoiceTable(plan: Plan, chosen: AppVersion, on.choose: AppVersion) {
   live columns = [
     drawn_column("release", "Minimum"),
     drawn_column("bar", "Customers"),
@@ -33,10 +32,10 @@ pub view ChoiceTable(platform: Platform, plan: Plan, chosen: AppVersion) {
       view cell(choice, field) {
         match field {
           "release" => <ChoiceName
-            platform={platform}
             plan={plan}
             choice={choice}
             is_chosen={choice.minimum == chosen}
+            on.choose={on.choose(choice.minimum)}
           />
           "bar" => <SplitBar split={choice.split}/>
           "updating" => <span class="updating">{choice.split.can_update.with_commas()}</span>
@@ -50,16 +49,17 @@ pub view ChoiceTable(platform: Platform, plan: Plan, chosen: AppVersion) {
   </section>
 }
 
-view ChoiceName(platform: Platform, plan: Plan, choice: Choice, is_chosen: Bool) {
+view ChoiceName(plan: Plan, choice: Choice, is_chosen: Bool, on.choose) {
   <div class="choice-name">
-    <a
-      class="row-link"
-      href="/{platform}?minimum={choice.minimum}"
+    // A link would scroll the page back to its top.
+    <button
+      class="plain row-link"
+      on.click={on.choose()}
       aria-label="Try {choice.minimum}"
       aria-current={if is_chosen { "true" }}
     >
       "{choice.minimum}"
-    </a>
+    </button>
     if choice.minimum == plan.minimum?.version { <span class="badge primary">"Today"</span> }
     if plan.proposals.any(it => it.minimum == choice.minimum) {
       <span class="badge">"Proposed"</span>

@@ -13,10 +13,10 @@ import ./trend { Trend }
 
 view PlanScreen(
   platform: Platform,
-  minimum: AppVersion? = none,
+  edit minimum: AppVersion? = none,
 ) at "/{platform}" in PlatformLayout {
   live me = await Server.account.me()
-  live planner = await Server.plan.explore(platform, minimum)
+  live planner = await Server.plan.explore(platform, @minimum)
   live current = @planner.plan
 
   <title>"{platform.label} plan"</title>
@@ -25,7 +25,7 @@ view PlanScreen(
   <ProposalList platform={platform} plan={@current} may_decline={@me.may.has(:decline)}/>
   if @planner.impact is some(impact) {
     <div class="planner">
-      <ChoiceTable platform={platform} plan={@current} chosen={impact.choice.minimum}/>
+      <ChoiceTable plan={@current} chosen={impact.choice.minimum} on.choose={@minimum = value}/>
       <ImpactCard platform={platform} plan={@current} impact={impact}>
         if @me.may.has(:approve) {
           <ApproveButton platform={platform} plan={@current} choice={impact.choice}/>
