@@ -31,11 +31,18 @@ pub view Matrix(
     class="matrix pin-first"
     style.max-height="65vh"
   >
-    view cell(row, field) {
-      if SystemVersion.read(field) is some(system) {
-        square(row.release, system)
-      } else {
-        <strong>"{row.release}"</strong>
+    // A `cell` given straight to the table would hold `square` twice, which a build refuses.
+    view body() {
+      for index, row in @table.page key row.id {
+        <data_table.TableRow table={@table} index={index} row={row}>
+          view cell(record, field) {
+            if SystemVersion.read(field) is some(system) {
+              square(record.release, system)
+            } else {
+              <strong>"{record.release}"</strong>
+            }
+          }
+        </data_table.TableRow>
       }
     }
   </data_table.Table>
