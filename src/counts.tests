@@ -185,6 +185,16 @@ test "an analyst types in counts, with a column for a new system" with test_tabs
   })
 }
 
+test "a new grid has last time's systems, and hatches the unsupported ones" with test_tabs {
+  play(() => {
+    tab = team_with_counts().analyst.open_tab("/android/counts/new")
+    expect tab.texts(css("thead th"))[1..]
+      == ["Android 7", "Android 8", "Android 9", "Android 11", "Android 12"]
+    hatched = [1, 2, 3, 4].map(row => tab.count(css("tbody tr:nth-child({row}) .unsupported")))
+    expect hatched == [3, 2, 2, 0]
+  })
+}
+
 test "typed counts outlast a reload, and are saved once if the reply is lost" with test_tabs {
   play(() => {
     team = team_with_releases()

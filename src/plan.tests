@@ -130,6 +130,21 @@ test "picking a minimum shows who is in each group" with test_tabs {
   })
 }
 
+test "today's minimum is marked, and only a higher one can be proposed" with test_tabs {
+  play(() => {
+    team = team_with_counts()
+    team.set_limit(1_500)
+    team.approve("5.1")
+    tab = team.developer.open_tab("/android")
+    expect tab.texts(css(".choice-name:has(.primary) .row-link")) == ["5.1"]
+    for (minimum, is_higher) in [("5.0", false), ("5.1", false), ("6.0", true)] {
+      tab.click("Try {minimum}")
+      expect tab.is_visible("Propose this minimum") == is_higher
+      expect tab.has_text(css(".impact"), "already strands") == is_higher
+    }
+  })
+}
+
 test "the bar's parts are as wide as their groups are large" with test_tabs {
   play(() => {
     tab = team_with_counts().manager.open_tab("/android?minimum=6.0")
