@@ -1,6 +1,7 @@
 // A team and a plan for scenes to start from, small enough to work out by hand.
 import calls { Edit, Seen }
 import server/scenarios { TestClient }
+import ../share/platforms { Platform }
 import ../share/versions { app }
 import ./approvals
 import ./counts
@@ -12,7 +13,19 @@ import ./proposals
 import ./releases { day, needing }
 import ./state { Customers, Line }
 
-pub data Team { developer: TestClient, analyst: TestClient, manager: TestClient }
+// Its methods work on `platform`.
+pub data Team {
+  developer: TestClient,
+  analyst: TestClient,
+  manager: TestClient,
+  platform: Platform = :android,
+}
+
+pub fn Team.on(self, platform: Platform) -> Team { Team { ..self, platform } }
+
+pub fn Team.list(self, version: Str, oldest_system: Str) {
+  @developer.send(Server.releases.add(@platform, app(version), needing(oldest_system)))
+}
 
 // The developer has listed four Android releases. 5.0 and 5.1 need the same system.
 pub fn team_with_releases() -> Team {
@@ -23,7 +36,7 @@ pub fn team_with_releases() -> Team {
   }
 
   for (version, system) in [("4.0", "7"), ("5.0", "9"), ("5.1", "9"), ("6.0", "11")] {
-    team.developer.send(Server.releases.add(:android, app(version), needing(system)))
+    team.list(version, system)
   }
 
   team
@@ -51,7 +64,7 @@ pub fn february_lines() -> List<Line> {
 }
 
 pub fn Team.count(self, date: Str, lines: List<Line>) {
-  _ = @analyst.send(Server.counts.add(:android, day(date), lines))
+  _ = @analyst.send(Server.counts.add(@platform, day(date), lines))
 }
 
 pub fn team_with_counts() -> Team {
@@ -60,10 +73,10 @@ pub fn team_with_counts() -> Team {
   team
 }
 
-pub fn Team.plan(self) -> Plan { copy @manager.send(Server.plan.explore(:android, none)).plan }
+pub fn Team.plan(self) -> Plan { copy @manager.send(Server.plan.explore(@platform, none)).plan }
 
 pub fn Team.set_limit(self, limit: Customers) {
-  _ = @manager.send(Server.limits.set(:android, Edit.of(@plan().limit, some(limit))))
+  _ = @manager.send(Server.limits.set(@platform, Edit.of(@plan().limit, some(limit))))
 }
 
 pub fn team_with_limit(limit: Customers) -> Team {
@@ -73,9 +86,37 @@ pub fn team_with_limit(limit: Customers) -> Team {
 }
 
 pub fn Team.approve(self, minimum: Str) {
-  @manager.send(Server.approvals.approve(:android, app(minimum), Seen.of(@plan().basis)))
+  @manager.send(Server.approvals.approve(@platform, app(minimum), Seen.of(@plan().basis)))
 }
 
 pub fn Team.propose(self, minimum: Str) {
-  @developer.send(Server.proposals.propose(:android, app(minimum), "It has the security fix."))
+  @developer.send(Server.proposals.propose(@platform, app(minimum), "It has the security fix."))
+}
+
+// Android is as above, with a limit of 1,000. iOS has the same versions and the same date, so that
+// a row from the wrong platform would fit, but gives other answers. Its limit is 40, and its 1,000
+// customers divide as follows.
+//
+//     Minimum   Unaffected   Can update   Stranded
+//     4.0            1,000            0          0
+//     5.0              900           60         40
+//     5.1              600          160        240
+//     6.0              600          160        240
+pub fn teams_on_both_platforms() -> (Team, Team) {
+  android = team_with_limit(1_000)
+  ios = android.on(:ios)
+  for (version, system) in [("4.0", "12"), ("5.0", "14"), ("5.1", "16"), ("6.0", "15.4")] {
+    ios.list(version, system)
+  }
+
+  ios.count("2027-02-20", [
+    line("4.0", "12", 40),
+    line("4.0", "16", 60),
+    line("5.0", "15", 200),
+    line("5.0", "15.4", 100),
+    line("6.0", "17", 600),
+  ])
+
+  ios.set_limit(40)
+  (android, ios)
 }
