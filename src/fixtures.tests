@@ -27,14 +27,17 @@ pub fn Team.list(self, version: Str, oldest_system: Str) {
   @developer.send(Server.releases.add(@platform, app(version), needing(oldest_system)))
 }
 
-// The developer has listed four Android releases. 5.0 and 5.1 need the same system.
-pub fn team_with_releases() -> Team {
-  team = Team {
+pub fn team_with_no_releases() -> Team {
+  Team {
     developer: invited("dev", :developer).0,
     analyst: invited("ana", :analyst).0,
     manager: invited("mia", :manager).0,
   }
+}
 
+// The developer has listed four Android releases. 5.0 and 5.1 need the same system.
+pub fn team_with_releases() -> Team {
+  team = team_with_no_releases()
   for (version, system) in [("4.0", "7"), ("5.0", "9"), ("5.1", "9"), ("6.0", "11")] {
     team.list(version, system)
   }
