@@ -76,7 +76,9 @@ pub fn team_with_counts() -> Team {
   team
 }
 
-pub fn Team.plan(self) -> Plan { copy @manager.send(Server.plan.explore(@platform, none)).plan }
+pub fn Team.plan(self) -> Plan {
+  copy @manager.send(Server.plan.explore(@platform, none)).plan
+}
 
 pub fn Team.set_limit(self, limit: Customers) {
   _ = @manager.send(Server.limits.set(@platform, Edit.of(@plan().limit, some(limit))))

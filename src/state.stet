@@ -85,6 +85,13 @@ pub fn version_key(platform: Platform, version: AppVersion) -> VersionKey {
   (platform.name, version.major, version.minor, version.patch)
 }
 
+// No two releases share a row, and a platform's rows are in the order of their versions.
+pub proof fn keys_follow_versions(one: Platform, a: AppVersion, other: Platform, b: AppVersion) {
+  claim version_key(one, a).0 == one.name
+  claim (version_key(one, a) == version_key(other, b)) == (one == other and a == b)
+  claim (version_key(one, a) < version_key(one, b)) == (a < b)
+}
+
 // Everyone who has been invited may see all of these rows.
 pub type State {
   // By user id. Show these to others, and not email addresses.
@@ -111,19 +118,56 @@ pub const store_options: saved_state.Options = saved_state.Options {
   },
 }
 
+// ## One platform's rows
+// The mutations, the rules and the other claims all fetch their rows by these. A slip here would be
+// in all of them alike, so each claims just which rows it gives.
+
 // The oldest comes first.
 pub fn State.releases_of(self, platform: Platform) -> List<Release> {
+  claim every release in result {
+    any key: VersionKey { key.0 == platform.name and @releases.row(key) == release }
+  }
+
+  claim every key: VersionKey {
+    if key.0 == platform.name and @releases.row(key) is some(release) { result.has(release) }
+  }
+
   @releases.all().under(platform.name).values()
 }
 
 pub fn State.counts_of(self, platform: Platform) -> List<Count> {
+  claim every count in result {
+    any key: (Text, Int) { key.0 == platform.name and @counts.row(key) == count }
+  }
+
+  claim every key: (Text, Int) {
+    if key.0 == platform.name and @counts.row(key) is some(count) { result.has(count) }
+  }
+
   @counts.all().under(platform.name).values()
 }
 
 // This only goes up, since counts are never removed.
-pub fn State.counts_received(self, platform: Platform) -> Int { @counts.count_under(platform.name) }
+pub fn State.counts_received(self, platform: Platform) -> Int {
+  claim result == @counts.count_in(:under(platform.name))
 
-pub fn State.count_in_use(self, platform: Platform) -> Count? { latest(@counts_of(platform)) }
+  @counts.count_under(platform.name)
+}
+
+pub fn State.count_in_use(self, platform: Platform) -> Count? {
+  claim if result is some(found) {
+    found.status is :standing
+      and any key: (Text, Int) { key.0 == platform.name and @counts.row(key) == found }
+  }
+
+  claim every key: (Text, Int) {
+    if key.0 == platform.name and @counts.row(key) is some(count) and count.status is :standing {
+      result is some(found) and count.date <= found.date
+    }
+  }
+
+  latest(@counts_of(platform))
+}
 
 fn latest(counts: [Count]) -> Count? {
   claim if result is some(found) { counts.has(found) and found.status is :standing }
@@ -135,20 +179,41 @@ fn latest(counts: [Count]) -> Count? {
 }
 
 pub fn State.lines_of(self, platform: Platform, count: Count) -> List<Line> {
+  claim @lines.row((platform.name, count.number)) == result
+
   @lines.get((platform.name, count.number)) else panic("a count is saved with its lines")
 }
 
 pub fn State.lines_in_use(self, platform: Platform) -> List<Line> {
+  claim match @count_in_use(platform) {
+    some(count) => @lines.row((platform.name, count.number)) == result
+    none => result.is_empty()
+  }
+
   @lines_of(platform, @count_in_use(platform) else return [])
 }
 
-pub fn State.limit_of(self, platform: Platform) -> Customers? { @limits.get(platform.name) }
+pub fn State.limit_of(self, platform: Platform) -> Customers? {
+  claim result == @limits.row(platform.name)
+
+  @limits.get(platform.name)
+}
 
 pub fn State.proposals_of(self, platform: Platform) -> List<Proposal> {
+  claim every proposal in result {
+    any key: VersionKey { key.0 == platform.name and @proposals.row(key) == proposal }
+  }
+
+  claim every key: VersionKey {
+    if key.0 == platform.name and @proposals.row(key) is some(proposal) { result.has(proposal) }
+  }
+
   @proposals.all().under(platform.name).values()
 }
 
 pub fn State.minimum_of(self, platform: Platform) -> AppVersion? {
+  claim result == @approvals.row(platform.name)?.minimum
+
   @approvals.get(platform.name)?.minimum
 }
 
