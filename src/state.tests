@@ -1,15 +1,15 @@
-// These tests break each rule in rules.stet on purpose. The mutations never do, so nothing else
-// would notice if a rule were weakened or removed.
+// These tests break each rule and invariant in rules.stet on purpose. The mutations never do, so
+// nothing else would notice if a rule were weakened or removed.
 import ../share/versions { app, os }
 
-fn put_release(edit db: State, version: Str, oldest_system: Str) {
+fn put_release(edit db: State, version: Str, oldest_system: Str, platform: Platform = :android) {
   release = Release {
     version: app(version),
     oldest_system: os(oldest_system),
     released_on: time.date(Moment.epoch()),
   }
 
-  db.releases.put(version_key(:android, release.version), release)
+  db.releases.put(version_key(platform, release.version), release)
 }
 
 fn put_event(edit db: State, id: Str, by: Str) {
@@ -20,8 +20,8 @@ fn put_event(edit db: State, id: Str, by: Str) {
 fn put_count(edit db: State, number: Int, customers: Customers, status: CountStatus = :standing) {
   at = Moment.epoch()
   key = ("android", number)
-  db.counts.put(key, Count { number, date: time.date(at), total: customers, by: "ann", at, status })
-
+  date = time.date(at + 24h * number)
+  db.counts.put(key, Count { number, date, total: customers, by: "ann", at, status })
   db.lines.put(key, [Line { release: app("4.0"), system: os("8"), customers }])
 }
 
@@ -50,7 +50,10 @@ fn put_approval(edit db: State, minimum: Str, counts_seen: Int = 2) {
   })
 }
 
-// A minimum of 5.0 would strand ten customers here, which is one too many.
+const only_on_ios = "7.0"
+
+// A minimum of 5.0 would strand ten Android customers here, which is one too many. It wouldn't by
+// iOS's release or its limit.
 fn starting_state() -> State {
   var db = State {}
   put_release(edit db, "4.0", "7")
@@ -59,6 +62,8 @@ fn starting_state() -> State {
   put_count(edit db, 2, 10)
   put_release(edit db, "4.5", "8")
   db.limits.put("android", 9)
+  put_release(edit db, only_on_ios, "1", :ios)
+  db.limits.put("ios", 99)
   put_proposal(edit db, "5.0", "bo")
   put_event(edit db, "1", "bo")
   db
@@ -66,7 +71,10 @@ fn starting_state() -> State {
 
 // Returns the name of the rule that stops Ann from making this edit, if any does.
 fn broken_rule(role: Role, make_edit: fn(edit State)) -> Text? {
-  before = starting_state()
+  broken_from(starting_state(), role, make_edit)
+}
+
+fn broken_from(before: State, role: Role, make_edit: fn(edit State)) -> Text? {
   var after = copy before, tx = saved_state.fake_tx("ann", Moment.epoch(), role.rank())
   make_edit(edit after)
   saved_state.run_rules(before, after, edit tx)
@@ -142,4 +150,64 @@ test "the history is only added to, in one's own name" {
   rule = "the history is never rewritten"
   expect broken_rule(role, db => put_event(edit db, "1", "ann")) == rule
   expect broken_rule(role, db => db.history.remove(("android", "1"))) == rule
+}
+
+// ## How the rows agree
+
+// Adds a third set of counts, after spoiling it.
+fn broken_by_new_count(spoil: fn(edit Count, edit List<Line>)) -> Text? {
+  broken_rule(:analyst, db => {
+    put_count(edit db, 3, 7)
+    key = ("android", 3)
+    var count = db.counts.get(key) else panic("it was just put")
+    var lines = db.lines_of(:android, count)
+    spoil(edit count, edit lines)
+    db.counts.put(key, count)
+    db.lines.put(key, lines)
+  })
+}
+
+test "a release is filed under its own version" {
+  expect broken_rule(:developer, db => {
+    db.releases.put(version_key(:android, app("6.0")), copy db.releases_of(:android)[0])
+  }) == "a release is filed under its own version"
+}
+
+test "a set of counts has its number, its lines and their total" {
+  rule = "a set of counts has its number, its lines and their total"
+  expect broken_by_new_count((count, _) => { count.total = 8 }) == rule
+  expect broken_by_new_count((count, _) => { count.number = 2 }) == rule
+  expect broken_by_new_count((_, lines) => lines.clear()) == rule
+  expect broken_rule(:analyst, db => {
+    put_count(edit db, 3, 7)
+    db.lines.remove(("android", 3))
+  }) == rule
+}
+
+test "counts that stand name only their own platform's listed releases" {
+  rule = "counts that stand name only listed releases"
+  expect broken_by_new_count((_, lines) => { lines[0].release = app("4.5") }) is none
+  expect broken_by_new_count((_, lines) => { lines[0].release = app("40.0") }) == rule
+  expect broken_by_new_count((_, lines) => { lines[0].release = app(only_on_ios) }) == rule
+  expect broken_rule(:developer, db => db.releases.remove(version_key(:android, app("4.0"))))
+    == "a release in counts that stand isn't removed"
+}
+
+test "a date has one set of counts that stands" {
+  [withdrawn, standing] = starting_state().counts_of(:android) else panic("there are two")
+  expect broken_by_new_count((count, _) => { count.date = withdrawn.date }) is none
+  expect broken_by_new_count((count, _) => { count.date = standing.date })
+    == "a date has one set of counts that stands"
+}
+
+test "the minimum is a listed release" {
+  expect broken_rule(:manager, db => put_approval(edit db, "4.2"))
+    == "the minimum is a listed release"
+
+  var before = starting_state()
+  put_approval(edit before, "4.5")
+  removal = version_key(:android, app("4.5"))
+  expect broken_rule(:developer, db => db.releases.remove(removal)) is none
+  expect broken_from(before, :developer, db => db.releases.remove(removal))
+    == "the minimum's release isn't removed"
 }
