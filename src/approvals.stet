@@ -7,7 +7,7 @@ import ../share/wording { customers }
 import ./access
 import ./groups
 import ./releases
-import ./state { Approval, Customers, State, version_key }
+import ./state { Approval, Customers, State, VersionKey, version_key }
 
 // Everything that the manager's decision rests on. Her screen is sent this with the figures, and
 // sends it back with her approval.
@@ -75,8 +75,21 @@ export mutation approve(
 }
 
 fn close_proposals_through(edit db: State, platform: Platform, minimum: AppVersion) {
-  met = db.proposals.all().under(platform.name).through(version_key(platform, minimum))
-  for key in met.keys() { db.proposals.remove(key) }
+  claim every key: VersionKey {
+    is_met = key.0 == platform.name and key <= version_key(platform, minimum)
+    db.proposals.row(key) == if is_met { none } else { (old db).proposals.row(key) }
+  }
+
+  open = db.proposals.keys_in(:under(platform.name))
+  met = open.filter(key => key <= version_key(platform, minimum))
+  for done, key in met {
+    invariant every other: VersionKey {
+      db.proposals.row(other)
+        == if met[..done].has(other) { none } else { (old db).proposals.row(other) }
+    }
+
+    db.proposals.remove(key)
+  }
 }
 
 fn what_changed(seen: Basis, current: Basis) -> Str {

@@ -67,6 +67,32 @@ pub State is saved_state.Stored {
     kept_within_limit = tx.keeps_rule("the minimum is never raised past the limit", within_limit)
     proved require kept_within_limit
 
+    true_figures = approvals.all_changes(before.approvals, (name, was, now) => {
+      now is some(approval)
+        and approval.was == was?.minimum
+        and (approval.by, approval.at) == (tx.user_id, tx.now)
+        and Platform.all.any(it => it.name == name and before.gives_figures(it, approval))
+    })
+
+    kept_true_figures = tx.keeps_rule("an approval is saved with the true figures", true_figures)
+    proved require kept_true_figures
+
+    approvals_recorded = approvals.all_changes(before.approvals, (_, _, now) => {
+      history.total_change(before.history, event => Int(event.approval() == now)) == 1
+    })
+
+    kept_approvals_recorded = tx.keeps_rule("every approval is in the history", approvals_recorded)
+    proved require kept_approvals_recorded
+
+    records_are_real = history.all_changes(before.history, ((name, _), _, event) => {
+      event?.approval() is not some(approval)
+        or (approvals.get(name) == approval and before.approvals.get(name) != approval)
+    })
+
+    kept_records_are_real =
+      tx.keeps_rule("the history has no approval that wasn't made", records_are_real)
+    proved require kept_records_are_real
+
     history_is_fixed = history.all_old_rows(before.history, _ => false)
     kept_history_is_fixed = tx.keeps_rule("the history is never rewritten", history_is_fixed)
     proved require kept_history_is_fixed
@@ -74,6 +100,15 @@ pub State is saved_state.Stored {
     in_own_name = history.all_new_values(before.history, event => event.by, id => id == tx.user_id)
     kept_in_own_name = tx.keeps_rule("the history names whoever acted", in_own_name)
     proved require kept_in_own_name
+
+    // The rules above say more of an approval's entry.
+    all_recorded = counts.all_changes(before.counts, (key, _, _) => after.has_entry(before, key.0))
+      and releases.all_changes(before.releases, (key, _, _) => after.has_entry(before, key.0))
+      and limits.all_changes(before.limits, (name, _, _) => after.has_entry(before, name))
+      and proposals.all_changes(before.proposals, (key, _, _) => after.has_entry(before, key.0))
+    kept_all_recorded =
+      tx.keeps_rule("each change to a plan gets an entry in its history", all_recorded)
+    proved require kept_all_recorded
 
     // Only the tests that break a rule on purpose skip this.
     if not tx.skips_proof {
@@ -137,8 +172,24 @@ fn State.allows(self, name: Str, was: Approval?, now: Approval?) -> Bool {
     or Platform.all.any(it => it.name == name and @is_within_limit(it, approval.minimum))
 }
 
+fn State.gives_figures(self, platform: Platform, approval: Approval) -> Bool {
+  @count_in_use(platform) == approval.count
+    and @limit_of(platform) == approval.limit
+    and groups.split(@lines_of(platform, approval.count), @releases_of(platform), approval.minimum)
+      == approval.split
+}
+
+fn Event.approval(self) -> Approval? {
+  if @action is :approved(approval) { approval } else { none }
+}
+
 fn State.is_within_limit(self, platform: Platform, minimum: AppVersion) -> Bool {
   count = @count_in_use(platform) else return false
   limit = @limit_of(platform) else return false
   groups.split(@lines_of(platform, count), @releases_of(platform), minimum).stranded <= limit
+}
+
+// Whether the named platform's history has grown.
+fn State.has_entry(self, before: State, name: Str) -> Bool {
+  @history.count_under(name) > before.history.count_under(name)
 }

@@ -37,18 +37,31 @@ fn put_proposal(edit db: State, minimum: Str, by: Str) {
   db.proposals.put(version_key(:android, proposal.minimum), proposal)
 }
 
-fn put_approval(edit db: State, minimum: Str, counts_seen: Int = 2) {
-  db.approvals.put("android", Approval {
+// With the true figures.
+fn approval_of(db: State, minimum: Str) -> Approval {
+  Approval {
     minimum: app(minimum),
-    was: none,
+    was: db.minimum_of(:android),
     count: db.count_in_use(:android) else panic("there are counts"),
-    counts_seen,
-    split: Split {},
+    counts_seen: 2,
+    split: groups.split(db.lines_in_use(:android), db.releases_of(:android), app(minimum)),
     limit: 9,
     by: "ann",
     at: Moment.epoch(),
-  })
+  }
 }
+
+fn record_approval(edit db: State, approval: Approval, platform: Platform = :android) {
+  event = Event { action: :approved(approval), by: "ann", at: Moment.epoch() }
+  db.history.put((platform.name, "approved {approval.minimum}"), event)
+}
+
+fn save_approval(edit db: State, approval: Approval) {
+  db.approvals.put("android", approval)
+  record_approval(edit db, approval)
+}
+
+fn put_approval(edit db: State, minimum: Str) { save_approval(edit db, approval_of(db, minimum)) }
 
 const only_on_ios = "7.0"
 
@@ -69,12 +82,20 @@ fn starting_state() -> State {
   db
 }
 
-// Returns the name of the rule that stops Ann from making this edit, if any does.
+// Returns the name of the rule that stops Ann from making this edit, if any does. The edit is given
+// an entry in Android's history.
 fn broken_rule(role: Role, make_edit: fn(edit State)) -> Text? {
   broken_from(starting_state(), role, make_edit)
 }
 
 fn broken_from(before: State, role: Role, make_edit: fn(edit State)) -> Text? {
+  broken_unrecorded(before, role, db => {
+    make_edit(edit db)
+    put_event(edit db, "this edit", "ann")
+  })
+}
+
+fn broken_unrecorded(before: State, role: Role, make_edit: fn(edit State)) -> Text? {
   var after = copy before, tx = saved_state.fake_tx("ann", Moment.epoch(), role.rank())
   make_edit(edit after)
   saved_state.run_rules(before, after, edit tx)
@@ -130,8 +151,10 @@ test "only the manager approves" {
 }
 
 test "no counts have arrived since the manager looked" {
-  expect broken_rule(:manager, db => put_approval(edit db, "4.5", counts_seen: 1))
-    == "no counts have arrived since the manager looked"
+  expect broken_rule(:manager, db => save_approval(edit db, Approval {
+    ..approval_of(db, "4.5"),
+    counts_seen: 1,
+  })) == "no counts have arrived since the manager looked"
 }
 
 test "the minimum is never raised past the limit, even if the limit goes up with it" {
@@ -141,6 +164,63 @@ test "the minimum is never raised past the limit, even if the limit goes up with
     db.limits.put("android", 10)
     put_approval(edit db, "5.0")
   }) == rule
+}
+
+test "a minimum that's over the limit can be lowered, but not approved again" {
+  var before = starting_state()
+  put_release(edit before, "6.0", "9")
+  put_approval(edit before, "6.0")
+  expect broken_from(before, :manager, db => put_approval(edit db, "5.0")) is none
+  expect broken_from(before, :manager, db => put_approval(edit db, "6.0"))
+    == "the minimum is never raised past the limit"
+}
+
+test "an approval is saved with the true figures" {
+  db = starting_state()
+  honest = approval_of(db, "4.5")
+  expect honest.split == Split { can_update: 10 }
+  for untrue in [
+    Approval { ..honest, count: copy db.counts_of(:android)[0] },
+    Approval { ..honest, count: Count { ..honest.count, total: 11 } },
+    Approval { ..honest, split: Split { unaffected: 10 } },
+    Approval { ..honest, limit: 99 },
+    Approval { ..honest, was: app("4.0") },
+    Approval { ..honest, by: "bo" },
+    Approval { ..honest, at: honest.at + 1s },
+  ] {
+    expect broken_rule(:manager, after => save_approval(edit after, untrue))
+      == "an approval is saved with the true figures"
+  }
+}
+
+test "the history has every approval, just as it was saved, and no other" {
+  approval = approval_of(starting_state(), "4.5")
+  is_missing = "every approval is in the history"
+  expect broken_rule(:manager, db => db.approvals.put("android", approval)) == is_missing
+  expect broken_rule(:manager, db => {
+    db.approvals.put("android", approval)
+    record_approval(edit db, Approval { ..approval, limit: 99 })
+  }) == is_missing
+
+  is_made_up = "the history has no approval that wasn't made"
+  expect broken_rule(each(Role.all), db => record_approval(edit db, approval)) == is_made_up
+  expect broken_rule(:manager, db => {
+    db.approvals.put("android", approval)
+    record_approval(edit db, approval, :ios)
+  }) == is_made_up
+
+  var approved = starting_state()
+  approved.approvals.put("android", approval)
+  expect broken_from(approved, :manager, db => record_approval(edit db, approval)) == is_made_up
+}
+
+test "each change to a plan gets an entry in its own platform's history" {
+  (before, rule) = (starting_state(), "each change to a plan gets an entry in its history")
+  expect broken_unrecorded(before, :developer, db => put_release(edit db, "6.0", "9")) == rule
+  expect broken_unrecorded(before, :analyst, db => put_count(edit db, 3, 7)) == rule
+  expect broken_unrecorded(before, :manager, db => db.limits.put("android", 1)) == rule
+  expect broken_unrecorded(before, :developer, db => put_proposal(edit db, "4.5", "ann")) == rule
+  expect broken_rule(:manager, db => db.limits.put("ios", 1)) == rule
 }
 
 test "the history is only added to, in one's own name" {
