@@ -2,6 +2,7 @@
 import calls { Seen }
 import server/backend { Tx }
 import ../share/platforms { Platform }
+import ../share/roles { Role }
 import ../share/versions { AppVersion, SystemVersion }
 import ../share/wording { customers }
 import ./access
@@ -20,7 +21,31 @@ pub data Basis {
   proposal_ids: List<Text>,
 }
 
+// Whether this is what a screen would be sent now.
+pub spec fn Basis.is_current(self, db: State, platform: Platform) -> Bool {
+  @counts_received == db.counts.count_in(:under(platform.name))
+    and @count_in_use == db.count_in_use(platform)?.number
+    and @releases == db.releases_of(platform).map(it => (it.version, it.oldest_system))
+    and @limit == db.limits.row(platform.name)
+    and @minimum == db.approvals.row(platform.name)?.minimum
+    and @proposal_ids == db.proposals_of(platform).map(it => it.id)
+}
+
+// Whether the manager may make this the minimum, once she has seen the plan as it is.
+pub spec fn may_become_minimum(db: State, platform: Platform, minimum: AppVersion) -> Bool {
+  count = db.count_in_use(platform) else return false
+  limit = db.limits.row(platform.name) else return false
+  today = db.approvals.row(platform.name)?.minimum
+  stranded =
+    groups.size_of(:stranded, db.lines_of(platform, count), db.releases_of(platform), minimum)
+  db.releases.row(version_key(platform, minimum)) is not none
+    and today != minimum
+    and (stranded <= limit or (today is some(higher) and minimum < higher))
+}
+
 pub fn basis_of(db: State, platform: Platform) -> Basis {
+  claim result.is_current(db, platform)
+
   Basis {
     counts_received: db.counts_received(platform),
     count_in_use: db.count_in_use(platform)?.number,
@@ -38,6 +63,13 @@ export mutation approve(
   minimum: AppVersion,
   seen: Seen<Basis>,
 ) {
+  // The rules would all hold if every approval were refused, so this says just when one goes
+  // through.
+  claim succeeds
+    == (tx.role == Role.manager.rank()
+      and seen.value.is_current(old db, platform)
+      and may_become_minimum(old db, platform, minimum))
+
   // What's saved is what she asked for, on the counts that she saw.
   claim if succeeds {
     seen.value.counts_received == (old db).counts.count_under(platform.name)
@@ -107,8 +139,7 @@ fn what_changed(seen: Basis, current: Basis) -> Str {
   "The proposals have changed since you looked."
 }
 
-// The rules would all hold if every approval were refused, so this claims exactly when a move is
-// allowed. Lowering the minimum strands nobody new, so the limit doesn't stand in its way.
+// Lowering the minimum strands nobody new, so the limit doesn't stand in its way.
 fn check_move(from: AppVersion?, to: AppVersion, stranded: Int, limit: Customers) {
   claim succeeds == (from != to and (stranded <= limit or (from is some(higher) and to < higher)))
 
