@@ -13,13 +13,13 @@ pub Split is Json
 
 // ## What's meant
 
-spec fn is_supported(system: SystemVersion, releases: [Release], minimum: AppVersion) -> Bool {
+pub spec fn is_supported(system: SystemVersion, releases: [Release], minimum: AppVersion) -> Bool {
   any release in releases {
     release.version >= minimum and release.oldest_system <= system
   }
 }
 
-spec fn true_group(line: Line, releases: [Release], minimum: AppVersion) -> Group {
+pub spec fn true_group(line: Line, releases: [Release], minimum: AppVersion) -> Group {
   if line.release >= minimum { return :unaffected }
   if is_supported(line.system, releases, minimum) { :can_update } else { :stranded }
 }

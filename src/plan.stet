@@ -1,4 +1,6 @@
 // What each possible minimum would do to a platform's customers.
+part plan_claims
+
 import fields
 import time
 import server/backend { Now, User }
@@ -9,7 +11,7 @@ import ./approvals { Basis }
 import ./counts { Summary }
 import ./groups { Group, Split }
 import ./proposals { OpenProposal }
-import ./state { Customers, Line, Release, State }
+import ./state { Count, Customers, Line, Release, State }
 
 const days_until_stale = 30
 const trend_length = 12
@@ -48,6 +50,12 @@ pub data Impact { choice: Choice, squares: List<Square>, trend: List<TrendPoint>
 pub data Planner { plan: Plan, impact: Impact? }
 
 export query overview(user: User, db: State, now: Now) -> List<Plan> {
+  claim succeeds and result.map(plan => plan.platform) == Platform.all
+  claim succeeds and every plan in result { plan.is_true(db) }
+  claim succeeds and every plan in result {
+    if db.is_valid() { plan.adds_up() and plan.warns_truly(db) }
+  }
+
   Platform.all.map(platform => plan_of(db, user, now, platform))
 }
 
@@ -60,6 +68,18 @@ export query explore(
   platform: Platform,
   minimum: AppVersion?,
 ) -> Planner {
+  claim succeeds and result.plan.platform == platform and result.plan.is_true(db)
+  claim if succeeds and db.is_valid() { result.plan.adds_up() and result.plan.warns_truly(db) }
+  claim if succeeds and result.plan.choices.any(choice => choice.minimum == minimum) {
+    result.impact?.choice.minimum == minimum
+  }
+
+  claim if succeeds and result.impact is some(impact) {
+    result.plan.choices.has(impact.choice)
+      and impact.has_true_squares(db.lines_in_use(platform), db.releases_of(platform))
+      and every point in impact.trend { point.is_true(db, platform, impact.choice.minimum) }
+  }
+
   plan = plan_of(db, user, now, platform)
   chosen = plan.choice(minimum)
     else plan.choice(plan.proposals.first()?.minimum)
@@ -74,6 +94,10 @@ fn Plan.choice(self, minimum: AppVersion?) -> Choice? {
 }
 
 fn plan_of(db: State, user: User, now: Moment, platform: Platform) -> Plan {
+  claim result.platform == platform and result.is_true(db)
+  claim if db.is_valid() { result.adds_up() }
+  claim if db.is_valid() { result.warns_truly(db) }
+
   releases = db.releases_of(platform)
   in_use = db.count_in_use(platform)
   limit = db.limit_of(platform)
@@ -101,6 +125,8 @@ fn plan_of(db: State, user: User, now: Moment, platform: Platform) -> Plan {
 }
 
 fn choice_of(minimum: AppVersion, lines: [Line], releases: [Release], limit: Customers?) -> Choice {
+  claim result.minimum == minimum and result.is_true(lines, releases, limit)
+
   split = groups.split(lines, releases, minimum)
   Choice {
     minimum,
@@ -111,6 +137,10 @@ fn choice_of(minimum: AppVersion, lines: [Line], releases: [Release], limit: Cus
 }
 
 fn impact_of(db: State, platform: Platform, choice: Choice) -> Impact {
+  claim result.choice == choice
+  claim result.has_true_squares(db.lines_in_use(platform), db.releases_of(platform))
+  claim every point in result.trend { point.is_true(db, platform, choice.minimum) }
+
   cutoff = groups.cutoff(db.releases_of(platform), choice.minimum)
   squares = db.lines_in_use(platform).map(line => Square {
     release: line.release,
@@ -123,6 +153,8 @@ fn impact_of(db: State, platform: Platform, choice: Choice) -> Impact {
 }
 
 fn trend_of(db: State, platform: Platform, minimum: AppVersion) -> List<TrendPoint> {
+  claim every point in result { point.is_true(db, platform, minimum) }
+
   releases = db.releases_of(platform)
   standing = db.counts_of(platform).filter(it => it.status is :standing).sorted_by(it => it.date)
   standing[max(0, standing.size - trend_length)..].map(count => TrendPoint {
