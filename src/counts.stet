@@ -65,6 +65,24 @@ export query blank(user: User, db: State, platform: Platform) -> Blank {
   }
 }
 
+// Whether the set with this number is just what the analyst sent, apart from lines with nobody in
+// them, and counts as one more arrival. That's what stops an approval that didn't see it.
+spec fn has_arrived(
+  was: State,
+  now: State,
+  platform: Platform,
+  number: Int,
+  date: time.Date,
+  lines: [Line],
+) -> Bool {
+  now.counts.row((platform.name, number)) is some(count)
+    and count.status is :standing
+    and count.date == date
+    and count.total == lines.sum(line => Int(line.customers))
+    and now.lines.row((platform.name, number)) == lines.filter(line => line.customers > 0)
+    and now.counts.count_in(:under(platform.name)) == was.counts.count_in(:under(platform.name)) + 1
+}
+
 // Returns the new counts' number.
 // allow(mass-assignment): an analyst gives every field of a line.
 export mutation add(
@@ -74,6 +92,8 @@ export mutation add(
   date: time.Date,
   lines: List<Line>,
 ) -> Int {
+  claim if succeeds { has_arrived(old db, db, platform, result, date, lines) }
+
   access.permit(tx, :enter_counts)
   count = save(edit db, tx, platform, date, lines)
   db.record(edit tx, platform, :counted(count))
@@ -90,6 +110,9 @@ export mutation correct(
   date: time.Date,
   lines: List<Line>,
 ) -> Int {
+  claim if succeeds { has_arrived(old db, db, platform, result, date, lines) }
+  claim if succeeds { db.counts.row((platform.name, number))?.status == :replaced }
+
   access.permit(tx, :enter_counts)
   replaced = set_aside(edit db, platform, number, :replaced)
   count = save(edit db, tx, platform, date, lines)
@@ -98,6 +121,8 @@ export mutation correct(
 }
 
 export mutation withdraw(edit db: State, edit tx: Tx, platform: Platform, number: Int) {
+  claim if succeeds { db.counts.row((platform.name, number))?.status == :withdrawn }
+
   access.permit(tx, :enter_counts)
   withdrawn = set_aside(edit db, platform, number, :withdrawn)
   db.record(edit tx, platform, :withdrew_count(withdrawn))
@@ -145,8 +170,16 @@ fn save(edit db: State, tx: Tx, platform: Platform, date: time.Date, lines: [Lin
 }
 
 fn check_lines(db: State, platform: Platform, lines: [Line]) {
+  // The page's map has one square for each pair, so it would drop the customers of a second line.
+  claim succeeds
+    == (lines.all_distinct(line => (line.release, line.system)) and every line in lines {
+      db.releases.row(version_key(platform, line.release)) is not none
+    })
+
   var pairs = Set<(AppVersion, SystemVersion)>()
-  for line in lines {
+  for done, line in lines {
+    invariant every pair in pairs { lines[..done].any(it => (it.release, it.system) == pair) }
+
     if not db.releases.has(version_key(platform, line.release)) {
       fail calls.invalid("Release {line.release} isn't listed. Ask a developer to add it.")
     }

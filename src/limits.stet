@@ -12,6 +12,10 @@ export mutation set(
   platform: Platform,
   limit: Edit<Customers?>,
 ) -> Customers? {
+  claim if succeeds {
+    db.limits.row(platform.name) == limit.over((old db).limit_of(platform))
+  }
+
   access.permit(tx, :set_limit)
   saved = db.limit_of(platform)
   typed = limit.over(saved) else fail calls.invalid("Enter a number of customers.", field: "limit")

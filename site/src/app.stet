@@ -1,6 +1,8 @@
 // The page. Each screen is a view with an address, in one of the files that's imported here.
 import calls { CallError }
 import site
+import widgets/dialog
+import ../../src/approvals
 import ./layout { Layout }
 import ./account_screen
 import ./count_editor
@@ -12,6 +14,9 @@ import ./plan_screen
 import ./releases_screen
 import ./reset_screens
 import ./sign_in { SignInForm }
+
+// No screen approves a minimum without asking the manager first.
+claim before Server.approvals.approve(_, _, _) { dialog.confirm returned true }
 
 // The page's settings, which an ordinary app leaves as they are.
 const config = site.Config {}
