@@ -9,6 +9,10 @@ limits src/main.stet
   may edit ($DATA or data) including $MORE_DATA
   // So no change can opt out of the proofs in src/rules.stet.
   nobody may use saved_state.Tx.skip_proof
+  // Email addresses are kept with the members, and only an admin may see them.
+  only src/people may use members.Members.list
+  only src/account, src/people, src/reset, src/routes may use members.Members.get
+  nobody may use members.Members.by_name, members.Members.any_by_name
 
 // The sites that the page may load from or send to. It checks each address against this as it runs (stet doc NEEDS, Pages).
 limits site
