@@ -27,6 +27,9 @@ Who may do what. Each person has one role, and no role includes another's work.
 6. The minimum is never raised to one that strands more customers than the limit.
 7. Only developers change releases, and only analysts change counts.
 8. Saved figures and the history are never rewritten.
+9. Every approval is in the history, with the counts, groups, limit and former minimum that were true when it was made. Every other change to a plan has an entry too.
+10. Counts that stand name only listed releases, a date has one set that stands, and the minimum is a listed release.
+11. One platform's releases, counts, limit and minimum never affect the other's.
 
 ## Other rules
 - Versions are compared by number, so 5.10 is after 5.9, and 5.2 is the same as 5.2.0. A phone that's counted as "iOS 15" is taken for 15.0, so a release that needs 15.4 doesn't support it.
@@ -40,6 +43,6 @@ Who may do what. Each person has one role, and no role includes another's work.
 - A date has one set of counts. A correction replaces the set, and the replaced one stays on record. It doesn't come back if the correction is withdrawn.
 - The plan warns when its counts are more than 30 days old, but they can still be approved on.
 - Stranding exactly as many customers as the limit is within it. Nothing can be approved until there are counts and a limit.
-- An approval is also refused if the releases, the limit, the minimum or the open proposals have changed since the manager looked, or if the counts were withdrawn.
+- An approval is also refused if the releases, the limit, the minimum or the open proposals have changed since the manager looked, or if the counts in use were withdrawn. It goes by how they stand when she approves, so a limit that was changed and changed back doesn't stop it. Nor does an edit to a release's date or note.
 - A proposal has to be above the minimum, and a release has one open proposal at a time. It may be over the limit. An approval closes the proposals at or below the new minimum.
 - Declining a proposal takes a reason.

@@ -28,23 +28,49 @@ For any releases and counts (src/groups.stet):
 - The highest minimum within the limit is a listed release that's within it, and no higher one is.
 - Lowering the minimum strands nobody new.
 
+For what the planner and the overview are sent (src/plan_claims.stet):
+- A plan goes by its own platform's releases, limit and minimum, and by the set of counts that stands with the latest date (src/state.stet).
+- Once there are counts, every listed release is a choice. Its three groups, the oldest phone that can update, and how far it's over the limit are right, and so is the highest minimum.
+- "Customers counted" is the sum of the three groups, for every choice.
+- The map has a square for each line of the counts, in the right group. Each point of the trend is right for a set of counts that stands.
+- The warning about today's minimum is given just when it strands more than the limit.
+- Once there's a limit, a higher minimum that's shown as within it can be approved, and one that's shown as over it can't.
+
+For an approval (src/approvals.stet):
+- It's refused unless the manager sends it, and the counts, releases, limit, minimum and open proposals are still those that her screen says it showed.
+- Given that, it's accepted just when there are counts and a limit, and the release is listed, isn't the minimum already, and is within the limit or below the minimum.
+- What's saved is the minimum that she asked for. Counts and limits are saved as they were sent too, and each new set of counts is an arrival that stops an approval.
+- The page never sends an approval without asking first (site/src/app.stet).
+
 For every change that the server can make (src/rules.stet), and checked again as each is saved:
 - Only the service manager approves a minimum or sets the limit. Only developers change releases or make proposals, and only analysts change counts.
 - An approval is saved only if no counts have arrived since the ones that the manager's screen says it showed.
 - The minimum is never raised to one that strands more customers than the limit.
+- An approval is saved with the true counts, groups, limit, former minimum, approver and time. The history has every approval just as it was saved, and none that wasn't made.
+- Every other change to a plan gets an entry in that platform's history.
 - Saved figures and the history are never rewritten, and an entry in the history names whoever made it.
+- Counts that stand name only listed releases, a date has one set that stands, a set's total is the sum of its lines, and the minimum is a listed release (src/invariants.stet). A build also checks these on the rows that another build saved, and won't start if one is false.
 
-It's also proved that, of a list of counts, the set that's picked still stands and has the latest date. The proofs take Stet's store and its sign-in on trust.
+### Where the proofs stop
+- They take Stet's store, its sign-in and its page runtime on trust, and say nothing of a call that panics.
+- The claims about a reply end where the query returns it, before it's sent and drawn.
+- The rules about approvals and the history cover this build's changes. Entries that an earlier build saved aren't checked again.
+- The code and the claims compare versions in the same way, and look up a role's rank in the same table.
+
+## What's only checked as it runs
+- Only an admin can set someone else's name.
 
 ## What's only tested
-- Everything on the page, including that it reports truly what the manager was shown.
-- Reading versions and numbers from text, fetching the right platform's rows, and carrying the proved figures to the screen.
-- That a valid approval goes through, that one is refused after any other change to the plan, and that each change gets an entry in the history.
-- That a visitor sees nothing, and that only admins see email addresses. No table is private, since the whole team may read the whole plan.
+- Everything else on the page, including that it reports truly what the manager was shown, and draws the figures that it's sent.
+- Reading and comparing versions, reading numbers, the order of each list, which twelve dates the trend has, and which minimum the planner opens on.
+- That a valid change other than an approval is accepted, and that the checks on saving let every valid change through. src/model.tests compares the server with a plain model, on generated steps across both platforms.
+- The wording of the history, and that an entry other than an approval says the right thing.
+- NOTES.md's rules about dates, and about which releases may be proposed.
+- That a visitor sees nothing, and that only admins see email addresses. package.stet also keeps the plan's modules from looking up a member. No table is private, since the whole team may read the whole plan.
 - People acting at once, lost replies, crashes and restarts, and a plan of 200 releases with 5,000 figures in each set of counts.
 
 ## Finding your way
-- src/ is the server. Start with groups.stet, state.stet and rules.stet. access.stet says who may do what, and approvals.stet has the approval.
+- src/ is the server. Start with groups.stet, state.stet, rules.stet and invariants.stet. access.stet says who may do what, and approvals.stet has the approval.
 - site/src/ is the page, which starts in app.stet. share/ is for both.
 - The page uses Stet's look, data tables, dialogs, menus, toasts and icons. It leaves out two parts that might have fitted. The data table's `grid` edits a record's fixed fields, and the grid of counts has a column for each phone system, so that's a data table of inputs. The `tabs` widget switches panels within a screen, and a platform's sections are addresses, so they're links.
 

@@ -9,7 +9,6 @@ import ./fixtures { Team, team_with_limit }
 import ./groups { line }
 import ./limits
 import ./main { play }
-import ./plan
 import ./releases { day, needing }
 import ./history
 
