@@ -4,6 +4,7 @@ import test_tabs { css }
 import server/scenarios { anonymous, becomes_true, kill, start, wait }
 import ../share/roles { Role }
 import ../share/versions { app }
+import ./account { sign_in_by_form, signed_in }
 import ./fixtures { Team, team_with_counts, team_with_limit, team_with_releases }
 import ./groups { line }
 import ./history
@@ -241,6 +242,23 @@ test "counts that are drawn before or while she's asked stop her once" with test
     tab.click("Approve this minimum")
     tab.click("Approve 5.1")
     expect team.plan().minimum?.version == app("5.1")
+  })
+}
+
+test "counts that arrive while her session has ended stop her too" with test_tabs {
+  play(() => {
+    team = team_with_limit(1_000)
+    session = signed_in("mia")
+    tab = session.open_tab("/android?minimum=5.1")
+    expect session.post("/_calls/sign_out", "").status() == 204
+    expect becomes_true(1m, () => tab.is_visible("Your session has ended."))
+    team.count("2027-02-21", [line("4.0", "8", 900)])
+    sign_in_by_form(tab, "mia", "a-password")
+    wait(15s)
+    tab.click("Approve this minimum")
+    tab.click("Approve 5.1")
+    expect team.plan().minimum is none
+    expect tab.has_text(css("body"), "Nothing was approved. New counts")
   })
 }
 
