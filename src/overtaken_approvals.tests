@@ -1,0 +1,140 @@
+// The proofs take the page's word for what the manager has seen, so these test that word. Her
+// screen is redrawn as the plan changes, and that mustn't count as her having looked.
+import calls { Edit }
+import test_tabs { BrowserTab, css }
+import server/scenarios { TestClient, becomes_true, wait }
+import ../share/versions { app }
+import ./account { sign_in_by_form, signed_in }
+import ./counts
+import ./fixtures { Team, team_with_limit }
+import ./groups { line }
+import ./main { play }
+import ./releases { needing }
+
+with scenarios
+
+// What happens away from her screen. After any of these, 5.1 is still within the limit.
+type Change =
+  | nothing
+  | new_counts
+  | withdrawn_counts
+  | no_counts_for_a_while
+  | edited_release
+  | new_limit
+  | new_minimum
+  | new_proposal
+
+fn make(team: Team, change: Change) {
+  match change {
+    :nothing => {}
+    :new_counts => team.count("2027-02-21", [line("4.0", "8", 900)])
+    :withdrawn_counts => team.analyst.send(Server.counts.withdraw(:android, 1))
+    :no_counts_for_a_while => {
+      for number in [1, 2] { team.analyst.send(Server.counts.withdraw(:android, number)) }
+      wait(5s)
+      team.count("2027-02-21", [line("4.0", "8", 900)])
+    }
+    :edited_release => _ = team.developer.send(
+      Server.releases.change(:android, app("5.1"), Edit.of(needing("9"), needing("10")))
+    )
+    :new_limit => team.set_limit(1_600)
+    :new_minimum => team.approve("5.0")
+    :new_proposal => team.propose("5.1")
+  }
+}
+
+// What she's doing meanwhile. Her own saves are slow, so the change comes with their answers.
+type Activity = watching | in_another_tab | signed_out | setting_limit | declining | approving
+
+fn during(activity: Activity, session: TestClient, tab: BrowserTab, meanwhile: fn()) {
+  match activity {
+    :watching => {}
+    :in_another_tab => tab.hide()
+    :signed_out => {
+      expect session.post("/_calls/sign_out", "").status() == 204
+      expect becomes_true(1m, () => tab.is_visible("Your session has ended."))
+    }
+    :setting_limit => {
+      tab.click("Set the Android limit")
+      tab.type("Most customers to strand", "1700")
+      save_slowly(tab, "Save limit")
+    }
+    :declining => {
+      tab.click("Decline 6.0")
+      tab.type("Why are you declining it?", "Too soon")
+      save_slowly(tab, "Decline proposal")
+    }
+    :approving => {
+      tab.click("Try 4.0")
+      tab.click("Approve this minimum")
+      save_slowly(tab, "Approve 4.0")
+    }
+  }
+
+  meanwhile()
+  if activity is :in_another_tab { tab.show() }
+  if activity is :signed_out { sign_in_by_form(tab, "mia", "a-password") }
+  wait(15s)
+}
+
+fn save_slowly(tab: BrowserTab, button: Str) {
+  tab.set_network(:late_reply(3s))
+  tab.click(button)
+}
+
+// Returns whether it was approved. If it wasn't, she has to have been told.
+fn approves(team: Team, tab: BrowserTab, minimum: Str) -> Bool {
+  tab.click("Approve this minimum")
+  tab.click("Approve {minimum}")
+  wait(1s)
+  is_approved = team.plan().minimum?.version == app(minimum)
+  expect tab.has_text(css("body"), "Nothing was approved.") != is_approved
+  is_approved
+}
+
+test "a change that she didn't make stops her just once, whatever she was doing" with test_tabs {
+  set_time_limit(3m)
+  play(() => {
+    team = team_with_limit(1_500)
+    team.count("2027-01-20", [line("4.0", "8", 700)])
+    team.propose("4.0")
+    team.propose("6.0")
+    session = signed_in("mia")
+    tab = session.open_tab("/android")
+    (change, activity) = (each(Change.all), each(Activity.all))
+    during(activity, session, tab, () => make(team, change))
+
+    tab.click("Try 5.1")
+    if change is not :nothing { expect not approves(team, tab, "5.1") }
+    expect approves(team, tab, "5.1")
+  })
+}
+
+test "counts that bring the button with them stop her too" with test_tabs {
+  play(() => {
+    team = team_with_limit(1_000)
+    team.approve("5.1")
+    tab = team.manager.open_tab("/android")
+    expect not tab.is_visible("Approve this minimum")
+    team.count("2027-02-21", [line("4.0", "8", 900)])
+    wait(15s)
+    expect not approves(team, tab, "6.0")
+    expect approves(team, tab, "6.0")
+  })
+}
+
+test "figures that were only true while she was being asked approve nothing" with test_tabs {
+  play(() => {
+    team = team_with_limit(1_000)
+    tab = team.manager.open_tab("/android?minimum=5.1")
+    (right, mistyped) = (needing("9"), needing("7"))
+    _ = team.developer.send(Server.releases.change(:android, app("5.1"), Edit.of(right, mistyped)))
+    wait(15s)
+    tab.click("Approve this minimum")
+    expect tab.has_text(css("dialog"), "This would strand 0 customers")
+    _ = team.developer.send(Server.releases.change(:android, app("5.1"), Edit.of(mistyped, right)))
+    wait(15s)
+    tab.click("Approve 5.1")
+    expect team.plan().minimum is none
+  })
+}
