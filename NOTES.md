@@ -43,6 +43,7 @@ Who may do what. Each person has one role, and no role includes another's work.
 - A date has one set of counts. A correction replaces the set, and the replaced one stays on record. It doesn't come back if the correction is withdrawn.
 - The plan warns when its counts are more than 30 days old, but they can still be approved on.
 - Stranding exactly as many customers as the limit is within it. Nothing can be approved until there are counts and a limit.
+- The manager has "looked" when she opens or reloads the plan, and again when an approval is stopped and she's told to check the figures. A change that's only drawn on her open screen still stops her once, even if she has signed in again since. What she saves on that screen doesn't.
 - An approval is also refused if the releases, the limit, the minimum or the open proposals have changed since the manager looked, or if the counts in use were withdrawn. It goes by how they stand when she approves, so a limit that was changed and changed back doesn't stop it. Nor does an edit to a release's date or note.
 - A proposal has to be above the minimum, and a release has one open proposal at a time. It may be over the limit. An approval closes the proposals at or below the new minimum.
 - Declining a proposal takes a reason.

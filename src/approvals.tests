@@ -288,6 +288,10 @@ test "counts that overtake her approval on the way refuse it" with test_tabs {
     )
     wait(10s)  // By then the late copy of her request has arrived too.
     expect team.plan().minimum is none
+
+    tab.click("Approve this minimum")
+    tab.click("Approve 6.0")
+    expect team.plan().minimum?.version == app("6.0")
   })
 }
 

@@ -1,21 +1,28 @@
-import calls { CallError }
+import calls { Seen }
 import locale
 import widgets/dialog
 import widgets/toasts
 import ../../share/platforms { Platform }
+import ../../share/versions { AppVersion }
 import ../../share/wording { customers }
-import ../../src/approvals
+import ../../src/approvals { Basis }
 import ../../src/plan { Choice, Plan }
 
-// The screen follows other people's changes, so new counts may be drawn without the manager's
-// noticing. `decision` then stops her next approval, as the server does if the screen is behind.
-// This view has to stay in place as she tries other minimums, or it would forget what she has seen.
-pub view ApproveButton(platform: Platform, plan: Plan, choice: Choice) {
-  live decision = calls.deciding_on(plan.basis)
+// `seen` is the plan as the manager knows it. `on.stop` says that she has been told that it has
+// changed, and `on.approve` gives it as her approval has left it.
+pub view ApproveButton(
+  platform: Platform,
+  plan: Plan,
+  choice: Choice,
+  seen: Basis,
+  on.stop,
+  on.approve: Basis,
+) {
   live is_lowering = plan.minimum is some(current) and choice.minimum < current.version
 
   fn approve() {
     minimum = choice.minimum  // The choice on the screen may change while she's being asked.
+    has_missed_change = plan.basis != seen
     question = "Make {minimum} the {platform.label} minimum?"
     if not await dialog.confirm(
       question,
@@ -25,10 +32,19 @@ pub view ApproveButton(platform: Platform, plan: Plan, choice: Choice) {
       return
     }
 
-    await Server.approvals.approve(platform, minimum, @decision.seen) catch error {
-      fail explained(error)
+    if has_missed_change {
+      await on.stop()
+      fail calls.invalid(
+        "Nothing was approved. New counts or other changes have arrived since you looked. Check the figures, and approve again if they still suit you."
+      )
     }
 
+    await Server.approvals.approve(platform, minimum, Seen.of(seen)) catch error {
+      if error.code == "changed_elsewhere" { await on.stop() }
+      fail error
+    }
+
+    await on.approve(once_approved(plan, minimum))
     toasts.show("{minimum} is now the {platform.label} minimum.", kind: :success)
   }
 
@@ -43,17 +59,18 @@ pub view ApproveButton(platform: Platform, plan: Plan, choice: Choice) {
   }
 }
 
+fn once_approved(plan: Plan, minimum: AppVersion) -> Basis {
+  closed = plan.proposals.filter(it => it.minimum <= minimum).map(it => it.id)
+  Basis {
+    ..plan.basis,
+    minimum,
+    proposal_ids: plan.basis.proposal_ids.filter(id => not closed.has(id)),
+  }
+}
+
 fn consequences(plan: Plan, choice: Choice) -> Text {
   counts = plan.counts else return ""
   stranded = customers(choice.split.stranded)
   updating = choice.split.can_update.with_commas()
   "This would strand {stranded}, and {updating} would have to update, by the counts of {locale.date(counts.date)}."
-}
-
-// The server says just what has changed. When the page itself stops the call, its words are vaguer.
-fn explained(error: CallError) -> CallError {
-  if error.code != "changed_elsewhere" or error.status is not none { return error }
-  calls.invalid(
-    "Nothing was approved. New counts or other changes have arrived since you looked. Check the figures, and approve again if they still suit you."
-  )
 }

@@ -6,9 +6,10 @@ import ../../share/platforms { Platform }
 import ../../share/wording { customers, share }
 import ../../src/limits
 import ../../src/plan { Plan }
+import ../../src/state { Customers }
 import ./layout { Field }
 
-pub view PlanFacts(platform: Platform, plan: Plan, may_set_limit: Bool) {
+pub view PlanFacts(platform: Platform, plan: Plan, may_set_limit: Bool, on.set_limit: Customers?) {
   var is_editing = false
   live best = plan.choices.first_where(choice => choice.minimum == plan.highest)
 
@@ -59,11 +60,16 @@ pub view PlanFacts(platform: Platform, plan: Plan, may_set_limit: Bool) {
     </div>
   </dl>
   if @is_editing {
-    <LimitDialog platform={platform} plan={plan} on.close={@is_editing = false}/>
+    <LimitDialog
+      platform={platform}
+      plan={plan}
+      on.save={on.set_limit(value)}
+      on.close={@is_editing = false}
+    />
   }
 }
 
-view LimitDialog(platform: Platform, plan: Plan, on.close) {
+view LimitDialog(platform: Platform, plan: Plan, on.save: Customers?, on.close) {
   var draft = Draft.of(plan.limit)
 
   <dialog.Dialog aria-label="Limit" on.close={on.close()}>
@@ -75,7 +81,9 @@ view LimitDialog(platform: Platform, plan: Plan, on.close) {
       edits={edit @draft}
       key={1}
       on.submit={
+        limit = @draft.value() else none
         await Server.limits.set(platform, form)
+        await on.save(limit)
         on.close()
       }
     >

@@ -19,16 +19,39 @@ view PlanScreen(
   live planner = await Server.plan.explore(platform, @minimum)
   live current = @planner.plan
 
+  // The plan as it was when this screen opened, with the manager's own changes since. Other
+  // people's are drawn as they come, but she may not notice them, so they stay out of this until
+  // they've stopped an approval. `calls.deciding_on` won't do, since it overlooks a change that
+  // comes with a sign-in or with the answer to a save.
+  var seen = @current.basis
+
   <title>"{platform.label} plan"</title>
-  <PlanFacts platform={platform} plan={@current} may_set_limit={@me.may.has(:set_limit)}/>
+  <PlanFacts
+    platform={platform}
+    plan={@current}
+    may_set_limit={@me.may.has(:set_limit)}
+    on.set_limit={@seen.limit = value}
+  />
   <PlanWarnings platform={platform} plan={@current}/>
-  <ProposalList platform={platform} plan={@current} may_decline={@me.may.has(:decline)}/>
+  <ProposalList
+    platform={platform}
+    plan={@current}
+    may_decline={@me.may.has(:decline)}
+    on.decline={@seen.proposal_ids.retain(id => id != value)}
+  />
   if @planner.impact is some(impact) {
     <div class="planner">
       <ChoiceTable plan={@current} chosen={impact.choice.minimum} on.choose={@minimum = value}/>
       <ImpactCard platform={platform} plan={@current} impact={impact}>
         if @me.may.has(:approve) {
-          <ApproveButton platform={platform} plan={@current} choice={impact.choice}/>
+          <ApproveButton
+            platform={platform}
+            plan={@current}
+            choice={impact.choice}
+            seen={@seen}
+            on.stop={@seen = @current.basis}
+            on.approve={@seen = value}
+          />
         }
         if @me.may.has(:propose) {
           <ProposeButton platform={platform} plan={@current} choice={impact.choice}/>

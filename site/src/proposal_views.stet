@@ -27,7 +27,8 @@ pub view ProposeButton(platform: Platform, plan: Plan, choice: Choice) {
   }
 }
 
-pub view ProposalList(platform: Platform, plan: Plan, may_decline: Bool) {
+// `on.decline` is given the id of a proposal that has been declined here.
+pub view ProposalList(platform: Platform, plan: Plan, may_decline: Bool, on.decline: Text) {
   if not plan.proposals.is_empty() {
     <ul class="proposals" aria-label="Proposals">
       for proposal in plan.proposals key proposal.id {
@@ -37,7 +38,13 @@ pub view ProposalList(platform: Platform, plan: Plan, may_decline: Bool) {
           if proposal.may_withdraw {
             <WithdrawButton platform={platform} proposal={proposal}/>
           }
-          if may_decline { <DeclineButton platform={platform} proposal={proposal}/> }
+          if may_decline {
+            <DeclineButton
+              platform={platform}
+              proposal={proposal}
+              on.decline={on.decline(proposal.id)}
+            />
+          }
         </li>
       }
     </ul>
@@ -77,7 +84,7 @@ view WithdrawButton(platform: Platform, proposal: OpenProposal) {
   </button>
 }
 
-view DeclineButton(platform: Platform, proposal: OpenProposal) {
+view DeclineButton(platform: Platform, proposal: OpenProposal, on.decline) {
   var is_asking = false
 
   <button class="small" aria-label="Decline {proposal.minimum}" on.click={@is_asking = true}>
@@ -88,7 +95,10 @@ view DeclineButton(platform: Platform, proposal: OpenProposal) {
       title="Decline {proposal.by}'s proposal of {proposal.minimum}"
       question="Why are you declining it?"
       accept="Decline proposal"
-      on.send={await Server.proposals.decline(platform, proposal.id, value)}
+      on.send={
+        await Server.proposals.decline(platform, proposal.id, value)
+        await on.decline()
+      }
       on.close={@is_asking = false}
     />
   }
