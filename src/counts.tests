@@ -1,6 +1,6 @@
 import calls { Seen }
 import tasks
-import test_tabs { css }
+import test_tabs { BrowserTab, css }
 import server/scenarios { TestClient, wait }
 import ../share/roles { Role }
 import ./fixtures { team_with_counts, team_with_releases }
@@ -210,6 +210,30 @@ test "typed counts outlast a reload, and are saved once if the reply is lost" wi
     expect team.manager.send(Server.counts.list(:android)).map(it => it.total) == [42]
     tab.visit("/android/counts/new")
     expect tab.value("5.0 on Android 9") == ""
+  })
+}
+
+// A draft from another day waits to be asked for.
+fn continue_draft(tab: BrowserTab) {
+  wait(2s)
+  if tab.is_visible("Continue here") { tab.click("Continue here") }
+}
+
+test "counts that are finished days later don't displace newer ones" with test_tabs {
+  play(() => {
+    team = team_with_releases()
+    monday = team.analyst.open_tab("/android/counts/new")
+    monday.type("5.0 on Android 9", "42")
+    wait(2s)
+    monday.close()
+    wait(72h)
+    team.count("2027-03-03", [line("4.0", "8", 45)])
+
+    thursday = team.analyst.open_tab("/android/counts/new")
+    continue_draft(thursday)
+    thursday.click("Save counts")
+    expect team.manager.send(Server.counts.list(:android)).map(it => (it.date, it.total))
+      == [(day("2027-03-03"), 45), (day("2027-03-01"), 42)]
   })
 }
 
