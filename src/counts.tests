@@ -3,7 +3,8 @@ import tasks
 import test_tabs { BrowserTab, css }
 import server/scenarios { TestClient, wait }
 import ../share/roles { Role }
-import ./fixtures { team_with_counts, team_with_releases }
+import ../share/versions { app }
+import ./fixtures { february_lines, team_with_counts, team_with_releases }
 import ./groups { line }
 import ./main { play }
 import ./people { invited }
@@ -234,6 +235,47 @@ test "counts that are finished days later don't displace newer ones" with test_t
     thursday.click("Save counts")
     expect team.manager.send(Server.counts.list(:android)).map(it => (it.date, it.total))
       == [(day("2027-03-03"), 45), (day("2027-03-01"), 42)]
+  })
+}
+
+type Interruption = reload | other_screen | closed_tab
+
+test "unfinished counts are saved just as they were left, however and whenever" with test_tabs {
+  set_time_limit(2m)
+  play(() => {
+    team = team_with_counts()
+    is_correction = each(false, true)
+    address = if is_correction { "/android/counts/1/correct" } else { "/android/counts/new" }
+    var tab = team.analyst.open_tab(address)
+    if each(false, true) { tab.type("Counted on", "2027-02-25") }
+    tab.type("6.0 on Android 12", "4,200")
+    date = day(tab.value("Counted on"))
+    wait(2s)
+
+    interruption = each(Interruption.all)
+    match interruption {
+      :reload => tab.hide()
+      :other_screen => tab.click("History")
+      :closed_tab => tab.close()
+    }
+
+    wait(each(1m, 24h))
+    match interruption {
+      :reload => {
+        tab.show()
+        tab.reload()
+      }
+      :other_screen => tab.back()
+      :closed_tab => tab = team.analyst.open_tab(address)
+    }
+
+    continue_draft(tab)
+    tab.click("Save counts")
+    if tab.is_visible("Save anyway") { tab.click("Save anyway") }
+    saved = team.manager.send(Server.counts.one(:android, 2))
+    expect saved.summary.date == date
+    untouched = february_lines().filter(it => is_correction and it.release != app("6.0"))
+    expect saved.lines == untouched + [line("6.0", "12", 4_200)]
   })
 }
 
