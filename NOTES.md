@@ -40,6 +40,7 @@ Who may do what. Each person has one role, and no role includes another's work.
 - Counts can't be dated in the future. A date is accepted once it has begun anywhere on Earth.
 - Counts may name only listed releases, so that a mistyped version can't make customers look unaffected. They name each pair of release and system once.
 - The page asks before saving counts whose total differs by over a fifth from those in use. A paste is refused whole if any row of it can't be used.
+- Unfinished counts are kept on the analyst's device, with the date that the form showed. On a later day the page asks whether to continue them.
 - A date has one set of counts. A correction replaces the set, and the replaced one stays on record. It doesn't come back if the correction is withdrawn.
 - The plan warns when its counts are more than 30 days old, but they can still be approved on.
 - Stranding exactly as many customers as the limit is within it. Nothing can be approved until there are counts and a limit.

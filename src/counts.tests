@@ -244,6 +244,7 @@ test "unfinished counts are saved just as they were left, however and whenever" 
   set_time_limit(2m)
   play(() => {
     team = team_with_counts()
+    wait(895m)  // It's now five minutes to midnight.
     is_correction = each(false, true)
     address = if is_correction { "/android/counts/1/correct" } else { "/android/counts/new" }
     var tab = team.analyst.open_tab(address)
@@ -253,21 +254,12 @@ test "unfinished counts are saved just as they were left, however and whenever" 
     wait(2s)
 
     interruption = each(Interruption.all)
-    match interruption {
-      :reload => tab.hide()
-      :other_screen => tab.click("History")
-      :closed_tab => tab.close()
-    }
-
-    wait(each(1m, 24h))
-    match interruption {
-      :reload => {
-        tab.show()
-        tab.reload()
-      }
-      :other_screen => tab.back()
-      :closed_tab => tab = team.analyst.open_tab(address)
-    }
+    if interruption is :other_screen { tab.click("History") }
+    if interruption is :closed_tab { tab.close() } else { tab.hide() }
+    wait(each(1m, 10m))
+    if interruption is :closed_tab { tab = team.analyst.open_tab(address) } else { tab.show() }
+    if interruption is :reload { tab.reload() }
+    if interruption is :other_screen { tab.back() }
 
     continue_draft(tab)
     tab.click("Save counts")

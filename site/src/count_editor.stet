@@ -52,8 +52,10 @@ fn starting_from(correcting: Figures?, today: time.Date) -> Entered {
 view CountForm(platform: Platform, blank: Blank, correcting: Figures? = none) {
   var today = calendar.today()
 
-  // allow(unchecked-edit): saved figures never change, and a second correction of them is refused.
-  var draft = Draft.of(starting_from(correcting, @today))
+  // What it starts from is a preset, so that a kept draft doesn't take the date that it's reopened
+  // on.
+  var draft =
+    Draft<Entered>.blank().preset((edit new) => new.set(starting_from(correcting, @today)))
   var is_pasting = false
   live cells = @draft.cells.value() else []
 
