@@ -39,6 +39,7 @@ pub view ApproveButton(
       )
     }
 
+    // allow(unchecked-edit): no refresh changes `seen`.
     await Server.approvals.approve(platform, minimum, Seen.of(seen)) catch error {
       if error.code == "changed_elsewhere" { await on.stop() }
       fail error
