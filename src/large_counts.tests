@@ -1,0 +1,35 @@
+// The form for counts, at the size that test/large_plan.py puts through the server. A test can't
+// read the real time, so the time limit is what catches a form that has become slow.
+import test_tabs { css }
+import server/scenarios { wait }
+import ./counts
+import ./fixtures { Team, team_with_no_releases }
+import ./groups { line }
+import ./main { play }
+
+with scenarios
+
+// There are 200 releases on 25 systems, with 10 customers in each square.
+fn team_with_large_counts() -> Team {
+  team = team_with_no_releases()
+  for minor in 0..200 { team.list("1.{minor}", "1") }
+  team.count("2027-02-20", List.filled_by(5_000, i => line("1.{i / 25}", "{i % 25 + 1}", 10)))
+  team
+}
+
+test "a few of 5,000 figures are corrected without a long wait" with test_tabs {
+  set_time_limit(2m)
+  play(() => {
+    team = team_with_large_counts()
+    tab = team.analyst.open_tab("/android/counts/1/correct")
+    for system in 1..=5 {
+      tab.type("1.199 on Android {system}", "7")
+      wait(2s)
+    }
+
+    tab.reload()
+    expect tab.texts(css(".running-total strong")) == ["49,985 customers"]
+    tab.click("Save counts")
+    expect team.manager.send(Server.counts.one(:android, 2)).summary.total == 49_985
+  })
+}
