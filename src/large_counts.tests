@@ -1,6 +1,6 @@
 // The form for counts, at the size that test/large_plan.py puts through the server. A test can't
 // read the real time, so the time limit is what catches a form that has become slow.
-import test_tabs { css }
+import test_tabs { BrowserTab, css }
 import server/scenarios { wait }
 import ./counts
 import ./fixtures { Team, team_with_no_releases }
@@ -17,19 +17,35 @@ fn team_with_large_counts() -> Team {
   team
 }
 
+fn change_a_few_then_reload_and_save(team: Team, tab: BrowserTab) {
+  for system in 1..=5 {
+    tab.type("1.199 on Android {system}", "7")
+    wait(2s)
+  }
+
+  tab.reload()
+  expect tab.texts(css(".running-total strong")) == ["49,985 customers"]
+  tab.click("Save counts")
+  expect team.manager.send(Server.counts.one(:android, 2)).summary.total == 49_985
+}
+
 test "a few of 5,000 figures are corrected without a long wait" with test_tabs {
   set_time_limit(2m)
   play(() => {
     team = team_with_large_counts()
-    tab = team.analyst.open_tab("/android/counts/1/correct")
-    for system in 1..=5 {
-      tab.type("1.199 on Android {system}", "7")
-      wait(2s)
-    }
+    change_a_few_then_reload_and_save(team, team.analyst.open_tab("/android/counts/1/correct"))
+  })
+}
 
-    tab.reload()
-    expect tab.texts(css(".running-total strong")) == ["49,985 customers"]
-    tab.click("Save counts")
-    expect team.manager.send(Server.counts.one(:android, 2)).summary.total == 49_985
+test "either form takes a paste of 5,000 figures, keeps it and saves it in time" with test_tabs {
+  set_time_limit(2m)
+  play(() => {
+    team = team_with_large_counts()
+    tab = team.analyst.open_tab(each("/android/counts/new", "/android/counts/1/correct"))
+    rows = List.filled_by(5_000, i => Text("1.{i / 25}\t{i % 25 + 1}\t10"))
+    tab.click("Paste from a spreadsheet")
+    tab.paste("Rows", rows.join("\n"))
+    tab.click("Fill the grid")
+    change_a_few_then_reload_and_save(team, tab)
   })
 }
