@@ -288,6 +288,28 @@ test "a correction starts from the saved figures, and a big drop is queried" wit
   })
 }
 
+test "a correction of just the date keeps every figure" with test_tabs {
+  play(() => {
+    team = team_with_counts()
+    tab = team.analyst.open_tab("/android/counts/1/correct")
+    tab.type("Counted on", "2027-02-19")
+    tab.click("Save counts")
+    saved = team.manager.send(Server.counts.one(:android, 2))
+    expect saved.summary.date == day("2027-02-19") and saved.lines == february_lines()
+  })
+}
+
+test "clearing a correction's last figure doesn't bring the saved ones back" with test_tabs {
+  play(() => {
+    team = team_with_releases()
+    team.count("2027-02-20", [line("4.0", "7", 20)])
+    tab = team.analyst.open_tab("/android/counts/1/correct")
+    tab.type("4.0 on Android 7", "")
+    tab.click("Save counts")
+    expect tab.is_visible("Count at least one customer.")
+  })
+}
+
 test "pasted rows replace what's in the grid, once they can all be read" with test_tabs {
   play(() => {
     team = team_with_releases()

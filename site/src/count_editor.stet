@@ -42,29 +42,24 @@ view CorrectionScreen(
   <CountForm platform={platform} blank={@blank} correcting={@figures}/>
 }
 
+// `cells` is empty until a square is changed, and then has the whole grid. A draft that began with
+// the saved figures would compare each row with every other whenever it was stored.
 data Entered { date: time.Date, cells: List<Cell> }
-
-fn starting_from(correcting: Figures?, today: time.Date) -> Entered {
-  figures = correcting else return Entered { date: today, cells: [] }
-  Entered { date: figures.summary.date, cells: sheet.cells_of(figures.lines) }
-}
 
 view CountForm(platform: Platform, blank: Blank, correcting: Figures? = none) {
   var today = calendar.today()
 
-  // What it starts from is a preset, so that a kept draft doesn't take the date that it's reopened
-  // on.
+  // The date is a preset, so that a kept draft doesn't take the day that it's reopened on.
   var draft =
-    Draft<Entered>.blank().preset((edit new) => new.set(starting_from(correcting, @today)))
+    Draft<Entered>.blank().preset((edit new) => new.date.set(correcting?.summary.date else @today))
   var is_pasting = false
-  live cells = @draft.cells.value() else []
+  live saved_cells = sheet.cells_of(correcting?.lines else [])
+  live cells = if @draft.cells.is_empty() { @saved_cells } else { @draft.cells.value() else [] }
 
   // Returns the saved counts' number, or none if the analyst thought again.
   fn save(entered: Entered) -> Int? {
-    lines = sheet.lines_of(platform, entered.cells)
-    if not await is_total_intended(sheet.total_so_far(entered.cells), blank.last_total) {
-      return none
-    }
+    lines = sheet.lines_of(platform, @cells)
+    if not await is_total_intended(sheet.total_so_far(@cells), blank.last_total) { return none }
 
     match correcting {
       some(figures) =>
