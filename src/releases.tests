@@ -1,5 +1,5 @@
 import test_tabs { css }
-import server/scenarios { anonymous, kill, start }
+import server/scenarios { anonymous, kill, start, wait }
 import ../share/roles { Role }
 import ../share/versions { app, os }
 import ./main { play }
@@ -92,6 +92,21 @@ test "a developer whose screen is behind can't undo another's edit" with scenari
     expect bo.send(Server.releases.remove(:ios, Seen.of(seen))) fails e
       and e.code == "changed_elsewhere"
     expect bo.send(Server.releases.list(:ios))[0].details == needing("16")
+  })
+}
+
+test "an editor doesn't reopen when its release is listed again" with scenarios, test_tabs {
+  play(() => {
+    ((ann, _), (bo, _)) = (invited("ann", :developer), invited("bo", :developer))
+    listing = Server.releases.add(:ios, app("5.2"), needing("15"))
+    ann.send(listing)
+    tab = bo.open_tab("/ios/releases")
+    tab.click("Edit 5.2")
+    ann.send(Server.releases.remove(:ios, Seen.of(ann.send(Server.releases.list(:ios))[0])))
+    wait(15s)
+    ann.send(listing)
+    wait(15s)
+    expect tab.is_visible("iOS 15") and not tab.is_visible("iOS release 5.2")
   })
 }
 
