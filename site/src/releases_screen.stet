@@ -39,6 +39,7 @@ view ReleasesScreen(platform: Platform) at "/{platform}/releases" in PlatformLay
 
 view ReleaseTable(platform: Platform, listings: List<Listing>, may_change: Bool) {
   var editing: AppVersion? = none
+  live edited = listings.first_where(it => it.version == @editing)
   live columns = [
     drawn_column("release", "Release"),
     drawn_column("needs", "Oldest phone system"),
@@ -46,6 +47,13 @@ view ReleaseTable(platform: Platform, listings: List<Listing>, may_change: Bool)
     drawn_column("note", "Note"),
   ] + actions_if(may_change)
   live table = data_table.table(listings, listing => "{listing.version}", @columns)
+
+  // Otherwise the editor of a release that's removed would reopen if it was listed again.
+  task forget_removed_release {
+    run while @editing is not none and @edited is none
+
+    @editing = none
+  }
 
   <data_table.Table
     table={@table}
@@ -67,7 +75,7 @@ view ReleaseTable(platform: Platform, listings: List<Listing>, may_change: Bool)
     }
   </data_table.Table>
   <Pager table={@table}/>
-  if listings.first_where(it => it.version == @editing) is some(listing) {
+  if @edited is some(listing) {
     <ReleaseEditor platform={platform} listing={listing} on.close={@editing = none}/>
   }
 }
