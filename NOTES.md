@@ -1,6 +1,13 @@
 # Notes
 
 ## Open questions
+- **Should it take two admins to make someone a manager?** Here one admin can invite a second address of their own as a manager, under the real manager's name, and approve in that name. Names needn't differ, and the history leaves out invitations and roles. Settle this before the app goes live.
+- **Should a developer be stopped from stranding more than the limit?** Here they can remove a release, or raise its oldest phone, after an approval that relied on it. The plan then only warns.
+- **Which time zone is the bank in?** Here a date counts once it has begun anywhere, so from 10:00 UTC tomorrow's release can be listed and made the minimum. The bank's own zone would stop that.
+- **Should a change that was undone stop an approval?** Here it doesn't. So if one manager raises the minimum and lowers it again as a mistake, another whose screen was already open can raise it again unwarned.
+- **Should counts that are over 30 days old stop an approval?** Here the plan only warns. If the latest set is withdrawn, it goes back to the one before, however old.
+- **Should a paste be checked more strictly?** Here its headings are ignored and any phone system is accepted, so swapped columns are read as 8 customers on Android 1200. A spreadsheet that has turned 5.10 into 5.1 also gets through, if 5.1 is listed. The analyst has to notice in the grid, unless the total has moved by over a fifth.
+- **Does "iOS 15" in the counts mean 15.0, or any 15?** Here it's 15.0, so if a release needs 15.4 they're all shown as stranded, though some could update.
 - **Is the limit for each platform, or for the whole bank?** Android and iOS have their own releases, so here each has its own counts, minimum and limit.
 - **Does the limit cover customers whom today's minimum already strands?** Here it does, if they're still in the counts.
 - **Are counts "newer" if they arrive later but carry an earlier date?** Here any counts that arrive for the platform stop an approval once, since it costs the manager only a second look.
@@ -34,7 +41,7 @@ Who may do what. Each person has one role, and no role includes another's work.
 ## Other rules
 - Versions are compared by number, so 5.10 is after 5.9, and 5.2 is the same as 5.2.0. A phone that's counted as "iOS 15" is taken for 15.0, so a release that needs 15.4 doesn't support it.
 - A release supports its oldest phone system and every later one. A later release may support older phones than the one before it.
-- A release can't be listed before the day that it comes out, since nobody could update to it.
+- A release can't be listed until the day that it comes out has begun somewhere on Earth, since nobody could update to it.
 - A release can't be removed while it's the minimum, is proposed, or is in counts that stand. Its version can't be edited.
 - A set of counts covers all of a platform's customers on one date. The plan uses the set with the latest date, and never adds sets together.
 - Counts can't be dated in the future. A date is accepted once it has begun anywhere on Earth.

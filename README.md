@@ -48,26 +48,30 @@ For every change that the server can make (src/rules.stet), and checked again as
 - The minimum is never raised to one that strands more customers than the limit.
 - An approval is saved with the true counts, groups, limit, former minimum, approver and time. The history has every approval just as it was saved, and none that wasn't made.
 - Every other change to a plan gets an entry in that platform's history.
-- Saved figures and the history are never rewritten, and an entry in the history names whoever made it.
+- Saved figures and the history are never rewritten, and an entry in the history has the account that made it.
 - Counts that stand name only listed releases, a date has one set that stands, a set's total is the sum of its lines, and the minimum is a listed release (src/invariants.stet). A build also checks these on the rows that another build saved, and won't start if one is false.
 
 ### Where the proofs stop
 - They take Stet's store, its sign-in and its page runtime on trust, and say nothing of a call that panics.
 - The claims about a reply end where the query returns it, before it's sent and drawn.
 - The rules about approvals and the history cover this build's changes. Entries that an earlier build saved aren't checked again.
+- They take the page's word for what the manager has seen.
+- An account is shown by the name that an admin typed, and two accounts may have the same one.
 - The code and the claims compare versions in the same way, and look up a role's rank in the same table.
 
 ## What's only checked as it runs
 - Only an admin can set someone else's name.
 
 ## What's only tested
-- Everything else on the page, including that it reports truly what the manager was shown, and draws the figures that it's sent.
+- Everything else on the page: that it remembers what the manager has seen (src/overtaken_approvals.tests), draws the figures that it's sent, and keeps unfinished counts with their date.
+- That a release or a proposal is saved as it was typed, and that a change to one platform leaves the other alone.
+- What the screens of releases, counts and history are sent, including the figures that a correction starts from.
 - Reading and comparing versions, reading numbers, the order of each list, which twelve dates the trend has, and which minimum the planner opens on.
 - That a valid change other than an approval is accepted, and that the checks on saving let every valid change through. src/model.tests compares the server with a plain model, on generated steps across both platforms.
 - The wording of the history, and that an entry other than an approval says the right thing.
 - NOTES.md's rules about dates, and about which releases may be proposed.
 - That a visitor sees nothing, and that only admins see email addresses. package.stet also keeps the plan's modules from looking up a member. No table is private, since the whole team may read the whole plan.
-- People acting at once, lost replies, crashes and restarts, and a plan of 200 releases with 5,000 figures in each set of counts.
+- People acting at once, lost replies, crashes and restarts, and a plan of 200 releases with 5,000 figures in each set of counts, on the server and in the analyst's form.
 
 ## Finding your way
 - src/ is the server. Start with groups.stet, state.stet, rules.stet and invariants.stet. access.stet says who may do what, and approvals.stet has the approval.
