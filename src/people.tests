@@ -8,13 +8,17 @@ import ./reset
 
 // Returns someone whom the admin has invited, and their account's id.
 pub fn invited(name: Str, role: Role = :viewer) -> (TestClient, Text) {
-  (admin, since) = (signed_in("admin"), checkpoint())
-  admin.send(Server.people.invite(name, "{name}@example.com", role))
-  anonymous().send(Server.reset.set_password(mailed_code(name, since), "a-password"))
-  (signed_in(name), id_of(admin, name))
+  invited_as(name, name, role)
 }
 
-fn id_of(staff: TestClient, name: Str) -> Text {
+pub fn invited_as(name: Str, address: Str, role: Role) -> (TestClient, Text) {
+  (admin, since) = (signed_in("admin"), checkpoint())
+  admin.send(Server.people.invite(name, "{address}@example.com", role))
+  anonymous().send(Server.reset.set_password(mailed_code(address, since), "a-password"))
+  (signed_in(address), id_of(admin, address))
+}
+
+pub fn id_of(staff: TestClient, name: Str) -> Text {
   everyone = staff.send(Server.people.list())
   copy (everyone.first_where(it => it.email == "{name}@example.com") else panic("not listed")).id
 }
