@@ -1,4 +1,5 @@
 // The history credits people by name, so a name has to say which account acted.
+import json
 import server/scenarios { checkpoint, consistently, start }
 import ./account { mailed_code, signed_in }
 import ./main { play }
@@ -40,5 +41,46 @@ test "an admin whom the settings add gets the first free number" {
     start([])
     start(["ADMIN_EMAIL=di@example.com"])
     expect names() == ["Admin", "ADMIN  3", "Admin 2", "Admin 4"]
+  })
+}
+
+// Each row is one name, however it's spelled. The first is a blank.
+const spellings: List<List<Text>> = [
+  ["\u{a0}", "\u{3000} \u{2003}", "\u{200b}"],
+  ["Admin", "admin", " ADMIN\t"],
+  ["Mia Park", " mia  PARK ", "Mia\u{a0}Park"],
+  ["MiaPark", "miapark ", "MIAPARK"],
+  ["Zoë", "ZOË", "Zoe\u{308}"],
+]
+
+type Invitee = Int where 0 <= it < 3
+type Name = Int where 0 <= it < 5
+type Spelling = Int where 0 <= it < 3
+type Step = invite(Invitee, Name, Spelling) | withdraw(Invitee)
+
+test "a name is accepted just when it isn't blank or another account's" (steps: [Step; 12]) {
+  play(() => {
+    admin = signed_in("admin")
+    var held: List<(Int, Text)?> = [none, none, none]
+    for step in steps {
+      match step {
+        :invite(invitee, name, spelling) => {
+          typed = spellings[name][spelling]
+          is_free = name > 1 and (held[invitee]?.0 == name or not held.any(it => it?.0 == name))
+
+          // A blank doesn't fit the call's type, so this sends the JSON itself.
+          address: Text = "p{invitee}@example.com"
+          body = json.fill(`{"name": ?, "email": ?, "role": "viewer"}`, typed, address)
+          reply = admin.post("/_calls/people/invite", body)
+          expect reply.status() == if is_free { 200 } else { 400 }
+          if is_free { held[invitee] = (Int(name), typed) }
+        }
+        :withdraw(invitee) => if held[invitee].take() is not none {
+          admin.send(Server.people.withdraw(people.id_of(admin, "p{invitee}")))
+        }
+      }
+
+      expect names()[1..] == held.filter_map(it => it?.1)
+    }
   })
 }

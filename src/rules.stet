@@ -19,6 +19,14 @@ pub State is saved_state.Stored {
       only_own_name or tx.role == Role.admin.rank(),
     )
 
+    // This isn't an invariant, since an earlier build's names may repeat until main numbers them.
+    names_differ = names.all_changes(before.names, (_, _, now) => {
+      now is not some(name) or after.accounts_named(name) == 1
+    })
+
+    kept_names_differ = tx.keeps_rule("no account is given another's name", names_differ)
+    proved require kept_names_differ
+
     is_developer = tx.role == Role.developer.rank()
     releases_by_developer = releases.all_changes(before.releases, (_, _, _) => is_developer)
     kept_releases_by_developer =

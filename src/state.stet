@@ -6,6 +6,7 @@ part rules
 
 import json { Json }
 import time
+import unicode
 import server/members
 import server/saved_state
 import server/store
@@ -17,6 +18,17 @@ import ./groups { Split }
 // A form shows the message that follows each `where`.
 pub type UserName = Text
   where not it.is_blank() and it.char_count() <= 100, "Enter a name of up to 100 characters."
+
+// Two names are the same if they differ only in letter case, or in leading, trailing and repeated
+// spaces.
+pub fn name_key(name: Str) -> Text { unicode.name_key(unicode.words(name).join(" ")) }
+
+// This isn't a unique index, since the store has to open on names that an earlier build let repeat.
+pub data NameIndexes { name: store.Index<Text> }
+
+pub NameIndexes is store.Indexes<Text, UserName> {
+  fn add_keys(edit self, _id: Text, name: UserName) { @name.add(name_key(name)) }
+}
 
 pub type Note = Text where it.char_count() <= 500, "Keep it to 500 characters."
 
@@ -97,7 +109,7 @@ pub proof fn keys_follow_versions(one: Platform, a: AppVersion, other: Platform,
 // Everyone who has been invited may see all of these rows.
 pub type State {
   // By user id. Show these to others, and not email addresses.
-  pub names: store.Table<Text, UserName> = store.Table(),
+  pub names: store.Table<Text, UserName, store.InMemory, NameIndexes> = store.Table(),
   pub releases: store.Table<VersionKey, Release> = store.Table(),
   pub counts: store.Table<(Text, Int), Count> = store.Table(),       // by platform and number
   pub lines: store.Table<(Text, Int), List<Line>> = store.Table(),   // by their count's key
@@ -118,6 +130,10 @@ pub const store_options: saved_state.Options = saved_state.Options {
     names: :confirmed_emails,
     top_role: Role.admin.rank(),  // so that an admin who leaves can be removed by another
   },
+}
+
+pub fn State.accounts_named(self, name: Str) -> Int {
+  @names.count_by(it => it.name, name_key(name))
 }
 
 // ## One platform's rows

@@ -113,6 +113,16 @@ test "only an admin can set someone else's name" {
   expect_only(:admin, "only an admin can set someone else's name", db => db.names.put("bo", "Bo"))
 }
 
+test "no account is given another's name" {
+  var before = starting_state()
+  before.names.put("mia", "Mia Park")
+  rule = "no account is given another's name"
+  expect broken_from(before, :admin, db => db.names.put("bo", " mia  PARK ")) == rule
+  expect broken_from(before, :viewer, db => db.names.put("ann", "Mia Park")) == rule
+  expect broken_from(before, :admin, db => db.names.put("mia", "MIA PARK")) is none
+  expect broken_from(before, :admin, db => db.names.put("bo", "MiaPark")) is none
+}
+
 test "only a developer changes releases" {
   rule = "only a developer changes releases"
   expect_only(:developer, rule, db => put_release(edit db, "6.0", "10"))
