@@ -37,8 +37,11 @@ Who may do what. Each person has one role, and no role includes another's work.
 9. Every approval is in the history, with the counts, groups, limit and former minimum that were true when it was made. Every other change to a plan has an entry too.
 10. Counts that stand name only listed releases, a date has one set that stands, and the minimum is a listed release.
 11. One platform's releases, counts, limit and minimum never affect the other's.
+12. No two accounts have the same name.
 
 ## Other rules
+- An invitation is refused if its name is blank or invisible, or is another account's, even a disabled or invited one's. Letter case, and leading, trailing and repeated spaces, are ignored. A resent invitation may keep its name, and a withdrawn one frees it.
+- Where an admin whom the settings add, or an account that's already saved, would share a name, the later account gets the first free number as the server starts, as in "Admin 2". A name is cut short if that would take it over 100 characters. A platform's history shows the new name.
 - Versions are compared by number, so 5.10 is after 5.9, and 5.2 is the same as 5.2.0. A phone that's counted as "iOS 15" is taken for 15.0, so a release that needs 15.4 doesn't support it.
 - A release supports its oldest phone system and every later one. A later release may support older phones than the one before it.
 - A release can't be listed until the day that it comes out has begun somewhere on Earth, since nobody could update to it.

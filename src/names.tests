@@ -1,5 +1,5 @@
-// The history credits people by name, so a name has to say which account acted.
 import json
+import tasks
 import server/scenarios { checkpoint, consistently, start }
 import ./account { mailed_code, signed_in }
 import ./main { play }
@@ -42,6 +42,21 @@ test "an admin whom the settings add gets the first free number" {
     start(["ADMIN_EMAIL=di@example.com"])
     expect names() == ["Admin", "ADMIN  3", "Admin 2", "Admin 4"]
   })
+}
+
+test "of three invitations under one name at once, one is sent" {
+  play(() => {
+    admin = signed_in("admin")
+    replies = tasks.map_index(
+      3,
+      i => admin.post_call(Server.people.invite("Mia", "p{i}@example.com", :manager)),
+    )
+    expect replies.map(reply => reply.status()).sorted() == [200, 400, 400]
+  })
+}
+
+test "the longest name is accepted, even if its key is three times as long" {
+  play(() => { expect invite("\u{1d160}".repeat(100), "bo") succeeds })
 }
 
 // Each row is one name, however it's spelled. The first is a blank.

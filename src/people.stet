@@ -6,11 +6,23 @@
 import server/backend { After, Staff, Tx }
 import server/members
 import server/password_reset
+import server/rules
 import ../share/roles { Role }
 import ./account
 import ./account { UserName }
 import ./account_mail
+import ./names
 import ./state { database, State }
+
+// An earlier build let accounts share a name. Members are listed in the order that they were added.
+pub fn number_repeated_names() {
+  var earlier = Set<Text>()
+  for member in database.members().list().items {
+    name = database.state().names.get(member.id) else continue
+    if earlier.add(state.name_key(name)) { continue }
+    database.change(rules.no_caller(), (db, _) => names.give_or_number(edit db, member.id, name))
+  }
+}
 
 // If the role went to whoever joined first, a stranger could take over a new server. If no admin
 // can sign in, a new ADMIN_EMAIL adds another, who can then disable the old ones.
@@ -20,7 +32,7 @@ pub fn add_first_admin() {
     "ADMIN_PASSWORD",
     database,
     Role.admin.rank(),
-    (draft, admin) => { draft.state.names.insert(admin.id, "Admin") },
+    (draft, admin) => { names.give_or_number(edit draft.state, admin.id, "Admin") },
   )
 }
 
@@ -60,7 +72,7 @@ Invitation is backend.Change {
   fn save(self, staff: Staff, edit db: State, edit tx: Tx) {
     member = password_reset.invite(edit tx, @email, members.as_staff(staff), database)
     members.set_role(edit tx, member.id, @role.rank(), members.as_staff(staff), database)
-    db.names.put(member.id, @name)
+    names.give(edit db, member.id, @name)
   }
 }
 

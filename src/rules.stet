@@ -13,7 +13,12 @@ pub State is saved_state.Stored {
     // A new table won't compile until it's listed here.
     State { names, releases, counts, lines, limits, proposals, approvals, history } = after
 
-    only_own_name = names.all_changes(before.names, (member_id, _, _) => member_id == tx.user_id)
+    only_own_name = names.all_changes(before.names, (member_id, was, now) => {
+      // As it starts, the server itself numbers the names that an earlier build let repeat.
+      is_repeated = was is some(name) and before.accounts_named(name) > 1
+      member_id == tx.user_id or (tx.user_id == "" and is_repeated and now is not none)
+    })
+
     tx.guard_rule(
       "only an admin can set someone else's name",
       only_own_name or tx.role == Role.admin.rank(),

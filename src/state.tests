@@ -113,6 +113,16 @@ test "only an admin can set someone else's name" {
   expect_only(:admin, "only an admin can set someone else's name", db => db.names.put("bo", "Bo"))
 }
 
+test "the server itself may change only a name that's repeated" {
+  var before = starting_state()
+  for (id, name) in [("bo", "Bo"), ("mia", "Mia"), ("other", "mia")] { before.names.put(id, name) }
+  (caller, id) = (each("", "ann"), each("bo", "other"))
+  var after = copy before, tx = saved_state.fake_tx(caller, Moment.epoch())
+  after.names.put(id, "Mia 2")
+  saved_state.run_rules(before, after, edit tx)
+  expect (tx.broken_rule is none) == (caller == "" and id == "other")
+}
+
 test "no account is given another's name" {
   var before = starting_state()
   before.names.put("mia", "Mia Park")
