@@ -13,6 +13,9 @@ limits src/main.stet
   only src/people may use members.Members.list
   only src/account, src/people, src/reset, src/routes may use members.Members.get
   nobody may use members.Members.by_name, members.Members.any_by_name
+  // src/people records each of these in the team history.
+  only src/people may use members.set_role, members.disable, members.enable
+  only src/people may use password_reset.invite, members.withdraw_invitation
 
 // The sites that the page may load from or send to. It checks each address against this as it runs (stet doc NEEDS, Pages).
 limits site

@@ -11,7 +11,8 @@ pub State is saved_state.Stored {
 
   fn rules(before: State, after: State, edit tx: saved_state.Tx) {
     // A new table won't compile until it's listed here.
-    State { names, releases, counts, lines, limits, proposals, approvals, history } = after
+    State { names, releases, counts, lines, limits, proposals, approvals, history, team_history } =
+      after
 
     only_own_name = names.all_changes(before.names, (member_id, was, now) => {
       // As it starts, the server itself numbers the names that an earlier build let repeat.
@@ -31,6 +32,27 @@ pub State is saved_state.Stored {
 
     kept_names_differ = tx.keeps_rule("no account is given another's name", names_differ)
     proved require kept_names_differ
+
+    team_history_is_fixed = team_history.all_old_rows(before.team_history, _ => false)
+    kept_team_history_is_fixed =
+      tx.keeps_rule("the team history is never rewritten", team_history_is_fixed)
+    proved require kept_team_history_is_fixed
+
+    is_signed = team_history.all_changes(before.team_history, (_, _, now) => {
+      now is not some(event) or (event.by.id == tx.user_id and event.at == tx.now)
+    })
+
+    kept_is_signed = tx.keeps_rule("the team history says who acted, and when", is_signed)
+    proved require kept_is_signed
+
+    // A rule can see the roles that were set, but not who was disabled or enabled.
+    is_same_team =
+      tx.members.new_roles().is_empty() and names.all_changes(before.names, (_, _, _) => false)
+    has_team_entry = team_history.size() > before.team_history.size()
+    tx.guard_rule(
+      "an admin's change to the team gets an entry in its history",
+      tx.role != Role.admin.rank() or is_same_team or has_team_entry,
+    )
 
     is_developer = tx.role == Role.developer.rank()
     releases_by_developer = releases.all_changes(before.releases, (_, _, _) => is_developer)

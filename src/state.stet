@@ -92,6 +92,21 @@ pub type Action =
 
 pub data Event { action: Action, by: Text, at: Moment }
 
+pub type TeamAction =
+  | added_by_settings
+  | invited(Role)
+  | invited_again(former_name: Text, was: Role, now: Role)
+  | withdrew_invitation
+  | changed_role(was: Role, now: Role)
+  | disabled
+  | enabled
+
+// An account, with the name that it had at the time.
+pub data Named { id: Text, name: Text }
+
+// An admin whom the settings add is both `by` and `whom`.
+pub data TeamEvent { action: TeamAction, by: Named, whom: Named, at: Moment }
+
 // A platform's name and a version's numbers, which keeps each platform's rows in order.
 pub type VersionKey = (Text, Int, Int, Int)
 
@@ -117,6 +132,7 @@ pub type State {
   pub proposals: store.Table<VersionKey, Proposal> = store.Table(),  // only the open ones
   pub approvals: store.Table<Text, Approval> = store.Table(),        // each platform's latest
   pub history: store.Table<(Text, Text), Event> = store.Table(),     // by platform and id
+  pub team_history: store.Table<Text, TeamEvent> = store.Table(),    // by id
 }
 
 pub State is store.Tables

@@ -17,6 +17,11 @@ fn put_event(edit db: State, id: Str, by: Str) {
   db.history.put(("android", id), Event { action, by, at: Moment.epoch() })
 }
 
+fn put_team_event(edit db: State, id: Str, by: Str, at: Moment = Moment.epoch()) {
+  person = Named { id: by, name: by }
+  db.team_history.put(id, TeamEvent { action: :enabled, by: person, whom: person, at })
+}
+
 fn put_count(edit db: State, number: Int, customers: Customers, status: CountStatus = :standing) {
   at = Moment.epoch()
   key = ("android", number)
@@ -79,11 +84,12 @@ fn starting_state() -> State {
   db.limits.put("ios", 99)
   put_proposal(edit db, "5.0", "bo")
   put_event(edit db, "1", "bo")
+  put_team_event(edit db, "1", "bo")
   db
 }
 
 // Returns the name of the rule that stops Ann from making this edit, if any does. The edit is given
-// an entry in Android's history.
+// an entry in Android's history, and in the team's.
 fn broken_rule(role: Role, make_edit: fn(edit State)) -> Text? {
   broken_from(starting_state(), role, make_edit)
 }
@@ -92,6 +98,7 @@ fn broken_from(before: State, role: Role, make_edit: fn(edit State)) -> Text? {
   broken_unrecorded(before, role, db => {
     make_edit(edit db)
     put_event(edit db, "this edit", "ann")
+    put_team_event(edit db, "this edit", "ann")
   })
 }
 
@@ -131,6 +138,21 @@ test "no account is given another's name" {
   expect broken_from(before, :viewer, db => db.names.put("ann", "Mia Park")) == rule
   expect broken_from(before, :admin, db => db.names.put("mia", "MIA PARK")) is none
   expect broken_from(before, :admin, db => db.names.put("bo", "MiaPark")) is none
+}
+
+test "the team history is only added to, in one's own name and at the true time" {
+  is_false = "the team history says who acted, and when"
+  expect broken_rule(:admin, db => put_team_event(edit db, "2", "bo")) == is_false
+  expect broken_rule(:admin, db => put_team_event(edit db, "2", "ann", Moment.epoch() + 1s))
+    == is_false
+  is_rewritten = "the team history is never rewritten"
+  expect broken_rule(:admin, db => put_team_event(edit db, "1", "ann")) == is_rewritten
+  expect broken_rule(:admin, db => db.team_history.remove("1")) == is_rewritten
+}
+
+test "an admin's change to the team gets an entry in its history" {
+  expect broken_unrecorded(starting_state(), :admin, db => db.names.put("bo", "Bo"))
+    == "an admin's change to the team gets an entry in its history"
 }
 
 test "only a developer changes releases" {
