@@ -1,7 +1,6 @@
 # Notes
 
 ## Open questions
-- **Should it take two admins to make someone a manager?** Here one admin can invite a second address of their own as a manager, under the real manager's name, and approve in that name. Names needn't differ, and the history leaves out invitations and roles. Settle this before the app goes live.
 - **Should a developer be stopped from stranding more than the limit?** Here they can remove a release, or raise its oldest phone, after an approval that relied on it. The plan then only warns.
 - **Which time zone is the bank in?** Here a date counts once it has begun anywhere, so from 10:00 UTC tomorrow's release can be listed and made the minimum. The bank's own zone would stop that.
 - **Should a change that was undone stop an approval?** Here it doesn't. So if one manager raises the minimum and lowers it again as a mistake, another whose screen was already open can raise it again unwarned.
@@ -20,7 +19,7 @@ Who may do what. Each person has one role, and no role includes another's work.
 | Role | May |
 |-|-|
 | Anyone who isn't signed in | See nothing. Nobody joins without an invitation |
-| Viewer, and every role below | See all releases, counts, proposals, approvals and history |
+| Viewer, and every role below | See all releases, counts, proposals, approvals and history, including the team's |
 | Developer | List, edit and remove releases. Propose a minimum, and withdraw their own proposal |
 | Analyst | Enter, correct and withdraw counts |
 | Service manager | Set the limit, approve a minimum, and decline a proposal |
@@ -37,11 +36,14 @@ Who may do what. Each person has one role, and no role includes another's work.
 9. Every approval is in the history, with the counts, groups, limit and former minimum that were true when it was made. Every other change to a plan has an entry too.
 10. Counts that stand name only listed releases, a date has one set that stands, and the minimum is a listed release.
 11. One platform's releases, counts, limit and minimum never affect the other's.
-12. No two accounts have the same name.
+12. No two accounts have the same name, and every change to who holds a role is in a history that's never rewritten.
 
 ## Other rules
 - An invitation is refused if its name is blank or invisible, or is another account's, even a disabled or invited one's. Letter case, and leading, trailing and repeated spaces, are ignored. A resent invitation may keep its name, and a withdrawn one frees it.
 - Where an admin whom the settings add, or an account that's already saved, would share a name, the later account gets the first free number as the server starts, as in "Admin 2". A name is cut short if that would take it over 100 characters. A platform's history shows the new name.
+- One admin is enough to invite someone or to give a role.
+- The team history has each invitation with its role, withdrawn invitation, change of role, disabling, enabling and admin added by the settings, with who, whom and when. It shows names as they were then, and no addresses. It has nothing from before it was introduced.
+- What's refused or changes nothing gets no entry in the team history, and nor does accepting an invitation. A resent invitation always gets one, since it's a new link, and that gives the name and role that it replaced.
 - Versions are compared by number, so 5.10 is after 5.9, and 5.2 is the same as 5.2.0. A phone that's counted as "iOS 15" is taken for 15.0, so a release that needs 15.4 doesn't support it.
 - A release supports its oldest phone system and every later one. A later release may support older phones than the one before it.
 - A release can't be listed until the day that it comes out has begun somewhere on Earth, since nobody could update to it.

@@ -25,7 +25,7 @@ test "each route keeps users apart" with scenarios {
   access_test.run(play, name => set_up_users(name, first_platform), [
     :shared("/_calls/account/join"),
     :shared("/_calls/reset/*"),
-    :shared("/_calls/releases/* /_calls/counts/* /_calls/history/*"),
+    :shared("/_calls/releases/* /_calls/counts/* /_calls/history/* /_calls/team_history/*"),
     :shared("/_calls/limits/* /_calls/approvals/* /_calls/plan/* /_calls/proposals/*"),
   ])
 }
@@ -109,6 +109,7 @@ test "nothing that a member has done gives their email address away" with scenar
 const open_to_all = """
   /_calls/* except /_calls/account/* /_calls/reset/* /_calls/session /_calls/sign_out
   /_calls/releases/list /_calls/history/page /_calls/counts/list /_calls/counts/one /_calls/plan/*
+  /_calls/team_history/page
   """
 
 const developers_work = "/_calls/releases/* /_calls/proposals/propose /_calls/proposals/withdraw"

@@ -14,7 +14,7 @@ pub data CountLink { number: Int, date: time.Date }
 // `next` is what to pass as `before` for the following page, if there is one.
 pub data HistoryPage { entries: List<Entry>, next: Text? = none }
 
-const page_size = 40
+pub const page_size = 40
 
 // The newest comes first.
 export query page(_: User, db: State, platform: Platform, before: Text?) -> HistoryPage {

@@ -4,6 +4,7 @@ import server/scenarios { checkpoint, consistently, start }
 import ./account { mailed_code, signed_in }
 import ./main { play }
 import ./people
+import ./team_history { recorded }
 
 with scenarios
 
@@ -31,6 +32,11 @@ test "an admin can't invite another address under the manager's name" {
     invite("Mia Parker", "other")
     _ = mailed_code("other", since)
     expect names() == ["Admin", "Mia Park", "Mia Parker"]
+    expect recorded().filter(it => it != "Admin disabled Mia Park")[..3] == [
+      "Admin invited Mia Parker as a service manager",
+      "Admin invited Mia Park as a service manager",
+      "The server's settings added Admin as an admin",
+    ]
   })
 }
 
@@ -41,6 +47,8 @@ test "an admin whom the settings add gets the first free number" {
     start([])
     start(["ADMIN_EMAIL=di@example.com"])
     expect names() == ["Admin", "ADMIN  3", "Admin 2", "Admin 4"]
+    expect recorded().filter(it => it.contains("settings"))
+      == ["Admin 4", "Admin 2", "Admin"].map(it => Text("The server's settings added {it} as an admin"))
   })
 }
 

@@ -1,8 +1,10 @@
 // What admins do to other people's accounts, including each other's. Nobody can change their own,
-// so an admin is always left, and can't make themselves the manager.
+// so an admin is always left, and can't make themselves the manager. Each change goes in the team
+// history.
 //
 // Nothing here sets a password or an address, since whoever can do that can sign in as anyone, and
 // read what's private to them. People choose their own passwords, by a link that's mailed to them.
+import calls
 import server/backend { After, Staff, Tx }
 import server/members
 import server/password_reset
@@ -12,7 +14,8 @@ import ./account
 import ./account { UserName }
 import ./account_mail
 import ./names
-import ./state { database, State }
+import ./state { database, State, TeamAction }
+import ./team_history
 
 // An earlier build let accounts share a name. Members are listed in the order that they were added.
 pub fn number_repeated_names() {
@@ -32,7 +35,10 @@ pub fn add_first_admin() {
     "ADMIN_PASSWORD",
     database,
     Role.admin.rank(),
-    (draft, admin) => { names.give_or_number(edit draft.state, admin.id, "Admin") },
+    (draft, admin) => {
+      names.give_or_number(edit draft.state, admin.id, "Admin")
+      team_history.record(edit draft.state, edit draft.tx, admin.id, :added_by_settings)
+    },
   )
 }
 
@@ -72,31 +78,50 @@ Invitation is backend.Change {
   fn save(self, staff: Staff, edit db: State, edit tx: Tx) {
     member = password_reset.invite(edit tx, @email, members.as_staff(staff), database)
     members.set_role(edit tx, member.id, @role.rank(), members.as_staff(staff), database)
+    action: TeamAction = match db.names.get(member.id) {
+      some(former_name) => :invited_again(former_name, roles.with_rank(member.role), @role)
+      none => :invited(@role)
+    }
+
     names.give(edit db, member.id, @name)
+    team_history.record(edit db, edit tx, member.id, action)
   }
 }
 
 // Removes someone who hasn't accepted, which ends their link and frees their address.
 export mutation withdraw(staff: Staff, edit db: State, edit tx: Tx, id: Text) {
   members.withdraw_invitation(edit tx, id, members.as_staff(staff), database)
+  team_history.record(edit db, edit tx, id, :withdrew_invitation)
   db.names.remove(id)
 }
 
-export mutation set_role(staff: Staff, edit _db: State, edit tx: Tx, id: Text, role: Role) {
+export mutation set_role(staff: Staff, edit db: State, edit tx: Tx, id: Text, role: Role) {
+  was = find(tx, id).role
+  if was == role.rank() and id != staff.id { return }  // One's own is refused below.
   members.set_role(edit tx, id, role.rank(), members.as_staff(staff), database)
+  team_history.record(edit db, edit tx, id, :changed_role(roles.with_rank(was), role))
 }
 
 // For someone who has left. They're signed out and can't sign in, and their rows stay.
 export mutation set_disabled(
   staff: Staff,
-  edit _db: State,
+  edit db: State,
   edit tx: Tx,
   id: Text,
   is_disabled: Bool,
 ) {
+  was_disabled = find(tx, id).disabled
   if is_disabled {
     members.disable(edit tx, id, members.as_staff(staff), database)
   } else {
     members.enable(edit tx, id, members.as_staff(staff), database)
   }
+
+  if was_disabled != is_disabled {
+    team_history.record(edit db, edit tx, id, if is_disabled { :disabled } else { :enabled })
+  }
+}
+
+fn find(tx: Tx, id: Str) -> members.Member {
+  tx.members.get(id) else fail calls.not_found()
 }

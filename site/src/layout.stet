@@ -53,6 +53,10 @@ pub view Shell(children: view()) in Layout {
             "People"
           </a>
         }
+        <a href="/team-history" aria-current={if @section == "team-history" { "page" }}>
+          <Icon name={icons.scroll_text}/>
+          "Team history"
+        </a>
       </nav>
       <div class="row">
         <a class="me" href="/account" aria-label="Your account">
