@@ -1,4 +1,4 @@
-import calls { Seen }
+import calls { Edit, Seen }
 import tasks
 import test_tabs { BrowserTab, css }
 import server/scenarios { TestClient, wait }
@@ -8,7 +8,7 @@ import ./fixtures { february_lines, team_with_counts, team_with_releases }
 import ./groups { line }
 import ./main { play }
 import ./people { invited }
-import ./releases { day }
+import ./releases { day, needing }
 
 with scenarios
 
@@ -82,6 +82,27 @@ test "a date is accepted once it has begun somewhere" {
     team = team_with_releases()
     wait(1h)  // It's now past midnight at UTC+14.
     team.count("2027-03-02", [line("4.0", "8", 1)])
+  })
+}
+
+test "a misread phone system is refused wherever one is saved, from 100 up" {
+  play(() => {
+    team = team_with_counts()
+    (system, is_real) = each(("1200", false), ("100", false), ("99.1", true), ("99.100.100", true))
+    (lines, details) = ([line("5.0", "9", 1), line("4.0", system, 8)], needing(system))
+    replies = [
+      team.analyst.post_call(Server.counts.add(:android, day("2027-02-21"), lines)),
+      team.analyst.post_call(Server.counts.correct(:android, 1, day("2027-02-20"), lines)),
+      team.developer.post_call(Server.releases.add(:android, app("7.0"), details)),
+      team.developer.post_call(
+        Server.releases.change(:android, app("4.0"), Edit.of(needing("7"), details))
+      ),
+    ]
+
+    for reply in replies {
+      expect reply.status() == if is_real { 200 } else { 400 }
+      expect reply.contains("first number is at most 99") != is_real
+    }
   })
 }
 
