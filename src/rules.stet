@@ -71,6 +71,19 @@ pub State is saved_state.Stored {
     kept_counts_are_fixed = tx.keeps_rule("saved counts are never rewritten", counts_are_fixed)
     proved require kept_counts_are_fixed
 
+    // This isn't an invariant or a `where`, since an earlier build's Android 1200 still has to
+    // open.
+    systems_are_real = lines.all_changes(before.lines, (_, _, now) => {
+      now is not some(saved) or saved.all(line => line.system.major < 100)
+    })
+      and releases.all_changes(before.releases, (_, _, now) => {
+        now is not some(release) or release.oldest_system.major < 100
+      })
+
+    kept_systems_are_real =
+      tx.keeps_rule("no phone system of 100 or more is saved", systems_are_real)
+    proved require kept_systems_are_real
+
     is_manager = tx.role == Role.manager.rank()
     limits_by_manager = limits.all_changes(before.limits, (_, _, _) => is_manager)
     kept_limits_by_manager = tx.keeps_rule("only the manager sets the limit", limits_by_manager)

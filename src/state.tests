@@ -176,6 +176,12 @@ test "saved counts are never rewritten" {
   expect broken_rule(:analyst, db => db.lines.put(("android", 2), [])) == rule
 }
 
+test "no phone system of 100 or more is saved" {
+  rule = "no phone system of 100 or more is saved"
+  expect broken_rule(:developer, db => put_release(edit db, each("5.0", "6.0"), "100")) == rule
+  expect broken_by_new_count((_, lines) => { lines[0].system = os("100") }) == rule
+}
+
 test "only the manager sets the limit" {
   expect_only(:manager, "only the manager sets the limit", db => db.limits.put("android", 99))
 }

@@ -52,3 +52,29 @@ test "a misread 5.10 is refused, unless the paste shows which release is meant" 
   expect outcome_with(both, "5.1,12,300\n5.10,12,40") == "5.1/12=300 5.10/12=40"
   expect outcome_with(["5.1"], "5.1,12,300") == "5.1/12=300"
 }
+
+// Each release, and what a spreadsheet makes of it.
+const shortenings: List<(Text, Text)> = [
+  ("5.0", "5"), ("5.1", "5.1"), ("5.10", "5.1"), ("5.100", "5.1"), ("5.2", "5.2"), ("5.20", "5.2"),
+  ("5.11", "5.11"), ("6.10", "6.1"), ("5.10.1", "5.10.1"),
+]
+
+data Meant { is_listed: Bool, is_counted: Bool, has_letter: Bool }
+
+test "a paste is read as it was meant, or not at all" (meant: [Meant; 9], is_swapped: Bool) {
+  var listed = List<Text>(), rows = List<Text>(), lettered = List<Text>(), truth = List<Text>()
+  for i, (release, shortened) in shortenings {
+    if not meant[i].is_listed { continue }
+    listed.push(release)
+    if not meant[i].is_counted { continue }
+    written: Text = if meant[i].has_letter { "v{release}" } else { shortened }
+    rows.push(if is_swapped { "{written},300,{i}" } else { "{written},{i},300" })
+    lettered.push("v{release},{i},300")
+    truth.push("{release}/{i}=300")
+  }
+
+  if rows.is_empty() { return }
+  found = outcome_with(listed, rows.join("\n"))
+  expect found == truth.join(" ") or found.starts_with("Row ")
+  expect outcome_with(listed, lettered.join("\n")) == truth.join(" ")
+}
