@@ -5,7 +5,6 @@
 - **Which time zone is the bank in?** Here a date counts once it has begun anywhere, so from 10:00 UTC tomorrow's release can be listed and made the minimum. The bank's own zone would stop that.
 - **Should a change that was undone stop an approval?** Here it doesn't. So if one manager raises the minimum and lowers it again as a mistake, another whose screen was already open can raise it again unwarned.
 - **Should counts that are over 30 days old stop an approval?** Here the plan only warns. If the latest set is withdrawn, it goes back to the one before, however old.
-- **Should a paste be checked more strictly?** Here its headings are ignored and any phone system is accepted, so swapped columns are read as 8 customers on Android 1200. A spreadsheet that has turned 5.10 into 5.1 also gets through, if 5.1 is listed. The analyst has to notice in the grid, unless the total has moved by over a fifth.
 - **Does "iOS 15" in the counts mean 15.0, or any 15?** Here it's 15.0, so if a release needs 15.4 they're all shown as stranded, though some could update.
 - **Is the limit for each platform, or for the whole bank?** Android and iOS have their own releases, so here each has its own counts, minimum and limit.
 - **Does the limit cover customers whom today's minimum already strands?** Here it does, if they're still in the counts.
@@ -37,6 +36,7 @@ Who may do what. Each person has one role, and no role includes another's work.
 10. Counts that stand name only listed releases, a date has one set that stands, and the minimum is a listed release.
 11. One platform's releases, counts, limit and minimum never affect the other's.
 12. No two accounts have the same name, and every change to who holds a role is in a history that's never rewritten.
+13. No release or counts are saved with a phone system of 100 or more.
 
 ## Other rules
 - An invitation is refused if its name is blank or invisible, or is another account's, even a disabled or invited one's. Letter case, and leading, trailing and repeated spaces, are ignored. A resent invitation may keep its name, and a withdrawn one frees it.
@@ -52,6 +52,9 @@ Who may do what. Each person has one role, and no role includes another's work.
 - Counts can't be dated in the future. A date is accepted once it has begun anywhere on Earth.
 - Counts may name only listed releases, so that a mistyped version can't make customers look unaffected. They name each pair of release and system once.
 - The page asks before saving counts whose total differs by over a fifth from those in use. A paste is refused whole if any row of it can't be used.
+- A paste's columns are the release, the phone system and the customers, and its headings are ignored. A release may have a "v" or "V" before it. A row with a phone system of 100 or more is refused, with its number and the order of the columns.
+- A pasted release is bare if it's just two numbers, unlike "v5.1" or "5.1.0". A bare one is refused if a listed release is the same with more trailing zeros, as 5.10 or 5.100 is for 5.1, unless the paste has that one bare too.
+- A phone system of 100 or more that's already saved is still used. Its counts can be withdrawn and its release removed, but a correction or an edit has to mend it.
 - Unfinished counts are kept on the analyst's device, with the date that the form showed. On a later day the page asks whether to continue them.
 - A date has one set of counts. A correction replaces the set, and the replaced one stays on record. It doesn't come back if the correction is withdrawn.
 - The plan warns when its counts are more than 30 days old, but they can still be approved on.

@@ -151,6 +151,7 @@ fn save(edit db: State, tx: Tx, platform: Platform, date: time.Date, lines: [Lin
   }
 
   check_lines(db, platform, lines)
+  for line in lines { platform.check_system(line.system) }
 
   // Empty counts would make every minimum look safe.
   total = lines.sum(line => Int(line.customers))

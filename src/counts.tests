@@ -191,6 +191,10 @@ test "an analyst types in counts, with a column for a new system" with test_tabs
     tab.click("Enter counts")
     tab.type("Counted on", "2027-02-28")
     tab.type("4.0 on Android 7", "1,200")
+    tab.type("Another Android version", "140")
+    tab.click("Add column")
+    expect tab.has_text(css("body"), "There's no Android 140")
+    expect not tab.texts(css("thead th")).has("Android 140")
     tab.type("Another Android version", "14")
     tab.click("Add column")
     tab.type("6.0 on Android 14", "3.5")

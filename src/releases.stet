@@ -42,6 +42,7 @@ export mutation add(
     fail calls.invalid("{platform.label} release {version} is already listed.", field: "version")
   }
 
+  platform.check_system(details.oldest_system)
   dates.check_has_begun(details.released_on, tx.now, "released_on")
   db.releases.insert(version_key(platform, version), details.release(version))
   db.record(edit tx, platform, :listed(details.release(version)))
@@ -57,6 +58,7 @@ export mutation change(
   access.permit(tx, :list_releases)
   saved = find(db, platform, version)
   typed = details.over(Listing(saved).details)
+  platform.check_system(typed.oldest_system)
   dates.check_has_begun(typed.released_on, tx.now, "details.released_on")
   edited = typed.release(version)
   if edited != saved {

@@ -51,7 +51,9 @@ view SystemAdder(platform: Platform, on.add: SystemVersion) {
   live system = SystemVersion.read(@text)
 
   fn add() {
-    on.add(@system else return)
+    added = @system else return
+    platform.check_system(added)
+    on.add(added)
     @text = ""
   }
 

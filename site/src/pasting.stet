@@ -2,7 +2,7 @@
 import calls
 import csv
 import ../../share/platforms { Platform }
-import ../../share/versions { AppVersion, SystemVersion }
+import ../../share/versions { AppVersion, SystemVersion, system_limit }
 import ./sheet { Cell, read_customers }
 
 // Each row has a release, a system and a number of customers, and the first may be headings. If any
@@ -10,11 +10,18 @@ import ./sheet { Cell, read_customers }
 pub fn read_cells(platform: Platform, listed: [AppVersion], text: Str) -> List<Cell> {
   rows = csv.rows(text, csv.guess_separator(text)) catch error { fail refusal("{error}") }
   var cells = List<Cell>()
+  var first_bare_rows = Map<AppVersion, Int>()
   for index, row in rows {
     if row.all(it => it.is_blank()) or (index == 0 and is_heading(row)) { continue }
     cell = read_row(platform, row) else fail refusal(
       "Row {index + 1} isn't a release, an {platform.label} version and a number."
     )
+
+    if not cell.system.is_plausible() {
+      fail refusal(
+        "Row {index + 1} has {platform.system_name(cell.system)}, but {system_limit}. The columns have to be in this order: release, {platform.label} version, customers."
+      )
+    }
 
     if not listed.has(cell.release) {
       fail refusal(
@@ -28,11 +35,40 @@ pub fn read_cells(platform: Platform, listed: [AppVersion], text: Str) -> List<C
       )
     }
 
+    if is_bare(row[0]) and not first_bare_rows.has(cell.release) {
+      first_bare_rows[cell.release] = index + 1
+    }
+
     cells.push(cell)
   }
 
   if cells.is_empty() { fail refusal("Paste at least one row of counts.") }
+  check_no_lost_zeros(listed, first_bare_rows)
   cells
+}
+
+// Whether a spreadsheet would take this release for a decimal number.
+fn is_bare(release: Str) -> Bool {
+  not release.lower_ascii().contains("v") and release.bytes.count(byte => byte == '.') == 1
+}
+
+// A spreadsheet turns 5.10 into 5.1. A bare 5.10 in the same paste shows that this one didn't.
+fn check_no_lost_zeros(listed: [AppVersion], first_bare_rows: Map<AppVersion, Int>) {
+  for short, row in first_bare_rows {
+    for long in listed {
+      if shortens_to(long, short) and not first_bare_rows.has(long) {
+        fail refusal(
+          "Row {row} has {short}, which a spreadsheet may have shortened from {long}. Write “v{short}” or “v{long}”."
+        )
+      }
+    }
+  }
+}
+
+fn shortens_to(long: AppVersion, short: AppVersion) -> Bool {
+  long != short
+    and "{long}".strip_prefix("{short}") is some(rest)
+    and rest.bytes.all(byte => byte == '0')
 }
 
 fn refusal(message: Str) -> calls.CallError { calls.invalid(message, field: "rows") }
@@ -42,9 +78,9 @@ fn is_heading(row: [Text]) -> Bool { not row.any(it => it.bytes.any(byte => byte
 fn read_row(platform: Platform, row: [Text]) -> Cell? {
   [release, system, customers] = row else return none
   if customers.is_blank() { return none }
-  name = system.trim().lower_ascii()
+  (number, name) = (release.trim().lower_ascii(), system.trim().lower_ascii())
   Cell {
-    release: try AppVersion.read(release),
+    release: try AppVersion.read(number.strip_prefix("v") else number),
     system: try SystemVersion.read(name.strip_prefix(platform.name) else name),
     typed: (try read_customers(customers)).with_commas(),
   }

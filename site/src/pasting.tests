@@ -53,6 +53,17 @@ test "a misread 5.10 is refused, unless the paste shows which release is meant" 
   expect outcome_with(["5.1"], "5.1,12,300") == "5.1/12=300"
 }
 
+test "any trailing zeros may have been lost, and only a bare release shows that they weren't" {
+  (short, long) = each(("5.2", "5.20"), ("5.1", "5.100"), ("5.10", "5.100"), ("5.12", "5.120"))
+  text: Text = "{each("v{long}", "{long}.0")},9,1\n {short} ,12,3\n{short},13,3"
+  expect outcome_with([short, long], text).starts_with("Row 2 has {short}, which a spreadsheet")
+}
+
+test "a release that only looks like a longer one is accepted" {
+  listed: List<Text> = ["5.0", "50.0", "5.1", "5.11", "6.10", "5.10.1", "5.1.1", "5.1.10"]
+  expect outcome_with(listed, "5,9,1\n5.1,9,2\n5.1.1,9,3") == "5.0/9=1 5.1/9=2 5.1.1/9=3"
+}
+
 // Each release, and what a spreadsheet makes of it.
 const shortenings: List<(Text, Text)> = [
   ("5.0", "5"), ("5.1", "5.1"), ("5.10", "5.1"), ("5.100", "5.1"), ("5.2", "5.2"), ("5.20", "5.2"),
