@@ -2,7 +2,6 @@
 
 ## Open questions
 - **Should a developer be stopped from stranding more than the limit?** Here they can remove a release, or raise its oldest phone, after an approval that relied on it. The plan then only warns.
-- **Which time zone is the bank in?** Here a date counts once it has begun anywhere, so from 10:00 UTC tomorrow's release can be listed and made the minimum. The bank's own zone would stop that.
 - **Should a change that was undone stop an approval?** Here it doesn't. So if one manager raises the minimum and lowers it again as a mistake, another whose screen was already open can raise it again unwarned.
 - **Should counts that are over 30 days old stop an approval?** Here the plan only warns. If the latest set is withdrawn, it goes back to the one before, however old.
 - **Does "iOS 15" in the counts mean 15.0, or any 15?** Here it's 15.0, so if a release needs 15.4 they're all shown as stranded, though some could update.
@@ -36,7 +35,7 @@ Who may do what. Each person has one role, and no role includes another's work.
 10. Counts that stand name only listed releases, a date has one set that stands, and the minimum is a listed release.
 11. One platform's releases, counts, limit and minimum never affect the other's.
 12. No two accounts have the same name, and every change to who holds a role is in a history that's never rewritten.
-13. No release or counts are saved with a phone system of 100 or more.
+13. No release or counts are saved with a date that hasn't begun at the bank, or a phone system of 100 or more.
 
 ## Other rules
 - An invitation is refused if its name is blank or invisible, or is another account's, even a disabled or invited one's. Letter case, and leading, trailing and repeated spaces, are ignored. A resent invitation may keep its name, and a withdrawn one frees it.
@@ -46,10 +45,10 @@ Who may do what. Each person has one role, and no role includes another's work.
 - What's refused or changes nothing gets no entry in the team history, and nor does accepting an invitation. A resent invitation always gets one, since it's a new link, and that gives the name and role that it replaced.
 - Versions are compared by number, so 5.10 is after 5.9, and 5.2 is the same as 5.2.0. A phone that's counted as "iOS 15" is taken for 15.0, so a release that needs 15.4 doesn't support it.
 - A release supports its oldest phone system and every later one. A later release may support older phones than the one before it.
-- A release can't be listed until the day that it comes out has begun somewhere on Earth, since nobody could update to it.
+- A release can't be listed until the day that it comes out has begun at the bank, since nobody could update to it.
 - A release can't be removed while it's the minimum, is proposed, or is in counts that stand. Its version can't be edited.
 - A set of counts covers all of a platform's customers on one date. The plan uses the set with the latest date, and never adds sets together.
-- Counts can't be dated in the future. A date is accepted once it has begun anywhere on Earth.
+- "Today" is the bank's day, wherever the reader is: for the dates of releases and counts, the date that forms offer, unfinished counts, and the 30-day warning. The time at which something was done is shown by the reader's own clock.
 - Counts may name only listed releases, so that a mistyped version can't make customers look unaffected. They name each pair of release and system once.
 - The page asks before saving counts whose total differs by over a fifth from those in use. A paste is refused whole if any row of it can't be used.
 - A paste's columns are the release, the phone system and the customers, and its headings are ignored. A release may have a "v" or "V" before it. A row with a phone system of 100 or more is refused, with its number and the order of the columns.

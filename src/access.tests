@@ -109,7 +109,7 @@ test "nothing that a member has done gives their email address away" with scenar
 const open_to_all = """
   /_calls/* except /_calls/account/* /_calls/reset/* /_calls/session /_calls/sign_out
   /_calls/releases/list /_calls/history/page /_calls/counts/list /_calls/counts/one /_calls/plan/*
-  /_calls/team_history/page
+  /_calls/team_history/page /_calls/dates/today
   """
 
 const developers_work = "/_calls/releases/* /_calls/proposals/propose /_calls/proposals/withdraw"

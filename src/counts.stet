@@ -2,7 +2,7 @@
 import calls
 import fields
 import time
-import server/backend { Tx, User }
+import server/backend { Now, Tx, User }
 import ../share/platforms { Platform }
 import ../share/versions { AppVersion, SystemVersion }
 import ./access
@@ -47,9 +47,14 @@ export query one(_: User, db: State, platform: Platform, number: Int) -> Figures
 }
 
 // What an empty grid is drawn from. `last_total` is that of the counts in use.
-pub data Blank { releases: List<Listing>, systems: List<SystemVersion>, last_total: Int? }
+pub data Blank {
+  releases: List<Listing>,
+  systems: List<SystemVersion>,
+  last_total: Int?,
+  today: time.Date,
+}
 
-export query blank(user: User, db: State, platform: Platform) -> Blank {
+export query blank(user: User, db: State, now: Now, platform: Platform) -> Blank {
   access.check_allowed(user, :enter_counts)
   listed = db.releases_of(platform)
   in_use = db.count_in_use(platform)
@@ -62,6 +67,7 @@ export query blank(user: User, db: State, platform: Platform) -> Blank {
     releases: listed.map(release => Listing(release)),
     systems: systems.keys(),
     last_total: in_use?.total,
+    today: db.day_at(now),
   }
 }
 
@@ -145,7 +151,7 @@ fn set_aside(edit db: State, platform: Platform, number: Int, status: CountStatu
 }
 
 fn save(edit db: State, tx: Tx, platform: Platform, date: time.Date, lines: [Line]) -> Count {
-  dates.check_has_begun(date, tx.now, "date")
+  dates.check_has_begun(db, date, tx.now, "date")
   if db.counts_of(platform).any(count => count.status is :standing and count.date == date) {
     fail calls.invalid("That date already has counts. Open them to correct them.", field: "date")
   }

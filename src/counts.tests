@@ -77,14 +77,6 @@ test "counts that can't be right are refused, and so is a correction that has th
   })
 }
 
-test "a date is accepted once it has begun somewhere" {
-  play(() => {
-    team = team_with_releases()
-    wait(1h)  // It's now past midnight at UTC+14.
-    team.count("2027-03-02", [line("4.0", "8", 1)])
-  })
-}
-
 test "a misread phone system is refused wherever one is saved, from 100 up" {
   play(() => {
     team = team_with_counts()

@@ -1,5 +1,5 @@
 // Starts the server, which embeds the built page. Its settings are HOST, PORT, HOSTS, DATA,
-// STET_BEHIND_PROXY, ADMIN_EMAIL, ADMIN_PASSWORD and those in mail_settings.stet.
+// STET_BEHIND_PROXY, ADMIN_EMAIL, ADMIN_PASSWORD, TIME_ZONE and those in mail_settings.stet.
 
 import cores
 import settings
@@ -11,6 +11,7 @@ import server/config
 import server/earlier_pages
 import server/http
 import server/saved_state
+import ./dates
 import ./people
 import ./routes
 import ./state { database }
@@ -20,10 +21,12 @@ fn main() {
   host = settings.host("HOST") else "127.0.0.1"
   port = settings.port("PORT") else 8080
   routes.config().validate(host)  // so that a bad setting stops it before it upgrades the data
+  time_zone = dates.zone_from_settings()
   var page = built_page.load()
   with saved_state.Store = database.open(state.store_options) {
     // After a deploy, a returning visitor then downloads only what has changed in the scripts.
     earlier_pages.remember(edit page, database.upload_folder().path)
+    dates.save_zone(time_zone)
     people.number_repeated_names()
     people.add_first_admin()
 

@@ -116,7 +116,7 @@ fn plan_of(db: State, user: User, now: Moment, platform: Platform) -> Plan {
   count = in_use else return plan
   lines = db.lines_of(platform, count)
   plan.counts = counts.summary(db, count, in_use)
-  plan.are_counts_stale = time.days_between(count.date, time.date(now)) > days_until_stale
+  plan.are_counts_stale = time.days_between(count.date, db.day_at(now)) > days_until_stale
   plan.choices = releases.reversed().map(it => choice_of(it.version, lines, releases, limit))
   plan.is_minimum_over_limit =
     plan.choice(plan.minimum?.version) is some(today) and today.over_limit_by > 0

@@ -43,7 +43,7 @@ export mutation add(
   }
 
   platform.check_system(details.oldest_system)
-  dates.check_has_begun(details.released_on, tx.now, "released_on")
+  dates.check_has_begun(db, details.released_on, tx.now, "released_on")
   db.releases.insert(version_key(platform, version), details.release(version))
   db.record(edit tx, platform, :listed(details.release(version)))
 }
@@ -59,7 +59,7 @@ export mutation change(
   saved = find(db, platform, version)
   typed = details.over(Listing(saved).details)
   platform.check_system(typed.oldest_system)
-  dates.check_has_begun(typed.released_on, tx.now, "details.released_on")
+  dates.check_has_begun(db, typed.released_on, tx.now, "details.released_on")
   edited = typed.release(version)
   if edited != saved {
     db.releases.put(version_key(platform, version), edited)

@@ -5,6 +5,7 @@ import ./account
 import ./account_mail
 import ./approvals
 import ./counts
+import ./dates
 import ./history
 import ./limits
 import ./people
@@ -27,6 +28,7 @@ pub fn add(edit router: backend.Router) {
   account.add_routes(edit router)
   approvals.add_routes(edit router)
   counts.add_routes(edit router)
+  dates.add_routes(edit router)
   history.add_routes(edit router)
   limits.add_routes(edit router)
   people.add_routes(edit router)

@@ -11,8 +11,18 @@ pub State is saved_state.Stored {
 
   fn rules(before: State, after: State, edit tx: saved_state.Tx) {
     // A new table won't compile until it's listed here.
-    State { names, releases, counts, lines, limits, proposals, approvals, history, team_history } =
-      after
+    State {
+      names,
+      releases,
+      counts,
+      lines,
+      limits,
+      proposals,
+      approvals,
+      history,
+      team_history,
+      time_zone,
+    } = after
 
     only_own_name = names.all_changes(before.names, (member_id, was, now) => {
       // As it starts, the server itself numbers the names that an earlier build let repeat.
@@ -83,6 +93,21 @@ pub State is saved_state.Stored {
     kept_systems_are_real =
       tx.keeps_rule("no phone system of 100 or more is saved", systems_are_real)
     proved require kept_systems_are_real
+
+    tx.guard_rule(
+      "no user changes the time zone",
+      time_zone == before.time_zone or tx.user_id == "",
+    )
+    dates_have_begun = counts.all_changes(before.counts, (_, was, now) => {
+      was is not none or now is not some(count) or count.date <= before.day_at(tx.now)
+    })
+      and releases.all_changes(before.releases, (_, _, now) => {
+        now is not some(release) or release.released_on <= before.day_at(tx.now)
+      })
+
+    kept_dates_have_begun =
+      tx.keeps_rule("no date is saved before it has begun at the bank", dates_have_begun)
+    proved require kept_dates_have_begun
 
     is_manager = tx.role == Role.manager.rank()
     limits_by_manager = limits.all_changes(before.limits, (_, _, _) => is_manager)

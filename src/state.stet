@@ -6,6 +6,7 @@ part rules
 
 import json { Json }
 import time
+import tzdata
 import unicode
 import server/members
 import server/saved_state
@@ -133,6 +134,9 @@ pub type State {
   pub approvals: store.Table<Text, Approval> = store.Table(),        // each platform's latest
   pub history: store.Table<(Text, Text), Event> = store.Table(),     // by platform and id
   pub team_history: store.Table<Text, TeamEvent> = store.Table(),    // by id
+
+  // main copies the setting TIME_ZONE here at each start, since the rules can't read a setting.
+  pub time_zone: Text = "UTC",
 }
 
 pub State is store.Tables
@@ -150,6 +154,13 @@ pub const store_options: saved_state.Options = saved_state.Options {
 
 pub fn State.accounts_named(self, name: Str) -> Int {
   @names.count_by(it => it.name, name_key(name))
+}
+
+// The date at the bank.
+pub fn State.day_at(self, moment: Moment) -> time.Date { day_in(@time_zone, moment) }
+
+fn day_in(zone_name: Str, moment: Moment) -> time.Date {
+  (tzdata.load(zone_name) else panic("main saves only a zone that it knows")).to_local(moment).date
 }
 
 // ## One platform's rows

@@ -25,7 +25,7 @@ fn put_team_event(edit db: State, id: Str, by: Str, at: Moment = Moment.epoch())
 fn put_count(edit db: State, number: Int, customers: Customers, status: CountStatus = :standing) {
   at = Moment.epoch()
   key = ("android", number)
-  date = time.date(at + 24h * number)
+  date = time.date(at - 24h * (3 - number))
   db.counts.put(key, Count { number, date, total: customers, by: "ann", at, status })
   db.lines.put(key, [Line { release: app("4.0"), system: os("8"), customers }])
 }
@@ -180,6 +180,20 @@ test "no phone system of 100 or more is saved" {
   rule = "no phone system of 100 or more is saved"
   expect broken_rule(:developer, db => put_release(edit db, each("5.0", "6.0"), "100")) == rule
   expect broken_by_new_count((_, lines) => { lines[0].system = os("100") }) == rule
+}
+
+test "no date is saved before it has begun at the bank" {
+  rule = "no date is saved before it has begun at the bank"
+  var before = starting_state()
+  before.time_zone = "America/New_York"  // It's still the day before there.
+  expect broken_from(before, :developer, db => put_release(edit db, each("5.0", "6.0"), "8"))
+    == rule
+  expect broken_from(before, :analyst, db => put_count(edit db, 3, 7)) == rule
+}
+
+test "no user changes the time zone" {
+  expect broken_rule(each(Role.all), db => { db.time_zone = "Asia/Tokyo" })
+    == "no user changes the time zone"
 }
 
 test "only the manager sets the limit" {

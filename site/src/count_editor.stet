@@ -16,7 +16,6 @@ import ./layout { Field }
 import ./paste_dialog { PasteDialog }
 import ./platform_layout { PlatformLayout }
 import ./sheet { Cell }
-import ./calendar
 
 view NewCountsScreen(platform: Platform) at "/{platform}/counts/new" in PlatformLayout {
   live blank = await Server.counts.blank(platform)
@@ -47,11 +46,9 @@ view CorrectionScreen(
 data Entered { date: time.Date, cells: List<Cell> }
 
 view CountForm(platform: Platform, blank: Blank, correcting: Figures? = none) {
-  var today = calendar.today()
-
   // The date is a preset, so that a kept draft doesn't take the day that it's reopened on.
   var draft =
-    Draft<Entered>.blank().preset((edit new) => new.date.set(correcting?.summary.date else @today))
+    Draft<Entered>.blank().preset((edit new) => new.date.set(correcting?.summary.date else blank.today))
   var is_pasting = false
   live saved_cells = sheet.cells_of(correcting?.lines else [])
   live cells = if @draft.cells.is_empty() { @saved_cells } else { @draft.cells.value() else [] }

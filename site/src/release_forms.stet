@@ -1,14 +1,12 @@
 // The dialogs in which a developer describes a release.
 import editing { Draft }
+import time
 import widgets/dialog
 import ../../share/platforms { Platform }
 import ../../src/releases { Listing }
 import ./layout { Field }
-import ./calendar
 
-pub view NewReleaseDialog(platform: Platform, on.close) {
-  var today = calendar.today()
-
+pub view NewReleaseDialog(platform: Platform, today: time.Date, on.close) {
   <dialog.Dialog aria-label="New release" on.close={on.close()}>
     <h2>"New {platform.label} release"</h2>
     // allow(unchecked-edit): the form only suggests today's date.
@@ -20,7 +18,7 @@ pub view NewReleaseDialog(platform: Platform, on.close) {
     >
       <Field label="Release" name="version" placeholder="5.2" required autofocus/>
       <Field label="Oldest {platform.label} version it supports" name="oldest_system" required/>
-      <Field label="Released on" name="released_on" type="date" value={@today} required/>
+      <Field label="Released on" name="released_on" type="date" value={today} required/>
       <Field label="Note (optional)" name="note"/>
       <footer>
         <button type="button" on.click={on.close()}>"Cancel"</button>

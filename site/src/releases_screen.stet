@@ -4,9 +4,11 @@ import extra/data_table
 
 import icons { Icon }
 import locale
+import time
 import widgets/dialog
 import ../../share/platforms { Platform }
 import ../../share/versions { AppVersion }
+import ../../src/dates
 import ../../src/releases { Listing }
 import ./platform_layout { PlatformLayout }
 import ./release_forms { NewReleaseDialog, ReleaseEditor }
@@ -16,7 +18,7 @@ import ../../src/account
 view ReleasesScreen(platform: Platform) at "/{platform}/releases" in PlatformLayout {
   live me = await Server.account.me()
   live listings = await Server.releases.list(platform)
-  var is_adding = false
+  var adding_on: time.Date? = none  // the bank's day when the dialog was opened
 
   <title>"{platform.label} releases"</title>
   <header>
@@ -25,15 +27,15 @@ view ReleasesScreen(platform: Platform) at "/{platform}/releases" in PlatformLay
       <p>"Every release that customers may have, and the oldest phones that it runs on."</p>
     </hgroup>
     if @me.may.has(:list_releases) {
-      <button class="primary" on.click={@is_adding = true}>
+      <button class="primary" on.click={@adding_on = await Server.dates.today()}>
         <Icon name={icons.plus}/>
         "Add a release"
       </button>
     }
   </header>
   <ReleaseTable platform={platform} listings={@listings} may_change={@me.may.has(:list_releases)}/>
-  if @is_adding {
-    <NewReleaseDialog platform={platform} on.close={@is_adding = false}/>
+  if @adding_on is some(today) {
+    <NewReleaseDialog platform={platform} today={today} on.close={@adding_on = none}/>
   }
 }
 

@@ -1,5 +1,0 @@
-// Dates as they are where the reader is.
-import locale
-import time
-
-pub fn today() -> time.Date { locale.local_date(Clock.now()) else time.date(Clock.now()) }
