@@ -6,9 +6,10 @@ import server/scenarios { TestClient, becomes_true, wait }
 import ../share/versions { app }
 import ./account { sign_in_by_form, signed_in }
 import ./counts
-import ./fixtures { Team, team_with_limit }
+import ./fixtures { Team, team_with_limit, teams_on_both_platforms }
 import ./groups { line }
 import ./main { play }
+import ./people { invited }
 import ./releases { needing }
 
 with scenarios
@@ -136,5 +137,35 @@ test "figures that were only true while she was being asked approve nothing" wit
     wait(15s)
     tab.click("Approve 5.1")
     expect team.plan().minimum is none
+  })
+}
+
+test "an approval that was undone stops another manager once, on its own platform" with test_tabs {
+  play(() => {
+    (android, ios) = teams_on_both_platforms()
+    android.approve("4.0")
+    ios.approve("4.0")
+    team = each(android, ios)
+    mia = team.manager.open_tab("/{team.platform}?minimum=5.0")
+    noor = invited("noor", :manager).0.open_tab("/android?minimum=5.0")
+    is_already_asked = each(false, true)
+    if is_already_asked { noor.click("Approve this minimum") }
+
+    expect approves(team, mia, "5.0")
+    mia.click("Try 4.0")
+    mia.click("Lower the minimum to this")
+    mia.click("Approve 4.0")
+    expect team.plan().minimum?.version == app("4.0")
+    wait(15s)
+
+    if not is_already_asked { noor.click("Approve this minimum") }
+    noor.click("Approve 5.0")
+    if team.platform is :android {
+      expect android.plan().minimum?.version == app("4.0")
+      expect noor.has_text(css("body"), "The minimum has changed since you looked.")
+      expect approves(android, noor, "5.0")
+    }
+
+    expect android.plan().minimum?.approved_by == "noor"
   })
 }
