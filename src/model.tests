@@ -36,6 +36,7 @@ data Model {
   tallies: List<Tally> = [],
   limit: Customers? = none,
   minimum: Int? = none,
+  approvals: Int = 0,
   proposed: Map<Int, Int> = Map(),  // the entry in the history that made each open proposal
   entries: Int = 0,
 }
@@ -110,7 +111,7 @@ fn Model.differs_from(self, seen: Model) -> Bool {
     or @in_use() != seen.in_use()
     or @oldest_systems != seen.oldest_systems
     or @limit != seen.limit
-    or @minimum != seen.minimum
+    or @approvals != seen.approvals
     or @proposed != seen.proposed
 }
 
@@ -161,6 +162,7 @@ fn Model.after(self, step: Step, seen: Model) -> Model? {
       is_lower = @minimum is some(minimum) and release < minimum
       if not is_lower and not @is_within_limit(release) { return none }
       next.minimum = release
+      next.approvals += 1
       next.proposed.retain((proposed, _) => proposed > release)
     }
   }

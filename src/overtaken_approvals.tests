@@ -23,6 +23,8 @@ type Change =
   | edited_release
   | new_limit
   | new_minimum
+  | undone_approval
+  | counts_and_undone_approval
   | new_proposal
 
 fn make(team: Team, change: Change) {
@@ -40,6 +42,15 @@ fn make(team: Team, change: Change) {
     )
     :new_limit => team.set_limit(1_600)
     :new_minimum => team.approve("5.0")
+    :undone_approval => {
+      former = team.plan().minimum else panic("the plan starts with a minimum")
+      team.approve("5.0")
+      team.approve("{former.version}")
+    }
+    :counts_and_undone_approval => {
+      make(team, :new_counts)
+      make(team, :undone_approval)
+    }
     :new_proposal => team.propose("5.1")
   }
 }
@@ -98,15 +109,25 @@ test "a change that she didn't make stops her just once, whatever she was doing"
   play(() => {
     team = team_with_limit(1_500)
     team.count("2027-01-20", [line("4.0", "8", 700)])
-    team.propose("4.0")
+    (change, activity) = (each(Change.all), each(Activity.all))
+    is_undone = change is :undone_approval | :counts_and_undone_approval
+    if is_undone {
+      // There has to be a minimum to go back to, and no proposal whose closing would give it away.
+      team.list("3.0", "7")
+      team.approve("3.0")
+    } else {
+      team.propose("4.0")
+    }
+
     team.propose("6.0")
     session = signed_in("mia")
     tab = session.open_tab("/android")
-    (change, activity) = (each(Change.all), each(Activity.all))
     during(activity, session, tab, () => make(team, change))
 
     tab.click("Try 5.1")
     if change is not :nothing { expect not approves(team, tab, "5.1") }
+    expect tab.has_text(css("body"), "The minimum has changed since you looked.")
+      == (is_undone or change is :new_minimum)
     expect approves(team, tab, "5.1")
   })
 }
@@ -167,5 +188,23 @@ test "an approval that was undone stops another manager once, on its own platfor
     }
 
     expect android.plan().minimum?.approved_by == "noor"
+  })
+}
+
+test "she's told of an approval that comes while she's asked, even with new counts" with test_tabs {
+  play(() => {
+    team = team_with_limit(1_000)
+    team.approve("4.0")
+    tab = team.manager.open_tab("/android?minimum=5.1")
+    are_counts_first = each(true, false)
+    if are_counts_first { make(team, :new_counts) }
+    wait(15s)
+    tab.click("Approve this minimum")
+    make(team, if are_counts_first { :undone_approval } else { :counts_and_undone_approval })
+    wait(15s)
+    tab.click("Approve 5.1")
+    expect tab.has_text(css("body"), "Nothing was approved. New counts")
+    expect tab.has_text(css("body"), "The minimum has changed since you looked.")
+    expect approves(team, tab, "5.1")
   })
 }
