@@ -2,7 +2,6 @@
 
 ## Open questions
 - **Should a developer be stopped from stranding more than the limit?** Here they can remove a release, or raise its oldest phone, after an approval that relied on it. The plan then only warns.
-- **Should a change that was undone stop an approval?** Here it doesn't. So if one manager raises the minimum and lowers it again as a mistake, another whose screen was already open can raise it again unwarned.
 - **Should counts that are over 30 days old stop an approval?** Here the plan only warns. If the latest set is withdrawn, it goes back to the one before, however old.
 - **Does "iOS 15" in the counts mean 15.0, or any 15?** Here it's 15.0, so if a release needs 15.4 they're all shown as stranded, though some could update.
 - **Is the limit for each platform, or for the whole bank?** Android and iOS have their own releases, so here each has its own counts, minimum and limit.
@@ -36,6 +35,7 @@ Who may do what. Each person has one role, and no role includes another's work.
 11. One platform's releases, counts, limit and minimum never affect the other's.
 12. No two accounts have the same name, and every change to who holds a role is in a history that's never rewritten.
 13. No release or counts are saved with a date that hasn't begun at the bank, or a phone system of 100 or more.
+14. An approval is refused if another was made on that platform since the manager looked.
 
 ## Other rules
 - An invitation is refused if its name is blank or invisible, or is another account's, even a disabled or invited one's. Letter case, and leading, trailing and repeated spaces, are ignored. A resent invitation may keep its name, and a withdrawn one frees it.
@@ -59,6 +59,7 @@ Who may do what. Each person has one role, and no role includes another's work.
 - The plan warns when its counts are more than 30 days old, but they can still be approved on.
 - Stranding exactly as many customers as the limit is within it. Nothing can be approved until there are counts and a limit.
 - The manager has "looked" when she opens or reloads the plan, and again when an approval is stopped and she's told to check the figures. A change that's only drawn on her open screen still stops her once, even if she has signed in again since. What she saves on that screen doesn't.
-- An approval is also refused if the releases, the limit, the minimum or the open proposals have changed since the manager looked, or if the counts in use were withdrawn. It goes by how they stand when she approves, so a limit that was changed and changed back doesn't stop it. Nor does an edit to a release's date or note.
+- Another approval stops hers once even if it was undone, and she's told that the minimum has changed since she looked.
+- An approval is also refused if the releases, the limit or the open proposals have changed since the manager looked, or if the counts in use were withdrawn. It goes by how they stand when she approves, so a limit that was changed and changed back doesn't stop it. Nor does an edit to a release's date or note.
 - A proposal has to be above the minimum, and a release has one open proposal at a time. It may be over the limit. An approval closes the proposals at or below the new minimum.
 - Declining a proposal takes a reason.

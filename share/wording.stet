@@ -17,3 +17,5 @@ pub fn share(part: Int, whole: Int) -> Text {
 
 expect [0, 4, 125, 9_996, 10_000].map(part => share(part, 10_000))
   == ["0%", "under 0.1%", "1.3%", "over 99.9%", "100%"]
+
+pub const minimum_has_changed = "The minimum has changed since you looked."

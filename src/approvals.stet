@@ -4,7 +4,7 @@ import server/backend { Tx }
 import ../share/platforms { Platform }
 import ../share/roles { Role }
 import ../share/versions { AppVersion, SystemVersion }
-import ../share/wording { customers }
+import ../share/wording { customers, minimum_has_changed }
 import ./access
 import ./groups
 import ./releases
@@ -18,6 +18,7 @@ pub data Basis {
   releases: List<(AppVersion, SystemVersion)>,
   limit: Customers?,
   minimum: AppVersion?,
+  last_approval: Int,  // This shows an approval that was undone, which `minimum` doesn't.
   proposal_ids: List<Text>,
 }
 
@@ -28,6 +29,7 @@ pub spec fn Basis.is_current(self, db: State, platform: Platform) -> Bool {
     and @releases == db.releases_of(platform).map(it => (it.version, it.oldest_system))
     and @limit == db.limits.row(platform.name)
     and @minimum == db.approvals.row(platform.name)?.minimum
+    and @last_approval == (db.approvals.row(platform.name)?.number else 0)
     and @proposal_ids == db.proposals_of(platform).map(it => it.id)
 }
 
@@ -52,6 +54,7 @@ pub fn basis_of(db: State, platform: Platform) -> Basis {
     releases: db.releases_of(platform).map(release => (release.version, release.oldest_system)),
     limit: db.limit_of(platform),
     minimum: db.minimum_of(platform),
+    last_approval: db.last_approval(platform),
     proposal_ids: db.proposals_of(platform).map(proposal => proposal.id),
   }
 }
@@ -77,6 +80,11 @@ export mutation approve(
       and db.approvals.row(platform.name)?.minimum == minimum
   }
 
+  // No other approval came between the last that she saw and hers.
+  claim if succeeds {
+    db.approvals.row(platform.name) is some(saved) and saved.number == seen.value.last_approval + 1
+  }
+
   access.permit(tx, :approve)
   current = basis_of(db, platform)
   seen.check_unchanged(
@@ -91,6 +99,7 @@ export mutation approve(
   check_move(current.minimum, minimum, split.stranded, limit)
 
   approval = Approval {
+    number: current.last_approval + 1,
     minimum,
     was: current.minimum,
     count,
@@ -124,7 +133,17 @@ fn close_proposals_through(edit db: State, platform: Platform, minimum: AppVersi
   }
 }
 
-fn what_changed(seen: Basis, current: Basis) -> Str {
+// She's always told of another approval, whatever else has changed.
+fn what_changed(seen: Basis, current: Basis) -> Text {
+  figures = changed_figures(seen, current)
+  if seen.last_approval == current.last_approval {
+    return figures else "The proposals have changed since you looked."
+  }
+
+  if figures is some(news) { "{news} {minimum_has_changed}" } else { minimum_has_changed }
+}
+
+fn changed_figures(seen: Basis, current: Basis) -> Text? {
   if seen.counts_received != current.counts_received {
     return "New counts have arrived since you looked."
   }
@@ -135,8 +154,7 @@ fn what_changed(seen: Basis, current: Basis) -> Str {
 
   if seen.releases != current.releases { return "The releases have changed since you looked." }
   if seen.limit != current.limit { return "The limit has changed since you looked." }
-  if seen.minimum != current.minimum { return "The minimum has changed since you looked." }
-  "The proposals have changed since you looked."
+  none
 }
 
 // Lowering the minimum strands nobody new, so the limit doesn't stand in its way.

@@ -179,7 +179,10 @@ test "an approval that was undone stops another manager once, on its own platfor
     expect team.plan().minimum?.version == app("4.0")
     wait(15s)
 
-    if not is_already_asked { noor.click("Approve this minimum") }
+    // A question about 5.0 closes when that becomes the minimum.
+    is_still_asked = is_already_asked and team.platform is :ios
+    expect noor.is_visible("Approve 5.0") == is_still_asked
+    if not is_still_asked { noor.click("Approve this minimum") }
     noor.click("Approve 5.0")
     if team.platform is :android {
       expect android.plan().minimum?.version == app("4.0")

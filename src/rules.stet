@@ -135,6 +135,13 @@ pub State is saved_state.Stored {
       tx.keeps_rule("no counts have arrived since the manager looked", on_newest_counts)
     proved require kept_on_newest_counts
 
+    in_sequence = approvals.all_changes(before.approvals, (_, was, now) => {
+      now is some(approval) and i128(approval.number) == i128(was?.number else 0) + 1
+    })
+
+    kept_in_sequence = tx.keeps_rule("each approval takes the next number", in_sequence)
+    proved require kept_in_sequence
+
     within_limit =
       approvals.all_changes(before.approvals, (name, was, now) => before.allows(name, was, now))
     kept_within_limit = tx.keeps_rule("the minimum is never raised past the limit", within_limit)

@@ -66,8 +66,10 @@ pub data Count {
 pub data Proposal { id: Text, minimum: AppVersion, reason: Reason, by: Text, at: Moment }
 
 // A minimum, with the figures that it was approved on. `counts_seen` is how many sets of counts had
-// arrived when the manager looked, as her screen reported it.
+// arrived when the manager looked, as her screen reported it. A platform's approvals are numbered
+// from 1, and those from before they were numbered have 0.
 pub data Approval {
+  number: Int = 0,
   minimum: AppVersion,
   was: AppVersion?,
   count: Count,
@@ -260,6 +262,12 @@ pub fn State.minimum_of(self, platform: Platform) -> AppVersion? {
   claim result == @approvals.row(platform.name)?.minimum
 
   @approvals.get(platform.name)?.minimum
+}
+
+pub fn State.last_approval(self, platform: Platform) -> Int {
+  claim result == (@approvals.row(platform.name)?.number else 0)
+
+  @approvals.get(platform.name)?.number else 0
 }
 
 pub fn State.record(edit self, edit tx: saved_state.Tx, platform: Platform, take action: Action) {

@@ -45,6 +45,7 @@ fn put_proposal(edit db: State, minimum: Str, by: Str) {
 // With the true figures.
 fn approval_of(db: State, minimum: Str) -> Approval {
   Approval {
+    number: db.last_approval(:android) + 1,
     minimum: app(minimum),
     was: db.minimum_of(:android),
     count: db.count_in_use(:android) else panic("there are counts"),
@@ -217,6 +218,14 @@ test "no counts have arrived since the manager looked" {
     ..approval_of(db, "4.5"),
     counts_seen: 1,
   })) == "no counts have arrived since the manager looked"
+}
+
+test "each approval takes the next number" {
+  var before = starting_state()
+  put_approval(edit before, "4.5")
+  misnumbered = Approval { ..approval_of(before, "4.0"), number: each(0, 1, 3) }
+  expect broken_from(before, :manager, db => save_approval(edit db, misnumbered))
+    == "each approval takes the next number"
 }
 
 test "the minimum is never raised past the limit, even if the limit goes up with it" {

@@ -8,13 +8,14 @@ import ../../share/wording { customers }
 import ../../src/approvals { Basis }
 import ../../src/plan { Choice, Plan }
 
-// `seen` is the plan as the manager knows it. `on.stop` says that she has been told that it has
-// changed, and `on.approve` gives it as her approval has left it.
+// `seen` is the plan as the manager knows it. `on.miss` has to tell her that it has changed, and
+// `on.stop` says that the server has told her. `on.approve` gives it as her approval has left it.
 pub view ApproveButton(
   platform: Platform,
   plan: Plan,
   choice: Choice,
   seen: Basis,
+  on.miss,
   on.stop,
   on.approve: Basis,
 ) {
@@ -33,10 +34,8 @@ pub view ApproveButton(
     }
 
     if has_missed_change {
-      await on.stop()
-      fail calls.invalid(
-        "Nothing was approved. New counts or other changes have arrived since you looked. Check the figures, and approve again if they still suit you."
-      )
+      await on.miss()
+      return
     }
 
     // allow(unchecked-edit): no refresh changes `seen`.
@@ -65,6 +64,7 @@ fn once_approved(plan: Plan, minimum: AppVersion) -> Basis {
   Basis {
     ..plan.basis,
     minimum,
+    last_approval: plan.basis.last_approval + 1,
     proposal_ids: plan.basis.proposal_ids.filter(id => not closed.has(id)),
   }
 }

@@ -1,7 +1,10 @@
 // Where everyone weighs a platform's possible minimums.
+import calls
 import ../../share/platforms { Platform }
 import ../../share/versions { AppVersion }
+import ../../share/wording { minimum_has_changed }
 import ../../src/account
+import ../../src/approvals { Basis }
 import ../../src/plan
 import ./approve_button { ApproveButton }
 import ./choice_table { ChoiceTable }
@@ -24,6 +27,15 @@ view PlanScreen(
   // they've stopped an approval. `calls.deciding_on` won't do, since it overlooks a change that
   // comes with a sign-in or with the answer to a save.
   var seen = @current.basis
+
+  // This is here since the button only knows the plan as it was before she was asked.
+  fn stop_approval() {
+    missed = what_was_missed(@seen, @current.basis)
+    @seen = @current.basis
+    fail calls.invalid(
+      "Nothing was approved. {missed} Check the figures, and approve again if they still suit you."
+    )
+  }
 
   <title>"{platform.label} plan"</title>
   <PlanFacts
@@ -49,6 +61,7 @@ view PlanScreen(
             plan={@current}
             choice={impact.choice}
             seen={@seen}
+            on.miss={stop_approval()}
             on.stop={@seen = @current.basis}
             on.approve={@seen = value}
           />
@@ -65,4 +78,12 @@ view PlanScreen(
       <Trend minimum={impact.choice.minimum} points={impact.trend} limit={@current.limit}/>
     }
   }
+}
+
+fn what_was_missed(seen: Basis, current: Basis) -> Text {
+  arrivals = "New counts or other changes have arrived since you looked."
+  Basis { minimum, last_approval, proposal_ids, .. } = current
+  if seen.last_approval == last_approval { return arrivals }
+  is_only_approvals = Basis { ..seen, minimum, last_approval, proposal_ids } == current
+  if is_only_approvals { minimum_has_changed } else { "{arrivals} {minimum_has_changed}" }
 }
