@@ -1,19 +1,30 @@
 // The server starts on rows that an earlier build saved, and that today's rules would refuse.
 import error
 import tasks
+import test_tabs { css }
 import server/members
 import server/rules
 import server/saved_state
 import server/scenarios { start }
 import server/store
+import ../share/versions { app, os }
 import ./account { signed_in }
+import ./counts
+import ./fixtures { team_with_no_releases }
+import ./groups { line }
 import ./main
 import ./people
-import ./state { UserName }
+import ./releases { day }
+import ./state { Count, Line, Release, UserName, VersionKey, version_key }
 
 with scenarios
 
-type EarlierState { names: store.Table<Text, UserName> = store.Table() }
+type EarlierState {
+  names: store.Table<Text, UserName> = store.Table(),
+  releases: store.Table<VersionKey, Release> = store.Table(),
+  counts: store.Table<(Text, Int), Count> = store.Table(),
+  lines: store.Table<(Text, Int), List<Line>> = store.Table(),
+}
 
 EarlierState is store.Tables
 
@@ -54,5 +65,42 @@ test "of the saved accounts that share a name, each later one gets the first fre
     names = signed_in("admin").send(Server.people.list()).map(it => it.name)
     expect names[..6] == ["Mia", "MIA 3", "Mia 2", "mia 4", "Admin", "Admin 2"]
     expect names[6..] == ["é".repeat(100), "{"é".repeat(98)} 2", "Admin 3"]
+  })
+}
+
+fn save_misread_plan() -> u8 {
+  save_earlier((db, tx) => {
+    (version, date) = (app("4.0"), day("2027-03-02"))
+    release = Release { version, oldest_system: os("100"), released_on: date }
+    db.releases.insert(version_key(:android, version), release)
+    db.counts.insert(("android", 1), Count { number: 1, date, total: 8, by: "", at: tx.now })
+    db.lines.insert(("android", 1), [line("4.0", "1200", 8)])
+  })
+
+  0
+}
+
+test "tomorrow's counts on Android 1200 are still used, until they're mended" with test_tabs {
+  main.play_after(save_misread_plan, () => {
+    team = team_with_no_releases()
+    team.list("5.0", "8")
+    team.set_limit(0)
+    team.approve("5.0")
+    expect team.plan().choices[0].split.can_update == 8
+
+    if each(true, false) {
+      expect team.analyst.send(Server.counts.withdraw(:android, 1)) succeeds
+      return
+    }
+
+    tab = team.analyst.open_tab("/android/counts/1/correct")
+    tab.type("Counted on", "2027-03-01")
+    tab.click("Save counts")
+    expect tab.has_text(css("main"), "There's no Android 1200")
+    tab.type("4.0 on Android 1200", "")
+    tab.type("4.0 on Android 8", "1200")
+    tab.click("Save counts")
+    tab.click("Save anyway")
+    expect team.plan().counts?.total == 1_200
   })
 }
