@@ -1,14 +1,7 @@
 # Notes
 
 ## Open questions
-- **Should a developer be stopped from stranding more than the limit?** Here they can remove a release, or raise its oldest phone, after an approval that relied on it. The plan then only warns.
-- **Should counts that are over 30 days old stop an approval?** Here the plan only warns. If the latest set is withdrawn, it goes back to the one before, however old.
-- **Does "iOS 15" in the counts mean 15.0, or any 15?** Here it's 15.0, so if a release needs 15.4 they're all shown as stranded, though some could update.
-- **Is the limit for each platform, or for the whole bank?** Android and iOS have their own releases, so here each has its own counts, minimum and limit.
-- **Does the limit cover customers whom today's minimum already strands?** Here it does, if they're still in the counts.
-- **Are counts "newer" if they arrive later but carry an earlier date?** Here any counts that arrive for the platform stop an approval once, since it costs the manager only a second look.
-- **May the manager approve a minimum that nobody proposed?** Here she may, so that she can settle for the highest one within her limit when a proposal goes too far.
-- **May a minimum be lowered?** Here the manager can lower one to undo a mistake. That strands nobody new, so her limit doesn't stop it.
+There are none.
 
 ## Rules that must always hold
 Who may do what. Each person has one role, and no role includes another's work.
@@ -47,6 +40,7 @@ Who may do what. Each person has one role, and no role includes another's work.
 - A release supports its oldest phone system and every later one. A later release may support older phones than the one before it.
 - A release can't be listed until the day that it comes out has begun at the bank, since nobody could update to it.
 - A release can't be removed while it's the minimum, is proposed, or is in counts that stand. Its version can't be edited.
+- A developer may tighten or remove a release after an approval that relied on it, since the list must tell the truth. The plan warns if the minimum then strands more than the limit.
 - A set of counts covers all of a platform's customers on one date. The plan uses the set with the latest date, and never adds sets together.
 - "Today" is the bank's day, wherever the reader is: for the dates of releases and counts, the date that forms offer, unfinished counts, and the 30-day warning. The time at which something was done is shown by the reader's own clock.
 - Counts may name only listed releases, so that a mistyped version can't make customers look unaffected. They name each pair of release and system once.
@@ -56,7 +50,10 @@ Who may do what. Each person has one role, and no role includes another's work.
 - A phone system of 100 or more that's already saved is still used. Its counts can be withdrawn and its release removed, but a correction or an edit has to mend it.
 - Unfinished counts are kept on the analyst's device, with the date that the form showed. On a later day the page asks whether to continue them.
 - A date has one set of counts. A correction replaces the set, and the replaced one stays on record. It doesn't come back if the correction is withdrawn.
-- The plan warns when its counts are more than 30 days old, but they can still be approved on.
+- The plan warns when its counts are more than 30 days old, but they can still be approved on. If the latest set is withdrawn, it goes back to the one before, however old.
+- Each platform has its own limit. It covers the customers whom today's minimum already strands, if they're still in the counts.
+- The manager may approve a minimum that nobody proposed. She may lower one whatever her limit is, since that strands nobody new.
+- Any counts that arrive for the platform stop an approval once, even if they carry an earlier date.
 - Stranding exactly as many customers as the limit is within it. Nothing can be approved until there are counts and a limit.
 - The manager has "looked" when she opens or reloads the plan, and again when an approval is stopped and she's told to check the figures. A change that's only drawn on her open screen still stops her once, even if she has signed in again since. What she saves on that screen doesn't.
 - Another approval stops hers once even if it was undone, and she's told that the minimum has changed since she looked.

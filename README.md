@@ -5,9 +5,9 @@ A planner for retiring old releases of a banking app. For any minimum release, i
 - **Developers** list releases with the oldest phone system that each supports, and propose minimums.
 - **Analysts** type or paste dated counts of customers, by release and phone system.
 - **The service manager** sets a limit on stranded customers, sees the highest minimum within it, and approves one.
-- **Everyone** can try any minimum, see who it affects and how that's changing, and read the history.
+- **Everyone** can try any minimum, see who it affects and how that's changing, and read each platform's history and the team's.
 
-It records the decision. Making the banking app enforce the minimum is a separate job. NOTES.md has the rules, and the questions that the brief left open.
+It records the decision. Making the banking app enforce the minimum is a separate job. NOTES.md has the rules.
 
 ## Starting it
 
@@ -15,11 +15,19 @@ It records the decision. Making the banking app enforce the minimum is a separat
 
 Sign in at http://127.0.0.1:8081, and invite the team from People. `stet run` prints each invitation's link in place of mailing it. The server also starts with no settings, but nobody can sign in until it has an admin.
 
-An admin can't approve anything or change their own role. But they give out the roles, so could invite a second address of their own as a manager, and any admin can demote or disable another.
+An admin can't approve anything or change their own role. One admin can still add a manager, even a second address of their own with a look-alike name, but never unseen: it's in the team history, which everyone can read. Any admin can demote or disable another.
 
     stet prove               # proves the claims
     stet test --scripts      # needs Node 22.15 or later, Python 3.9 or later, and Chromium
     stet accept              # records the saved types, after they change
+
+## What the checks on a paste can't catch
+A paste is refused if a phone system's first number is over 99, or if its 5.1 may be a listed 5.10 that has lost its zero. Headings are ignored, so the analyst still has to look in the grid for:
+- Systems and customers that are swapped, if every count is 99 or less.
+- Releases and systems that are swapped, if each system's number is a listed release too.
+- A 5.10 that became 5.1, if another row still has a bare 5.10, if 5.10 isn't listed yet, or if the "v" was added afterwards.
+- A 5.1 that a spreadsheet has padded to 5.10, or a phone system that has lost a zero, such as 15.10.
+- Missing rows, wrong figures, or the other platform's counts. The page only asks if the total has moved by over a fifth.
 
 ## What's proved
 For any releases and counts (src/groups.stet):
@@ -37,7 +45,7 @@ For what the planner and the overview are sent (src/plan_claims.stet):
 - Once there's a limit, a higher minimum that's shown as within it can be approved, and one that's shown as over it can't.
 
 For an approval (src/approvals.stet):
-- It's refused unless the manager sends it, and the counts, releases, limit, minimum and open proposals are still those that her screen says it showed.
+- It's refused unless the manager sends it, and the counts, releases, limit, minimum, latest approval and open proposals are still those that her screen says it showed. Each approval takes the next number (src/rules.stet), so one that was undone still stops hers.
 - Given that, it's accepted just when there are counts and a limit, and the release is listed, isn't the minimum already, and is within the limit or below the minimum.
 - What's saved is the minimum that she asked for. Counts and limits are saved as they were sent too, and each new set of counts is an arrival that stops an approval.
 - The page never sends an approval without asking first (site/src/app.stet).
@@ -49,6 +57,9 @@ For every change that the server can make (src/rules.stet), and checked again as
 - An approval is saved with the true counts, groups, limit, former minimum, approver and time. The history has every approval just as it was saved, and none that wasn't made.
 - Every other change to a plan gets an entry in that platform's history.
 - Saved figures and the history are never rewritten, and an entry in the history has the account that made it.
+- No account is given a name that another has.
+- The team history is never rewritten, and each entry has the account that acted and the true time.
+- No release or counts are saved with a phone system of 100 or more, or with a date after the bank's day.
 - Counts that stand name only listed releases, a date has one set that stands, a set's total is the sum of its lines, and the minimum is a listed release (src/invariants.stet). A build also checks these on the rows that another build saved, and won't start if one is false.
 
 ### Where the proofs stop
@@ -56,11 +67,13 @@ For every change that the server can make (src/rules.stet), and checked again as
 - The claims about a reply end where the query returns it, before it's sent and drawn.
 - The rules about approvals and the history cover this build's changes. Entries that an earlier build saved aren't checked again.
 - They take the page's word for what the manager has seen.
-- An account is shown by the name that an admin typed, and two accounts may have the same one.
-- The code and the claims compare versions in the same way, and look up a role's rank in the same table.
+- The rules about names, dates and phone systems cover what this build saves. An earlier build's dates and systems are used as they are.
+- The code and the claims compare versions and names in the same way, work out the bank's day in the same way, and look up a role's rank in the same table.
 
 ## What's only checked as it runs
-- Only an admin can set someone else's name.
+- Only an admin can set someone else's name, except that the server numbers repeated ones as it starts.
+- An admin's change that sets a role, or adds, renames or removes an account, adds to the team history.
+- No user changes the time zone.
 
 ## What's only tested
 - Everything else on the page: that it remembers what the manager has seen (src/overtaken_approvals.tests), draws the figures that it's sent, and keeps unfinished counts with their date.
@@ -69,7 +82,10 @@ For every change that the server can make (src/rules.stet), and checked again as
 - Reading and comparing versions, reading numbers, the order of each list, which twelve dates the trend has, and which minimum the planner opens on.
 - That a valid change other than an approval is accepted, and that the checks on saving let every valid change through. src/model.tests compares the server with a plain model, on generated steps across both platforms.
 - The wording of the history, and that an entry other than an approval says the right thing.
-- NOTES.md's rules about dates, and about which releases may be proposed.
+- Which names count as the same or as blank, and that repeated names from an earlier build are all numbered (src/earlier_data.tests).
+- That disabling and enabling are in the team history, and that each entry there says the right thing.
+- Working out the bank's day from TIME_ZONE, the date that forms offer, and the 30-day warning.
+- The checks on a paste, what a stopped manager is told, and which releases may be proposed.
 - That a visitor sees nothing, and that only admins see email addresses. package.stet also keeps the plan's modules from looking up a member. No table is private, since the whole team may read the whole plan.
 - People acting at once, lost replies, crashes and restarts, and a plan of 200 releases with 5,000 figures in each set of counts, on the server and in the analyst's form.
 
