@@ -9,8 +9,8 @@ pub data SystemVersion { major: Part, minor: Part = 0, patch: Part = 0 }
 AppVersion is Ordered
 SystemVersion is Ordered
 
-// A larger number is a slip, such as a count in the wrong column. The type allows one, since earlier
-// builds saved them.
+// A larger number is a slip, such as a count in the wrong column. The type allows one, since
+// earlier builds saved them.
 pub fn SystemVersion.is_plausible(self) -> Bool { @major <= 99 }
 
 pub const system_limit = "a phone system's first number is at most 99"

@@ -7,11 +7,14 @@ pub fn play(scene: fn()) { play_on(main, scene) }
 
 // The same, on the data that `earlier_build` has left.
 pub fn play_after(earlier_build: concurrent fn() -> u8, scene: fn()) {
-  play_on(() => if Env.get("UPGRADED") is none { earlier_build() } else { main() }, () => {
-    expect scenarios.becomes_true(1m, () => not scenarios.program_is_running())
-    scenarios.start(["UPGRADED=1"])
-    scene()
-  })
+  play_on(
+    () => if Env.get("UPGRADED") is none { earlier_build() } else { main() },
+    () => {
+      expect scenarios.becomes_true(1m, () => not scenarios.program_is_running())
+      scenarios.start(["UPGRADED=1"])
+      scene()
+    },
+  )
 }
 
 // Put any settings that the server needs here, as in "LIMIT=5".

@@ -47,8 +47,9 @@ test "an admin whom the settings add gets the first free number" {
     start([])
     start(["ADMIN_EMAIL=di@example.com"])
     expect names() == ["Admin", "ADMIN  3", "Admin 2", "Admin 4"]
-    expect recorded().filter(it => it.contains("settings"))
-      == ["Admin 4", "Admin 2", "Admin"].map(it => Text("The server's settings added {it} as an admin"))
+    expect recorded().filter(it => it.contains("settings")) == ["Admin 4", "Admin 2", "Admin"].map(
+      it => Text("The server's settings added {it} as an admin")
+    )
   })
 }
 

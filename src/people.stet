@@ -122,6 +122,4 @@ export mutation set_disabled(
   }
 }
 
-fn find(tx: Tx, id: Str) -> members.Member {
-  tx.members.get(id) else fail calls.not_found()
-}
+fn find(tx: Tx, id: Str) -> members.Member { tx.members.get(id) else fail calls.not_found() }

@@ -197,6 +197,8 @@ pub State is saved_state.Stored {
   }
 
   // A rule that ties two tables together can be broken from either side, so it has two guards.
+  // Each `proved require` says that the guards above it are enough, even for rows that another
+  // build saved. Keep it straight after them, or its proof may not be found.
   fn invariants(before: State, after: State, edit checks: saved_state.Checks) {
     State { releases, counts, lines, approvals, .. } = after
 
@@ -205,11 +207,15 @@ pub State is saved_state.Stored {
     })
 
     checks.guard_rule("a release is filed under its own version", is_filed)
+    proved require if before.is_valid() and checks.have_passed() {
+      after.releases_are_filed_by_version()
+    }
 
     totals_add_up = counts.all_changes(before.counts, (key, _, _) => after.adds_up(key))
     checks.guard_rule("a set of counts has its number, its lines and their total", totals_add_up)
     lines_add_up = lines.all_changes(before.lines, (key, _, _) => after.adds_up(key))
     checks.guard_rule("lines add up to their set's total", lines_add_up)
+    proved require if before.is_valid() and checks.have_passed() { after.counts_add_up() }
 
     are_listed = counts.all_changes(before.counts, (key, _, _) => after.names_listed_releases(key))
     checks.guard_rule("counts that stand name only listed releases", are_listed)
@@ -218,24 +224,19 @@ pub State is saved_state.Stored {
     })
 
     checks.guard_rule("a release in counts that stand isn't removed", counted_stay)
+    proved require if before.is_valid() and checks.have_passed() {
+      after.counts_name_listed_releases()
+    }
 
     dates_differ = counts.all_changes(before.counts, (key, _, _) => not after.repeats_a_date(key))
     checks.guard_rule("a date has one set of counts that stands", dates_differ)
+    proved require if before.is_valid() and checks.have_passed() { after.dates_have_one_set() }
 
     is_listed = approvals.all_changes(before.approvals, (name, _, _) => after.lists_minimum(name))
     checks.guard_rule("the minimum is a listed release", is_listed)
     minimum_stays = releases.all_changes(before.releases, (key, _, _) => after.lists_minimum(key.0))
     checks.guard_rule("the minimum's release isn't removed", minimum_stays)
-
-    // These guards are enough, even for rows that another build saved. That's only proved a part at
-    // a time.
-    if checks.have_passed() {
-      proved require if before.is_valid() { after.releases_are_filed_by_version() }
-      proved require if before.is_valid() { after.counts_add_up() }
-      proved require if before.is_valid() { after.counts_name_listed_releases() }
-      proved require if before.is_valid() { after.dates_have_one_set() }
-      proved require if before.is_valid() { after.minimums_are_listed() }
-    }
+    proved require if before.is_valid() and checks.have_passed() { after.minimums_are_listed() }
   }
 }
 

@@ -47,8 +47,8 @@ data Entered { date: time.Date, cells: List<Cell> }
 
 view CountForm(platform: Platform, blank: Blank, correcting: Figures? = none) {
   // The date is a preset, so that a kept draft doesn't take the day that it's reopened on.
-  var draft =
-    Draft<Entered>.blank().preset((edit new) => new.date.set(correcting?.summary.date else blank.today))
+  var draft = Draft<Entered>.blank()
+    .preset((edit new) => new.date.set(correcting?.summary.date else blank.today))
   var is_pasting = false
   live saved_cells = sheet.cells_of(correcting?.lines else [])
   live cells = if @draft.cells.is_empty() { @saved_cells } else { @draft.cells.value() else [] }

@@ -44,7 +44,9 @@ view TeamHistoryScreen(before: Text? = none) at "/team-history" in Shell {
   <title>"Team history"</title>
   <hgroup>
     <h1>"Team history"</h1>
-    <p>"Every change to who holds a role, and who made it. Nothing here can be edited or removed."</p>
+    <p>
+      "Every change to who holds a role, and who made it. Nothing here can be edited or removed."
+    </p>
   </hgroup>
   if @page.entries.is_empty() { <p class="empty">"No change has been recorded yet."</p> }
   <ol class="list history">
@@ -52,7 +54,9 @@ view TeamHistoryScreen(before: Text? = none) at "/team-history" in Shell {
   </ol>
   <nav class="row" aria-label="Pages">
     if before is not none { <a href="/team-history">"Newest"</a> }
-    if @page.next is some(next) { <a class="end" href="/team-history?before={next}">"Older"</a> }
+    if @page.next is some(next) {
+      <a class="end" href="/team-history?before={next}">"Older"</a>
+    }
   </nav>
 }
 
