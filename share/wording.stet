@@ -1,4 +1,5 @@
 // How figures are put into words, by the page and in the server's messages.
+import time
 
 pub fn customers(count: Int) -> Text {
   if count == 1 { "1 customer" } else { "{count.with_commas()} customers" }
@@ -18,4 +19,10 @@ pub fn share(part: Int, whole: Int) -> Text {
 expect [0, 4, 125, 9_996, 10_000].map(part => share(part, 10_000))
   == ["0%", "under 0.1%", "1.3%", "over 99.9%", "100%"]
 
+// For the server's own sentences, which can't use the reader's locale.
+pub fn day_name(day: time.Date) -> Text { "{day.day} {time.month_names[day.month - 1]} {day.year}" }
+
+expect day_name(time.date(Moment.epoch())) == "1 January 1970"
+
 pub const minimum_has_changed = "The minimum has changed since you looked."
+pub const schedule_has_changed = "The schedule has changed since you looked."

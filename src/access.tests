@@ -15,6 +15,7 @@ import ./releases { day, needing }
 import ./approvals
 import ./counts
 import ./limits
+import ./raises
 import ./reset
 
 // This finds each export by itself, and fails if a role can use one that isn't its work. The whole
@@ -27,6 +28,7 @@ test "each route keeps users apart" with scenarios {
     :shared("/_calls/reset/*"),
     :shared("/_calls/releases/* /_calls/counts/* /_calls/history/* /_calls/team_history/*"),
     :shared("/_calls/limits/* /_calls/approvals/* /_calls/plan/* /_calls/proposals/*"),
+    :shared("/_calls/raises/*"),
   ])
 }
 
@@ -47,6 +49,9 @@ test "only an admin can tell what a member's email address is" with scenarios {
     basis = bo.send(Server.plan.explore(:android, none)).plan.basis
     for outsider in [bo, anonymous()] {
       _ = outsider.post_call(Server.approvals.approve(:android, app("1.0"), Seen.of(basis)))
+      _ = outsider.post_call(
+        Server.raises.schedule(:android, app("1.0"), day("2027-09-01"), Seen.of(basis))
+      )
     }
   })
 }
@@ -97,6 +102,7 @@ test "nothing that a member has done gives their email address away" with scenar
         _ = outsider.post_call(Server.counts.correct(:ios, 1, day("2027-02-01"), [
           line("1.0", "8", 1),
         ]))
+        _ = outsider.post_call(team.scheduling("2.0", "2027-09-01"))
         _ = outsider.post_call(Server.proposals.withdraw(:ios, seen.proposals[0].id))
       }
     },
@@ -114,7 +120,9 @@ const open_to_all = """
 
 const developers_work = "/_calls/releases/* /_calls/proposals/propose /_calls/proposals/withdraw"
 const analysts_work = "/_calls/counts/*"
-const managers_work = "/_calls/limits/* /_calls/approvals/* /_calls/proposals/decline"
+
+const managers_work =
+  "/_calls/limits/* /_calls/approvals/* /_calls/raises/* /_calls/proposals/decline"
 
 // This is called twice, on one server. If the test can't make an export work, it prints a line to
 // add here.
@@ -153,6 +161,8 @@ fn set_up_users(name: Str, first_platform: Platform) -> Customer {
   developer.send(Server.proposals.propose(platform, app("3.0"), "{name} says so"))
   basis = manager.send(Server.plan.explore(platform, none)).plan.basis
   manager.send(Server.approvals.approve(platform, app("2.0"), Seen.of(basis)))
+  approved = manager.send(Server.plan.explore(platform, none)).plan.basis
+  manager.send(Server.raises.schedule(platform, app("4.0"), day("2027-09-01"), Seen.of(approved)))
   analyst.send(Server.counts.withdraw(platform, 2))
 
   Customer {

@@ -4,7 +4,7 @@ import server/backend { Tx }
 import ../share/platforms { Platform }
 import ../share/roles { Role }
 import ../share/versions { AppVersion, SystemVersion }
-import ../share/wording { customers, minimum_has_changed }
+import ../share/wording { customers, minimum_has_changed, schedule_has_changed }
 import ./access
 import ./groups
 import ./releases
@@ -19,6 +19,7 @@ pub data Basis {
   limit: Customers?,
   minimum: AppVersion?,
   last_approval: Int,  // This shows an approval that was undone, which `minimum` doesn't.
+  schedule_changes: Int,
   proposal_ids: List<Text>,
 }
 
@@ -30,6 +31,7 @@ pub spec fn Basis.is_current(self, db: State, platform: Platform) -> Bool {
     and @limit == db.limits.row(platform.name)
     and @minimum == db.approvals.row(platform.name)?.minimum
     and @last_approval == (db.approvals.row(platform.name)?.number else 0)
+    and @schedule_changes == (db.schedules.row(platform.name)?.changes else 0)
     and @proposal_ids == db.proposals_of(platform).map(it => it.id)
 }
 
@@ -55,6 +57,7 @@ pub fn basis_of(db: State, platform: Platform) -> Basis {
     limit: db.limit_of(platform),
     minimum: db.minimum_of(platform),
     last_approval: db.last_approval(platform),
+    schedule_changes: db.schedule_changes(platform),
     proposal_ids: db.proposals_of(platform).map(proposal => proposal.id),
   }
 }
@@ -85,6 +88,27 @@ export mutation approve(
     db.approvals.row(platform.name) is some(saved) and saved.number == seen.value.last_approval + 1
   }
 
+  approval = Approval {
+    ..prepare(db, tx, platform, minimum, seen),
+    number: db.last_approval(platform) + 1,
+  }
+
+  // Lowering the minimum strands nobody new, so the limit doesn't stand in its way.
+  if not (approval.was is some(current) and minimum < current) { check_limit(approval) }
+
+  db.approvals.put(platform.name, approval)
+  db.record(edit tx, platform, :approved(approval))
+  close_proposals_through(edit db, platform, minimum)
+}
+
+// Makes the checks that every approval has, whatever its day, and works out its figures.
+pub fn prepare(
+  db: State,
+  tx: Tx,
+  platform: Platform,
+  minimum: AppVersion,
+  seen: Seen<Basis>,
+) -> Approval {
   access.permit(tx, :approve)
   current = basis_of(db, platform)
   seen.check_unchanged(
@@ -95,27 +119,21 @@ export mutation approve(
   count = db.count_in_use(platform) else fail calls.invalid("There are no counts to go by yet.")
   limit = current.limit else fail calls.invalid("Set your limit on stranded customers first.")
   _ = releases.find(db, platform, minimum)
-  split = groups.split(db.lines_of(platform, count), db.releases_of(platform), minimum)
-  check_move(current.minimum, minimum, split.stranded, limit)
+  if current.minimum == minimum { fail calls.invalid("{minimum} is already the minimum.") }
 
-  approval = Approval {
-    number: current.last_approval + 1,
+  Approval {
     minimum,
     was: current.minimum,
     count,
     counts_seen: seen.value.counts_received,
-    split,
+    split: groups.split(db.lines_of(platform, count), db.releases_of(platform), minimum),
     limit,
     by: tx.user_id,
     at: tx.now,
   }
-
-  db.approvals.put(platform.name, approval)
-  db.record(edit tx, platform, :approved(approval))
-  close_proposals_through(edit db, platform, minimum)
 }
 
-fn close_proposals_through(edit db: State, platform: Platform, minimum: AppVersion) {
+pub fn close_proposals_through(edit db: State, platform: Platform, minimum: AppVersion) {
   claim every key: VersionKey {
     is_met = key.0 == platform.name and key <= version_key(platform, minimum)
     db.proposals.row(key) == if is_met { none } else { (old db).proposals.row(key) }
@@ -133,14 +151,13 @@ fn close_proposals_through(edit db: State, platform: Platform, minimum: AppVersi
   }
 }
 
-// She's always told of another approval, whatever else has changed.
+// She's always told of another approval or a change to the schedule, whatever else has changed.
 fn what_changed(seen: Basis, current: Basis) -> Text {
-  figures = changed_figures(seen, current)
-  if seen.last_approval == current.last_approval {
-    return figures else "The proposals have changed since you looked."
-  }
-
-  if figures is some(news) { "{news} {minimum_has_changed}" } else { minimum_has_changed }
+  var news = List<Text>()
+  if changed_figures(seen, current) is some(figures) { news.push(figures) }
+  if seen.last_approval != current.last_approval { news.push(minimum_has_changed) }
+  if seen.schedule_changes != current.schedule_changes { news.push(schedule_has_changed) }
+  if news.is_empty() { "The proposals have changed since you looked." } else { news.join(" ") }
 }
 
 fn changed_figures(seen: Basis, current: Basis) -> Text? {
@@ -157,18 +174,11 @@ fn changed_figures(seen: Basis, current: Basis) -> Text? {
   none
 }
 
-// Lowering the minimum strands nobody new, so the limit doesn't stand in its way.
-fn check_move(from: AppVersion?, to: AppVersion, stranded: Int, limit: Customers) {
-  claim succeeds == (from != to and (stranded <= limit or (from is some(higher) and to < higher)))
-
-  if from is some(current) {
-    if to == current { fail calls.invalid("{to} is already the minimum.") }
-    if to < current { return }
-  }
-
-  if stranded > limit {
+pub fn check_limit(approval: Approval) {
+  Approval { minimum, split, limit, .. } = approval
+  if split.stranded > limit {
     fail calls.invalid(
-      "{to} would strand {customers(stranded)}, and your limit is {limit.with_commas()}."
+      "{minimum} would strand {customers(split.stranded)}, and your limit is {limit.with_commas()}."
     )
   }
 }

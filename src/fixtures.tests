@@ -1,15 +1,17 @@
 // A team and a plan for scenes to start from, small enough to work out by hand.
-import calls { Edit, Seen }
-import server/scenarios { TestClient }
+import calls { Edit, ExportCall, Seen }
+import server/scenarios { TestClient, start }
 import ../share/platforms { Platform }
 import ../share/versions { app }
 import ./approvals
 import ./counts
 import ./groups { line }
+import ./history { Entry }
 import ./limits
 import ./people { invited }
 import ./plan { Plan }
 import ./proposals
+import ./raises
 import ./releases { day, needing }
 import ./state { Customers, Line }
 
@@ -124,4 +126,50 @@ pub fn teams_on_both_platforms() -> (Team, Team) {
 
   ios.set_limit(40)
   (android, ios)
+}
+
+// ## Scheduled raises
+
+// With 200 customers on Android 9, 5.0 strands 100, 6.0 strands 300 and 7.0 strands 600.
+pub fn march_lines(on_android_9: Customers = 200) -> List<Line> {
+  [
+    line("4.0", "8", 100),
+    line("4.0", "9", on_android_9),
+    line("5.0", "10", 300),
+    line("7.0", "12", 400),
+  ]
+}
+
+// It's 1 March 2027, and that's the date of the counts. The limit is 300, and the minimum is 4.0.
+pub fn team_in_london() -> Team {
+  start(["TIME_ZONE=Europe/London"])
+  team = team_with_no_releases()
+  team.set_up_march()
+  team
+}
+
+pub fn Team.set_up_march(self) {
+  for (version, system) in [("4.0", "8"), ("5.0", "9"), ("6.0", "10"), ("7.0", "11")] {
+    @list(version, system)
+  }
+
+  @count("2027-03-01", march_lines())
+  @set_limit(300)
+  @approve("4.0")
+}
+
+// The call that the manager's screen would make, as of now.
+pub fn Team.scheduling(self, minimum: Str, date: Str) -> ExportCall<()> {
+  Server.raises.schedule(@platform, app(minimum), day(date), Seen.of(@plan().basis))
+}
+
+pub fn Team.schedule(self, minimum: Str, date: Str) { @manager.send(@scheduling(minimum, date)) }
+
+pub fn Team.minimum(self) -> Text { @plan().minimum.map(it => "{it.version}") else "none" }
+
+pub fn Team.raises(self) -> List<Text> { @plan().raises.map(it => "{it.minimum} {it.day}") }
+
+// The newest comes first.
+pub fn Team.entries(self) -> List<Entry> {
+  copy @manager.send(Server.history.page(@platform, none)).entries
 }

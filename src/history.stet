@@ -2,9 +2,10 @@
 import time
 import server/backend { User }
 import ../share/platforms { Platform }
-import ../share/wording { customers }
+import ../share/wording { customers, day_name }
 import ./account
-import ./state { Action, Approval, State }
+import ./groups { Split }
+import ./state { Action, Approval, Raise, State }
 
 // `deed` follows the name, as in "Ann" and "removed release 5.2".
 pub data Entry { key id: Text, by: Text, deed: Text, remark: Text, counts: CountLink?, at: Moment }
@@ -51,6 +52,7 @@ fn describe(platform: Platform, action: Action) -> Text {
     :withdrew_proposal(proposal) => "withdrew the proposal of {proposal.minimum}"
     :declined(proposal, _) => "declined the proposal of {proposal.minimum}"
     :approved(approval) => describe_approval(approval)
+    :scheduled(raise) => "scheduled a raise to {raise.approval.minimum} for {day_name(raise.day)}"
   }
 }
 
@@ -62,15 +64,18 @@ fn describe_approval(approval: Approval) -> Text {
 
 fn remark_on(action: Action) -> Text {
   match action {
-    :approved(Approval { split, limit, .. }) => {
-      rest: Text =
-        "{split.unaffected.with_commas()} unaffected, {split.can_update.with_commas()} could update"
-      "{rest} and {split.stranded.with_commas()} stranded, against a limit of {limit.with_commas()}."
-    }
+    :approved(approval) | :scheduled(Raise { approval, .. }) =>
+      describe_groups(approval.split, approval.limit)
     :proposed(proposal) => "“{proposal.reason}”"
     :declined(_, reason) => "“{reason}”"
     else => ""
   }
+}
+
+fn describe_groups(split: Split, limit: Int) -> Text {
+  rest: Text =
+    "{split.unaffected.with_commas()} unaffected, {split.can_update.with_commas()} could update"
+  "{rest} and {split.stranded.with_commas()} stranded, against a limit of {limit.with_commas()}."
 }
 
 fn counts_behind(action: Action) -> CountLink? {
@@ -79,7 +84,10 @@ fn counts_behind(action: Action) -> CountLink? {
       number: count.number,
       date: count.date,
     }
-    :approved(approval) => CountLink { number: approval.count.number, date: approval.count.date }
+    :approved(approval) | :scheduled(Raise { approval, .. }) => CountLink {
+      number: approval.count.number,
+      date: approval.count.date,
+    }
     else => none
   }
 }

@@ -11,6 +11,7 @@ import ./approvals { Basis }
 import ./counts { Summary }
 import ./groups { Group, Split }
 import ./proposals { OpenProposal }
+import ./raises { PlannedRaise }
 import ./state { Count, Customers, Line, Release, State }
 
 const days_until_stale = 30
@@ -37,6 +38,7 @@ pub data Plan {
   highest: AppVersion? = none,
   choices: List<Choice> = [],
   proposals: List<OpenProposal>,
+  raises: List<PlannedRaise>,
 }
 
 pub data Square { release: AppVersion, system: SystemVersion, customers: Int, group: Group }
@@ -111,6 +113,7 @@ fn plan_of(db: State, user: User, now: Moment, platform: Platform) -> Plan {
     }),
     limit,
     proposals: proposals.open_for(db, user, platform),
+    raises: raises.planned(db, platform),
   }
 
   count = in_use else return plan

@@ -43,6 +43,10 @@ export mutation propose(
     fail calls.invalid("The minimum is already {current}, so propose a later release.")
   }
 
+  if db.raises.has(version_key(platform, minimum)) {
+    fail calls.invalid("A raise to {minimum} is already waiting or held.")
+  }
+
   if db.proposals.get(version_key(platform, minimum)) is some(earlier) {
     fail calls.invalid("{account.name_of(db, earlier.by)} has already proposed {minimum}.")
   }

@@ -87,6 +87,10 @@ fn check_unused(db: State, platform: Platform, version: AppVersion) {
     fail calls.invalid("Release {version} can't be removed while it's proposed.")
   }
 
+  if db.raises.has(version_key(platform, version)) {
+    fail calls.invalid("Release {version} can't be removed while a raise to it is waiting or held.")
+  }
+
   for count in db.counts_of(platform).filter(it => it.status is :standing) {
     if db.lines_of(platform, count).any(line => line.release == version) {
       fail calls.invalid(

@@ -11,6 +11,7 @@ import ./limits
 import ./people
 import ./plan
 import ./proposals
+import ./raises
 import ./releases
 import ./reset
 import ./state { database }
@@ -34,6 +35,7 @@ pub fn add(edit router: backend.Router) {
   people.add_routes(edit router)
   plan.add_routes(edit router)
   proposals.add_routes(edit router)
+  raises.add_routes(edit router)
   releases.add_routes(edit router)
   reset.add_routes(edit router)
   team_history.add_routes(edit router)

@@ -19,6 +19,8 @@ pub State is saved_state.Stored {
       limits,
       proposals,
       approvals,
+      raises,
+      schedules,
       history,
       team_history,
       time_zone,
@@ -173,6 +175,35 @@ pub State is saved_state.Stored {
       tx.keeps_rule("the history has no approval that wasn't made", records_are_real)
     proved require kept_records_are_real
 
+    raises_by_manager = raises.all_changes(before.raises, (_, _, _) => is_manager)
+    kept_raises_by_manager =
+      tx.keeps_rule("only the manager changes the schedule", raises_by_manager)
+    proved require kept_raises_by_manager
+
+    raises_are_approved = raises.all_changes(before.raises, (key, _, now) => {
+      now is not some(raise)
+        or ((raise.approval.by, raise.approval.at) == (tx.user_id, tx.now)
+          and raise.approval.counts_seen == before.counts.count_under(key.0)
+          and Platform.all.any(it => it.name == key.0 and before.gives_figures(it, raise.approval))
+          and raise.approval.split.stranded <= raise.approval.limit
+          and 1 <= time.days_between(before.day_at(tx.now), raise.day) <= 365)
+    })
+
+    kept_raises_are_approved =
+      tx.keeps_rule("a raise is scheduled with an approval's checks", raises_are_approved)
+    proved require kept_raises_are_approved
+
+    changes_are_counted = raises.all_changes(before.raises, (key, _, _) => {
+      (schedules.get(key.0)?.changes else 0) > (before.schedules.get(key.0)?.changes else 0)
+    })
+      and schedules.all_changes(before.schedules, (_, was, now) => {
+        (now?.changes else 0) >= (was?.changes else 0)
+      })
+
+    kept_changes_are_counted =
+      tx.keeps_rule("each change to the schedule is counted", changes_are_counted)
+    proved require kept_changes_are_counted
+
     history_is_fixed = history.all_old_rows(before.history, _ => false)
     kept_history_is_fixed = tx.keeps_rule("the history is never rewritten", history_is_fixed)
     proved require kept_history_is_fixed
@@ -186,6 +217,7 @@ pub State is saved_state.Stored {
       and releases.all_changes(before.releases, (key, _, _) => after.has_entry(before, key.0))
       and limits.all_changes(before.limits, (name, _, _) => after.has_entry(before, name))
       and proposals.all_changes(before.proposals, (key, _, _) => after.has_entry(before, key.0))
+      and raises.all_changes(before.raises, (key, _, _) => after.has_entry(before, key.0))
     kept_all_recorded =
       tx.keeps_rule("each change to a plan gets an entry in its history", all_recorded)
     proved require kept_all_recorded

@@ -67,7 +67,8 @@ pub data Proposal { id: Text, minimum: AppVersion, reason: Reason, by: Text, at:
 
 // A minimum, with the figures that it was approved on. `counts_seen` is how many sets of counts had
 // arrived when the manager looked, as her screen reported it. A platform's approvals are numbered
-// from 1, and those from before they were numbered have 0.
+// from 1 as they take effect. One that hasn't yet has 0, as do those from before they were
+// numbered.
 pub data Approval {
   number: Int = 0,
   minimum: AppVersion,
@@ -79,6 +80,12 @@ pub data Approval {
   by: Text,
   at: Moment,
 }
+
+// An approval that's for a later day.
+pub data Raise { day: time.Date, approval: Approval }
+
+// `changes` counts the changes to a platform's raises, so that even one that was undone shows.
+pub data Schedule { changes: Int = 0 }
 
 pub type Action =
   | listed(Release)
@@ -92,6 +99,7 @@ pub type Action =
   | withdrew_proposal(Proposal)
   | declined(proposal: Proposal, reason: Reason)
   | approved(Approval)
+  | scheduled(Raise)
 
 pub data Event { action: Action, by: Text, at: Moment }
 
@@ -134,6 +142,8 @@ pub type State {
   pub limits: store.Table<Text, Customers> = store.Table(),          // by platform
   pub proposals: store.Table<VersionKey, Proposal> = store.Table(),  // only the open ones
   pub approvals: store.Table<Text, Approval> = store.Table(),        // each platform's latest
+  pub raises: store.Table<VersionKey, Raise> = store.Table(),        // only those still to come
+  pub schedules: store.Table<Text, Schedule> = store.Table(),        // by platform
   pub history: store.Table<(Text, Text), Event> = store.Table(),     // by platform and id
   pub team_history: store.Table<Text, TeamEvent> = store.Table(),    // by id
 
@@ -268,6 +278,30 @@ pub fn State.last_approval(self, platform: Platform) -> Int {
   claim result == (@approvals.row(platform.name)?.number else 0)
 
   @approvals.get(platform.name)?.number else 0
+}
+
+// The lowest comes first.
+pub fn State.raises_of(self, platform: Platform) -> List<Raise> {
+  claim every raise in result {
+    any key: VersionKey { key.0 == platform.name and @raises.row(key) == raise }
+  }
+
+  claim every key: VersionKey {
+    if key.0 == platform.name and @raises.row(key) is some(raise) { result.has(raise) }
+  }
+
+  @raises.all().under(platform.name).values()
+}
+
+pub fn State.schedule_changes(self, platform: Platform) -> Int {
+  claim result == (@schedules.row(platform.name)?.changes else 0)
+
+  @schedules.get(platform.name)?.changes else 0
+}
+
+// Call this once, after editing a platform's raises.
+pub fn State.note_schedule_change(edit self, platform: Platform) {
+  @schedules.put(platform.name, Schedule { changes: @schedule_changes(platform) + 1 })
 }
 
 pub fn State.record(edit self, edit tx: saved_state.Tx, platform: Platform, take action: Action) {

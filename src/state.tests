@@ -303,6 +303,59 @@ test "the history is only added to, in one's own name" {
   expect broken_rule(role, db => db.history.remove(("android", "1"))) == rule
 }
 
+// ## Scheduled raises
+
+// With the true figures. Today is day 0.
+fn raise_of(db: State, minimum: Str, day: Int) -> Raise {
+  approval = Approval { ..approval_of(db, minimum), number: 0 }
+  Raise { day: time.date(Moment.epoch() + 24h * day), approval }
+}
+
+fn save_raise(edit db: State, raise: Raise) {
+  db.raises.put(version_key(:android, raise.approval.minimum), raise)
+  db.note_schedule_change(:android)
+}
+
+fn put_raise(edit db: State, minimum: Str, day: Int) {
+  save_raise(edit db, raise_of(db, minimum, day))
+}
+
+test "only the manager changes the schedule" {
+  expect_only(:manager, "only the manager changes the schedule", db => {
+    put_raise(edit db, "4.5", each(1, 365))
+  })
+}
+
+test "a raise is scheduled with an approval's checks" {
+  db = starting_state()
+  honest = raise_of(db, "4.5", 5)
+  for untrue in [
+    raise_of(db, "4.5", 0),
+    raise_of(db, "4.5", 366),
+    raise_of(db, "5.0", 5),
+    Raise { ..honest, approval: Approval { ..honest.approval, counts_seen: 1 } },
+    Raise { ..honest, approval: Approval { ..honest.approval, limit: 99 } },
+    Raise { ..honest, approval: Approval { ..honest.approval, by: "bo" } },
+  ] {
+    expect broken_rule(:manager, after => save_raise(edit after, untrue))
+      == "a raise is scheduled with an approval's checks"
+  }
+}
+
+test "each change to the schedule is counted, and gets an entry" {
+  rule = "each change to the schedule is counted"
+  expect broken_rule(:manager, db => {
+    put_raise(edit db, "4.5", 5)
+    db.schedules.remove("android")
+  }) == rule
+
+  var before = starting_state()
+  put_raise(edit before, "4.5", 5)
+  expect broken_from(before, :manager, db => db.schedules.remove("android")) == rule
+  expect broken_unrecorded(starting_state(), :manager, db => put_raise(edit db, "4.5", 5))
+    == "each change to a plan gets an entry in its history"
+}
+
 // ## How the rows agree
 
 // Adds a third set of counts, after spoiling it.
