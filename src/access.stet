@@ -12,6 +12,7 @@ pub table Work  | role: Role | refusal: Str {
   set_limit     | :manager   | "Only the service manager can set the limit."
   approve       | :manager   | "Only the service manager can approve a minimum."
   decline       | :manager   | "Only the service manager can decline a proposal."
+  call_off      | :manager   | "Only the service manager can call off a raise."
   manage_people | :admin     | "Only an admin can manage people."
 }
 

@@ -63,7 +63,7 @@ fn work_as(admin: TestClient, address: Str) -> Reply {
   anonymous().send(Server.reset.set_password(mailed_code(address, since), "a-password"))
   id = copy admin.send(Server.people.list()).first_where(it => it.name == "Ann")?.id else ""
   ann = signed_in(address)
-  for version in ["1.0", "2.0"] {
+  for version in ["1.0", "1.5", "2.0"] {
     ann.send(Server.releases.add(:ios, app(version), needing("8")))
   }
 
@@ -73,7 +73,9 @@ fn work_as(admin: TestClient, address: Str) -> Reply {
   admin.send(Server.people.set_role(id, :manager))
   _ = ann.send(Server.limits.set(:ios, Edit.of(none, some(100))))
   basis = ann.send(Server.plan.explore(:ios, none)).plan.basis
-  ann.post_call(Server.approvals.approve(:ios, app("1.0"), Seen.of(basis)))
+  ann.send(Server.approvals.approve(:ios, app("1.0"), Seen.of(basis)))
+  approved = ann.send(Server.plan.explore(:ios, none)).plan.basis
+  ann.post_call(Server.raises.schedule(:ios, app("1.5"), day("2027-09-01"), Seen.of(approved)))
 }
 
 // The outsiders are given every word in the scene, so they could sign in with Ann's own password.
@@ -104,6 +106,7 @@ test "nothing that a member has done gives their email address away" with scenar
         ]))
         _ = outsider.post_call(team.scheduling("2.0", "2027-09-01"))
         _ = outsider.post_call(Server.proposals.withdraw(:ios, seen.proposals[0].id))
+        _ = outsider.post_call(Server.proposals.decline(:ios, seen.proposals[0].id, "No"))
       }
     },
     except: ["POST /_calls/account/sign_in"],
@@ -163,6 +166,7 @@ fn set_up_users(name: Str, first_platform: Platform) -> Customer {
   manager.send(Server.approvals.approve(platform, app("2.0"), Seen.of(basis)))
   approved = manager.send(Server.plan.explore(platform, none)).plan.basis
   manager.send(Server.raises.schedule(platform, app("4.0"), day("2027-09-01"), Seen.of(approved)))
+  manager.send(Server.raises.call_off(platform, app("4.0"), day("2027-09-01"), "{name} says no"))
   analyst.send(Server.counts.withdraw(platform, 2))
 
   Customer {

@@ -94,11 +94,38 @@ export mutation approve(
   }
 
   // Lowering the minimum strands nobody new, so the limit doesn't stand in its way.
-  if not (approval.was is some(current) and minimum < current) { check_limit(approval) }
+  if not approval.is_lowering() { check_limit(approval) }
 
+  if db.raises.get(version_key(platform, minimum)) is some(raise) {
+    db.record(edit tx, platform, :moved_to_today(raise))
+  }
+
+  take_effect(edit db, edit tx, platform, approval)
+}
+
+pub fn take_effect(edit db: State, edit tx: Tx, platform: Platform, approval: Approval) {
   db.approvals.put(platform.name, approval)
   db.record(edit tx, platform, :approved(approval))
-  close_proposals_through(edit db, platform, minimum)
+  close_proposals_through(edit db, platform, approval.minimum)
+  end_raises(edit db, edit tx, platform, approval)
+}
+
+// A higher minimum ends the raises up to it, and a lower one ends them all.
+fn end_raises(edit db: State, edit tx: Tx, platform: Platform, approval: Approval) {
+  minimum = approval.minimum
+  ended = db.raises.keys_in(:under(platform.name))
+    .filter(key => approval.is_lowering() or key <= version_key(platform, minimum))
+  for key in ended {
+    raise = db.raises.get(key) else panic("its key was just read")
+    db.raises.remove(key)
+    if approval.is_lowering() {
+      db.record(edit tx, platform, :called_off_by_lowering(raise, minimum))
+    } else if raise.approval.minimum != minimum {
+      db.record(edit tx, platform, :overtaken(raise, minimum))
+    }
+  }
+
+  if not ended.is_empty() { db.note_schedule_change(platform) }
 }
 
 // Makes the checks that every approval has, whatever its day, and works out its figures.

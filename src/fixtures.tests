@@ -165,6 +165,10 @@ pub fn Team.scheduling(self, minimum: Str, date: Str) -> ExportCall<()> {
 
 pub fn Team.schedule(self, minimum: Str, date: Str) { @manager.send(@scheduling(minimum, date)) }
 
+pub fn Team.calling_off(self, minimum: Str, date: Str) -> ExportCall<()> {
+  Server.raises.call_off(@platform, app(minimum), day(date), "Too soon")
+}
+
 pub fn Team.minimum(self) -> Text { @plan().minimum.map(it => "{it.version}") else "none" }
 
 pub fn Team.raises(self) -> List<Text> { @plan().raises.map(it => "{it.minimum} {it.day}") }
@@ -173,3 +177,11 @@ pub fn Team.raises(self) -> List<Text> { @plan().raises.map(it => "{it.minimum} 
 pub fn Team.entries(self) -> List<Entry> {
   copy @manager.send(Server.history.page(@platform, none)).entries
 }
+
+// The newest few, in the order that they happened.
+pub fn Team.last_deeds(self, count: Int) -> List<Text> {
+  @entries()[..count].reversed().map(entry => "{entry.by} {entry.deed}")
+}
+
+// The same team, with a second manager in Mia's place.
+pub fn Team.with_noor(self) -> Team { Team { ..self, manager: invited("noor", :manager).0 } }

@@ -53,7 +53,16 @@ fn describe(platform: Platform, action: Action) -> Text {
     :declined(proposal, _) => "declined the proposal of {proposal.minimum}"
     :approved(approval) => describe_approval(approval)
     :scheduled(raise) => "scheduled a raise to {raise.approval.minimum} for {day_name(raise.day)}"
+    :moved(was, now) =>
+      "moved the raise to {now.approval.minimum} from {day_name(was)} to {day_name(now.day)}"
+    :moved_to_today(raise) => "moved {name_raise(raise)}, to start it at once"
+    :called_off(raise, _) | :called_off_by_lowering(raise, _) => "called off {name_raise(raise)}"
+    :overtaken(raise, _) => "ended {name_raise(raise)} as overtaken"
   }
+}
+
+fn name_raise(raise: Raise) -> Text {
+  "the raise to {raise.approval.minimum} for {day_name(raise.day)}"
 }
 
 fn describe_approval(approval: Approval) -> Text {
@@ -64,10 +73,12 @@ fn describe_approval(approval: Approval) -> Text {
 
 fn remark_on(action: Action) -> Text {
   match action {
-    :approved(approval) | :scheduled(Raise { approval, .. }) =>
+    :approved(approval) | :scheduled(Raise { approval, .. }) | :moved(_, Raise { approval, .. }) =>
       describe_groups(approval.split, approval.limit)
     :proposed(proposal) => "“{proposal.reason}”"
-    :declined(_, reason) => "“{reason}”"
+    :declined(_, reason) | :called_off(_, reason) => "“{reason}”"
+    :called_off_by_lowering(_, minimum) => "The minimum was lowered to {minimum}."
+    :overtaken(_, minimum) => "The minimum rose to {minimum}."
     else => ""
   }
 }
@@ -84,10 +95,12 @@ fn counts_behind(action: Action) -> CountLink? {
       number: count.number,
       date: count.date,
     }
-    :approved(approval) | :scheduled(Raise { approval, .. }) => CountLink {
-      number: approval.count.number,
-      date: approval.count.date,
-    }
+    :approved(approval)
+      | :scheduled(Raise { approval, .. })
+      | :moved(_, Raise { approval, .. }) => CountLink {
+        number: approval.count.number,
+        date: approval.count.date,
+      }
     else => none
   }
 }

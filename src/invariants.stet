@@ -13,6 +13,8 @@ pub spec fn State.is_valid(self) -> Bool {
     and @counts_name_listed_releases()
     and @dates_have_one_set()
     and @minimums_are_listed()
+    and @raises_are_sound()
+    and @raises_are_in_order()
 }
 
 pub proof fn new_state_is_valid() { claim State {}.is_valid() }
@@ -65,6 +67,29 @@ spec fn State.minimums_are_listed(self) -> Bool {
   }
 }
 
+spec fn State.raises_are_sound(self) -> Bool {
+  every key: VersionKey {
+    if @raises.row(key) is some(raise) {
+      key == key_under(key.0, raise.approval.minimum)
+        and @releases.row(key) is not none
+        and if @approvals.row(key.0) is some(today) { today.minimum < raise.approval.minimum }
+    }
+  }
+}
+
+spec fn State.raises_are_in_order(self) -> Bool {
+  every low: VersionKey {
+    every high: VersionKey {
+      if low.0 == high.0
+          and low < high
+          and @raises.row(low) is some(a)
+          and @raises.row(high) is some(b) {
+        a.day < b.day
+      }
+    }
+  }
+}
+
 fn key_under(name: Str, version: AppVersion) -> VersionKey {
   (name, version.major, version.minor, version.patch)
 }
@@ -111,4 +136,16 @@ fn State.share_a_date(self, key: (Text, Int), other: (Text, Int)) -> Bool {
 fn State.lists_minimum(self, name: Str) -> Bool {
   approval = @approvals.get(name) else return true
   @releases.has(key_under(name, approval.minimum))
+}
+
+fn State.is_sound_raise(self, key: VersionKey) -> Bool {
+  raise = @raises.get(key) else return true
+  key == key_under(key.0, raise.approval.minimum)
+    and @releases.has(key)
+    and (@approvals.get(key.0) is not some(today) or today.minimum < raise.approval.minimum)
+}
+
+fn State.are_in_order(self, low: VersionKey, high: VersionKey) -> Bool {
+  (some(a), some(b)) = (@raises.get(low), @raises.get(high)) else return true
+  low >= high or a.day < b.day
 }

@@ -5,9 +5,10 @@ import server/backend { Tx }
 import ../share/platforms { Platform }
 import ../share/versions { AppVersion }
 import ../share/wording { day_name }
+import ./access
 import ./account
 import ./approvals { Basis }
-import ./state { Raise, State, version_key }
+import ./state { Raise, Reason, State, version_key }
 
 const max_days_ahead = 365
 
@@ -29,8 +30,9 @@ pub fn planned(db: State, platform: Platform) -> List<PlannedRaise> {
   })
 }
 
-// An approval for today is `approvals.approve`. This refuses a day that has begun, even while she
-// was being asked, since she hasn't been told what starting at once would do.
+// If the release is already waiting or held, this moves it. An approval for today is
+// `approvals.approve`. So this refuses a day that has begun, even while she was being asked, since
+// she hasn't been told what starting at once would do.
 export mutation schedule(
   edit db: State,
   edit tx: Tx,
@@ -40,21 +42,28 @@ export mutation schedule(
   seen: Seen<Basis>,
 ) {
   approval = approvals.prepare(db, tx, platform, minimum, seen)
-  if approval.was is some(current) and minimum < current {
+  if approval.is_lowering() {
     fail calls.invalid("Lowering the minimum is always immediate, so it can't be scheduled.")
   }
 
   check_day(db.day_at(tx.now), day)
-  if db.raises.has(version_key(platform, minimum)) {
-    fail calls.invalid("{minimum} is already scheduled.")
+  former_day = db.raises.get(version_key(platform, minimum))?.day
+  if former_day == day {
+    fail calls.invalid("{minimum} is already waiting for {day_name(day)}.")
   }
 
-  approvals.check_limit(approval)
+  // A raise that's put off will be checked on its new day.
+  is_put_off = former_day is some(sooner) and sooner < day
+  if not is_put_off { approvals.check_limit(approval) }
   check_order(db.raises_of(platform), minimum, day)
 
   raise = Raise { day, approval }
   db.raises.put(version_key(platform, minimum), raise)
-  db.record(edit tx, platform, :scheduled(raise))
+  db.record(
+    edit tx,
+    platform,
+    if former_day is some(was) { :moved(was, raise) } else { :scheduled(raise) },
+  )
   db.note_schedule_change(platform)
   approvals.close_proposals_through(edit db, platform, minimum)
 }
@@ -80,4 +89,33 @@ fn check_order(raises: [Raise], minimum: AppVersion, day: time.Date) {
       "The raise to {other.approval.minimum} is waiting for {day_name(other.day)}, and a higher release must have a later day."
     )
   }
+}
+
+// `day` is the raise's day as she saw it.
+export mutation call_off(
+  edit db: State,
+  edit tx: Tx,
+  platform: Platform,
+  minimum: AppVersion,
+  day: time.Date,
+  reason: Reason,
+) {
+  access.permit(tx, :call_off)
+  raise = db.raises.get(version_key(platform, minimum)) else fail calls.invalid(
+    if db.minimum_of(platform) == minimum {
+      "The raise to {minimum} has already started. To undo it, lower the minimum."
+    } else {
+      "The raise to {minimum} is no longer waiting or held. The history says what became of it."
+    }
+  )
+
+  if raise.day != day {
+    fail calls.invalid(
+      "The raise to {minimum} has been moved to {day_name(raise.day)} since you looked, and wasn't called off."
+    )
+  }
+
+  db.raises.remove(version_key(platform, minimum))
+  db.record(edit tx, platform, :called_off(raise, reason))
+  db.note_schedule_change(platform)
 }

@@ -2,7 +2,8 @@
 import server/scenarios { anonymous }
 import ../share/roles { Role }
 import ../share/versions { app }
-import ./fixtures { Team, team_in_london }
+import ./counts
+import ./fixtures { Team, march_lines, team_in_london }
 import ./groups { line }
 import ./main { play }
 import ./people { invited }
@@ -42,7 +43,7 @@ test "case 2: a raise needs a day within a year, in order, and within the limit"
   play(() => {
     team = team_in_london()
     team.schedule("5.0", "2027-03-15")
-    expect refusal(team, "5.0", "2027-03-15").contains("already")
+    expect refusal(team, "5.0", "2027-03-15") == "5.0 is already waiting for 15 March 2027."
     expect refusal(team, "7.0", "2027-03-20")
       == "7.0 would strand 600 customers, and your limit is 300."
     for date in ["2027-02-28", "2027-03-01"] {
@@ -93,7 +94,10 @@ test "case 2: nobody but a manager changes the schedule" {
     team = team_in_london()
     team.schedule("5.0", "2027-03-15")
     (other, _) = invited("other", each(Role.viewer, :developer, :analyst, :admin))
-    for call in [team.scheduling("6.0", "2027-03-20")] {
+    for call in [
+      team.scheduling("6.0", "2027-03-20"), team.scheduling("5.0", "2027-03-20"),
+      team.calling_off("5.0", "2027-03-15"),
+    ] {
       expect other.send(call) fails e and e.kind is :forbidden
       expect anonymous().send(call) fails e and e.kind is :signed_out
     }
@@ -102,13 +106,108 @@ test "case 2: nobody but a manager changes the schedule" {
   })
 }
 
-test "a scheduling that she missed stops her approval once" {
+type Change = scheduling | move | calling_off | undone_scheduling
+
+test "a change to the schedule that she missed stops her approval, on its own platform" {
+  play(() => {
+    android = team_in_london()
+    android.on(:ios).set_up_march()
+    other = android.with_noor().on(each(Platform.all))
+    other.schedule("6.0", "2027-03-20")
+    approval = Server.approvals.approve(:android, app("5.0"), Seen.of(android.plan().basis))
+    call = each(approval, android.scheduling("5.0", "2027-03-15"))
+    change = each(Change.all)
+    if change is :scheduling | :undone_scheduling { other.schedule("5.0", "2027-03-10") }
+    if change is :undone_scheduling { other.manager.send(other.calling_off("5.0", "2027-03-10")) }
+    if change is :move { other.schedule("6.0", "2027-03-21") }
+    if change is :calling_off { other.manager.send(other.calling_off("6.0", "2027-03-20")) }
+
+    if other.platform is :ios {
+      android.manager.send(call)
+    } else {
+      expect android.manager.send(call) fails e
+        and e.message.contains("The schedule has changed since you looked.")
+    }
+  })
+}
+
+// ## Changing plans
+
+test "any manager moves a raise, in order, and becomes its approver" {
   play(() => {
     team = team_in_london()
-    approval = Server.approvals.approve(:android, app("5.0"), Seen.of(team.plan().basis))
-    call = each(approval, team.scheduling("5.0", "2027-03-15"))
-    team.schedule("6.0", "2027-03-20")
-    expect team.manager.send(call) fails e
-      and e.message.contains("The schedule has changed since you looked.")
+    team.schedule("5.0", "2027-03-15")
+    team.schedule("6.0", "2027-03-25")
+    noor = team.with_noor()
+    expect refusal(noor, "5.0", "2027-03-25").contains("The raise to 6.0 is waiting for 25 March")
+    expect refusal(noor, "6.0", "2027-03-15").contains("The raise to 5.0 is waiting for 15 March")
+    date = each(2, 24)
+    noor.schedule("5.0", "2027-03-{date.zero_pad(2)}")
+    expect team.raises() == ["5.0 2027-03-{date.zero_pad(2)}", "6.0 2027-03-25"]
+    expect team.plan().raises.map(it => it.approved_by) == ["noor", "mia"]
+    expect team.last_deeds(1)
+      == ["noor moved the raise to 5.0 from 15 March 2027 to {date} March 2027"]
+  })
+}
+
+test "case 3: a raise that has gone over the limit can only be put off" {
+  play(() => {
+    team = team_in_london()
+    team.schedule("6.0", "2027-03-15")
+    _ = team.analyst.send(Server.counts.correct(:android, 1, day("2027-03-01"), march_lines(201)))
+    expect refusal(team, "6.0", "2027-03-12")
+      == "6.0 would strand 301 customers, and your limit is 300."
+    expect team.approve("6.0") fails e and e.message.contains("your limit is 300")
+    expect refusal(team, "6.0", "2028-03-01").contains("at most 365 days ahead")
+    team.schedule("6.0", "2027-03-25")
+    expect team.plan().raises.map(it => (it.day, it.stranded_when_approved))
+      == [(day("2027-03-25"), 301)]
+  })
+}
+
+test "a higher minimum overtakes the raises below it, and a lower one calls off the rest" {
+  play(() => {
+    team = team_in_london()
+    team.set_limit(600)
+    for i, version in ["5.0", "6.0", "7.0"] { team.schedule(version, "2027-03-1{i}") }
+    team.approve("6.0")
+    expect team.minimum() == "6.0" and team.raises() == ["7.0 2027-03-12"]
+    team.approve("5.0")
+    expect team.minimum() == "5.0" and team.raises().is_empty()
+    expect team.last_deeds(5) == [
+      "mia moved the raise to 6.0 for 11 March 2027, to start it at once",
+      "mia approved 6.0 as the minimum, up from 4.0",
+      "mia ended the raise to 5.0 for 10 March 2027 as overtaken",
+      "mia approved 5.0 as the minimum, down from 6.0",
+      "mia called off the raise to 7.0 for 12 March 2027",
+    ]
+    expect team.entries()[0].remark == "The minimum was lowered to 5.0."
+  })
+}
+
+test "new counts don't stop a calling off, and closed proposals stay closed" {
+  play(() => {
+    team = team_in_london()
+    team.propose("5.0")
+    team.schedule("5.0", "2027-03-15")
+    call = team.calling_off("5.0", "2027-03-15")
+    team.count("2027-02-01", march_lines())
+    team.with_noor().manager.send(call)
+    expect team.raises().is_empty() and team.plan().proposals.is_empty()
+    expect team.last_deeds(1) == ["noor called off the raise to 5.0 for 15 March 2027"]
+    expect team.entries()[0].remark == "“Too soon”"
+    expect team.manager.send(call) fails e and e.message.contains("is no longer waiting or held")
+    team.propose("5.0")
+  })
+}
+
+test "a raise that has been moved since she looked isn't called off" {
+  play(() => {
+    team = team_in_london()
+    team.schedule("5.0", "2027-03-15")
+    team.with_noor().schedule("5.0", "2027-06-01")
+    expect team.manager.send(team.calling_off("5.0", "2027-03-15")) fails e
+      and e.message.contains("has been moved to 1 June 2027")
+    expect team.raises() == ["5.0 2027-06-01"]
   })
 }

@@ -180,12 +180,13 @@ pub State is saved_state.Stored {
       tx.keeps_rule("only the manager changes the schedule", raises_by_manager)
     proved require kept_raises_by_manager
 
-    raises_are_approved = raises.all_changes(before.raises, (key, _, now) => {
+    raises_are_approved = raises.all_changes(before.raises, (key, was, now) => {
       now is not some(raise)
         or ((raise.approval.by, raise.approval.at) == (tx.user_id, tx.now)
           and raise.approval.counts_seen == before.counts.count_under(key.0)
           and Platform.all.any(it => it.name == key.0 and before.gives_figures(it, raise.approval))
-          and raise.approval.split.stranded <= raise.approval.limit
+          and (raise.approval.split.stranded <= raise.approval.limit
+            or (was is some(sooner) and sooner.day < raise.day))
           and 1 <= time.days_between(before.day_at(tx.now), raise.day) <= 365)
     })
 
@@ -232,7 +233,7 @@ pub State is saved_state.Stored {
   // Each `proved require` says that the guards above it are enough, even for rows that another
   // build saved. Keep it straight after them, or its proof may not be found.
   fn invariants(before: State, after: State, edit checks: saved_state.Checks) {
-    State { releases, counts, lines, approvals, .. } = after
+    State { releases, counts, lines, approvals, raises, .. } = after
 
     is_filed = releases.all_changes(before.releases, (key, _, now) => {
       now is not some(release) or key == key_under(key.0, release.version)
@@ -269,6 +270,26 @@ pub State is saved_state.Stored {
     minimum_stays = releases.all_changes(before.releases, (key, _, _) => after.lists_minimum(key.0))
     checks.guard_rule("the minimum's release isn't removed", minimum_stays)
     proved require if before.is_valid() and checks.have_passed() { after.minimums_are_listed() }
+
+    are_raises = raises.all_changes(before.raises, (key, _, _) => after.is_sound_raise(key))
+    checks.guard_rule("a raise is to a listed release above the minimum", are_raises)
+    raised_stay = releases.all_changes(before.releases, (key, _, _) => after.is_sound_raise(key))
+    checks.guard_rule("a raise's release isn't removed", raised_stay)
+    passed_end = approvals.all_changes(before.approvals, (name, _, _) => {
+      raises.keys_in(:under(name)).all(key => after.is_sound_raise(key))
+    })
+
+    checks.guard_rule("the raises that the minimum reaches end", passed_end)
+    proved require if before.is_valid() and checks.have_passed() { after.raises_are_sound() }
+
+    in_order = raises.all_changes(before.raises, (key, _, _) => {
+      raises.keys_in(:under(key.0)).all(other => {
+        after.are_in_order(key, other) and after.are_in_order(other, key)
+      })
+    })
+
+    checks.guard_rule("of two raises that wait, the higher has the later day", in_order)
+    proved require if before.is_valid() and checks.have_passed() { after.raises_are_in_order() }
   }
 }
 

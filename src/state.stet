@@ -81,6 +81,8 @@ pub data Approval {
   at: Moment,
 }
 
+pub fn Approval.is_lowering(self) -> Bool { @was is some(higher) and @minimum < higher }
+
 // An approval that's for a later day.
 pub data Raise { day: time.Date, approval: Approval }
 
@@ -100,6 +102,11 @@ pub type Action =
   | declined(proposal: Proposal, reason: Reason)
   | approved(Approval)
   | scheduled(Raise)
+  | moved(was: time.Date, now: Raise)
+  | moved_to_today(Raise)  // Its approval is the next entry.
+  | called_off(raise: Raise, reason: Reason)
+  | called_off_by_lowering(raise: Raise, minimum: AppVersion)
+  | overtaken(raise: Raise, minimum: AppVersion)
 
 pub data Event { action: Action, by: Text, at: Moment }
 

@@ -342,6 +342,14 @@ test "a raise is scheduled with an approval's checks" {
   }
 }
 
+test "a raise that's over the limit can be put off, but not brought forward" {
+  var before = starting_state()
+  put_raise(edit before, "5.0", 5)
+  expect broken_from(before, :manager, db => put_raise(edit db, "5.0", 6)) is none
+  expect broken_from(before, :manager, db => put_raise(edit db, "5.0", 4))
+    == "a raise is scheduled with an approval's checks"
+}
+
 test "each change to the schedule is counted, and gets an entry" {
   rule = "each change to the schedule is counted"
   expect broken_rule(:manager, db => {
@@ -414,4 +422,41 @@ test "the minimum is a listed release" {
   expect broken_rule(:developer, db => db.releases.remove(removal)) is none
   expect broken_from(before, :developer, db => db.releases.remove(removal))
     == "the minimum's release isn't removed"
+}
+
+test "a raise is to a listed release above the minimum" {
+  rule = "a raise is to a listed release above the minimum"
+  expect broken_rule(:manager, db => put_raise(edit db, "4.2", 5)) == rule
+  expect broken_rule(:manager, db => {
+    put_raise(edit db, "4.5", 5)
+    db.raises.put(version_key(:android, app("4.0")), raise_of(db, "4.5", 4))
+  }) == rule
+
+  var approved = starting_state()
+  put_approval(edit approved, "4.5")
+  expect broken_from(approved, :manager, db => put_raise(edit db, each("4.0", "4.5"), 5)) == rule
+
+  var waiting = starting_state()
+  put_raise(edit waiting, "4.5", 5)
+  expect broken_from(
+    waiting,
+    :developer,
+    db => db.releases.remove(version_key(:android, app("4.5"))),
+  ) == "a raise's release isn't removed"
+  expect broken_from(waiting, :manager, db => put_approval(edit db, "4.5"))
+    == "the raises that the minimum reaches end"
+}
+
+test "of two raises that wait, the higher has the later day" {
+  var before = starting_state()
+  (first, second, is_higher) = each(("4.0", "4.5", true), ("4.5", "4.0", false))
+  put_raise(edit before, first, 5)
+  day = each(4, 5, 6)
+  is_in_order = if is_higher { day > 5 } else { day < 5 }
+  expect broken_from(before, :manager, db => put_raise(edit db, second, day))
+    == if is_in_order {
+      none
+    } else {
+      some(Text("of two raises that wait, the higher has the later day"))
+    }
 }
