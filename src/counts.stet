@@ -11,6 +11,12 @@ import ./dates
 import ./releases { Listing }
 import ./state { Count, CountStatus, Line, State, version_key }
 
+pub const days_until_stale = 30
+
+pub fn are_stale(count: Count, day: time.Date) -> Bool {
+  time.days_between(count.date, day) > days_until_stale
+}
+
 pub data Summary {
   key number: Int,
   date: time.Date,

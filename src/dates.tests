@@ -11,7 +11,7 @@ import ./releases { Details, day, needing }
 
 with scenarios
 
-fn set_clock(to: Str) {
+pub fn set_clock(to: Str) {
   moment = time.parse(to) else panic("not a time")
   move_clock(Duration.from_ms(moment.ms() - checkpoint().at))
 }

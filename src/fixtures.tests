@@ -3,8 +3,10 @@ import calls { Edit, ExportCall, Seen }
 import server/scenarios { TestClient, start }
 import ../share/platforms { Platform }
 import ../share/versions { app }
+import ./account { signed_in }
 import ./approvals
 import ./counts
+import ./dates { set_clock }
 import ./groups { line }
 import ./history { Entry }
 import ./limits
@@ -185,3 +187,11 @@ pub fn Team.last_deeds(self, count: Int) -> List<Text> {
 
 // The same team, with a second manager in Mia's place.
 pub fn Team.with_noor(self) -> Team { Team { ..self, manager: invited("noor", :manager).0 } }
+
+// A session lasts 30 days, so everyone signs in again.
+pub fn Team.at(self, moment: Str) -> Team {
+  set_clock(moment)
+  Team { ..self, developer: signed_in("dev"), analyst: signed_in("ana"), manager: signed_in("mia") }
+}
+
+pub fn Team.on_day(self, date: Str) -> Team { @at("{date}T09:00:00Z") }

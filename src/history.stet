@@ -5,10 +5,19 @@ import ../share/platforms { Platform }
 import ../share/wording { customers, day_name }
 import ./account
 import ./groups { Split }
-import ./state { Action, Approval, Raise, State }
+import ./schedule
+import ./state { Action, Approval, Count, Raise, State }
 
 // `deed` follows the name, as in "Ann" and "removed release 5.2".
-pub data Entry { key id: Text, by: Text, deed: Text, remark: Text, counts: CountLink?, at: Moment }
+pub data Entry {
+  key id: Text,
+  by: Text,
+  is_by_schedule: Bool = false,  // A person could have its name.
+  deed: Text,
+  remark: Text,
+  counts: CountLink?,
+  at: Moment,
+}
 
 pub data CountLink { number: Int, date: time.Date }
 
@@ -22,17 +31,18 @@ export query page(_: User, db: State, platform: Platform, before: Text?) -> Hist
   newest_first = db.history.all().under(platform.name).reversed()
   found = newest_first.page(before else "", page_size, (key, event) => Entry {
     id: key.1,
-    deed: describe(platform, event.action),
-    by: account.name_of(db, event.by),
+    deed: describe(db, platform, event.action),
+    by: if event.by == "" { "The schedule" } else { account.name_of(db, event.by) },
+    is_by_schedule: event.by == "",
     remark: remark_on(event.action),
-    counts: counts_behind(event.action),
+    counts: counts_behind(event.action).map(it => CountLink { number: it.number, date: it.date }),
     at: event.at,
   })
 
   HistoryPage { entries: found.items, next: found.next }
 }
 
-fn describe(platform: Platform, action: Action) -> Text {
+fn describe(db: State, platform: Platform, action: Action) -> Text {
   match action {
     :listed(release) =>
       "listed release {release.version}, which needs {platform.system_name(release.oldest_system)}"
@@ -51,7 +61,9 @@ fn describe(platform: Platform, action: Action) -> Text {
     :proposed(proposal) => "proposed {proposal.minimum} as the minimum"
     :withdrew_proposal(proposal) => "withdrew the proposal of {proposal.minimum}"
     :declined(proposal, _) => "declined the proposal of {proposal.minimum}"
+    :approved(approval) if approval.started_on is some(day) => "started {name_raise(Raise { day, approval })}, approved by {account.name_of(db, approval.by)}"
     :approved(approval) => describe_approval(approval)
+    :held(raise) => "held {name_raise(raise)}, approved by {account.name_of(db, raise.approval.by)}"
     :scheduled(raise) => "scheduled a raise to {raise.approval.minimum} for {day_name(raise.day)}"
     :moved(was, now) =>
       "moved the raise to {now.approval.minimum} from {day_name(was)} to {day_name(now.day)}"
@@ -75,6 +87,11 @@ fn remark_on(action: Action) -> Text {
   match action {
     :approved(approval) | :scheduled(Raise { approval, .. }) | :moved(_, Raise { approval, .. }) =>
       describe_groups(approval.split, approval.limit)
+    :held(raise) => {
+      reason = schedule.why_held(raise) else ""
+      :held(some(check)) = raise.status else return reason
+      "{reason} {describe_groups(check.split, check.limit)}"
+    }
     :proposed(proposal) => "“{proposal.reason}”"
     :declined(_, reason) | :called_off(_, reason) => "“{reason}”"
     :called_off_by_lowering(_, minimum) => "The minimum was lowered to {minimum}."
@@ -89,18 +106,12 @@ fn describe_groups(split: Split, limit: Int) -> Text {
   "{rest} and {split.stranded.with_commas()} stranded, against a limit of {limit.with_commas()}."
 }
 
-fn counts_behind(action: Action) -> CountLink? {
+fn counts_behind(action: Action) -> Count? {
   match action {
-    :counted(count) | :corrected(_, count) | :withdrew_count(count) => CountLink {
-      number: count.number,
-      date: count.date,
-    }
-    :approved(approval)
-      | :scheduled(Raise { approval, .. })
-      | :moved(_, Raise { approval, .. }) => CountLink {
-        number: approval.count.number,
-        date: approval.count.date,
-      }
+    :counted(count) | :corrected(_, count) | :withdrew_count(count) => count
+    :approved(approval) => approval.count
+    :scheduled(raise) | :moved(_, raise) => raise.approval.count
+    :held(raise) if raise.status is :held(some(check)) => check.count
     else => none
   }
 }

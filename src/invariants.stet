@@ -84,7 +84,7 @@ spec fn State.raises_are_in_order(self) -> Bool {
           and low < high
           and @raises.row(low) is some(a)
           and @raises.row(high) is some(b) {
-        a.day < b.day
+        a.status is not :waiting or b.status is not :waiting or a.day < b.day
       }
     }
   }
@@ -147,5 +147,5 @@ fn State.is_sound_raise(self, key: VersionKey) -> Bool {
 
 fn State.are_in_order(self, low: VersionKey, high: VersionKey) -> Bool {
   (some(a), some(b)) = (@raises.get(low), @raises.get(high)) else return true
-  low >= high or a.day < b.day
+  low >= high or a.status is not :waiting or b.status is not :waiting or a.day < b.day
 }

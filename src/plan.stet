@@ -14,7 +14,6 @@ import ./proposals { OpenProposal }
 import ./raises { PlannedRaise }
 import ./state { Count, Customers, Line, Release, State }
 
-const days_until_stale = 30
 const trend_length = 12
 
 // A listed release, as a minimum. Whoever is behind it can update if their phone has `needs` or
@@ -119,7 +118,7 @@ fn plan_of(db: State, user: User, now: Moment, platform: Platform) -> Plan {
   count = in_use else return plan
   lines = db.lines_of(platform, count)
   plan.counts = counts.summary(db, count, in_use)
-  plan.are_counts_stale = time.days_between(count.date, db.day_at(now)) > days_until_stale
+  plan.are_counts_stale = counts.are_stale(count, db.day_at(now))
   plan.choices = releases.reversed().map(it => choice_of(it.version, lines, releases, limit))
   plan.is_minimum_over_limit =
     plan.choice(plan.minimum?.version) is some(today) and today.over_limit_by > 0

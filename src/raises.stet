@@ -8,7 +8,9 @@ import ../share/wording { day_name }
 import ./access
 import ./account
 import ./approvals { Basis }
-import ./state { Raise, Reason, State, version_key }
+import ./counts
+import ./schedule { why_held }
+import ./state { Count, Raise, Reason, State, version_key }
 
 const max_days_ahead = 365
 
@@ -18,16 +20,27 @@ pub data PlannedRaise {
   day: time.Date,
   approved_by: Text,
   stranded_when_approved: Int,
+  needs_counts_from: time.Date?,  // if it's waiting, and the counts in use won't do
+  why_held: Text?,
 }
 
 // The soonest comes first.
 pub fn planned(db: State, platform: Platform) -> List<PlannedRaise> {
+  in_use = db.count_in_use(platform)
   db.raises_of(platform).sorted_by(raise => raise.day).map(raise => PlannedRaise {
     minimum: raise.approval.minimum,
     day: raise.day,
     approved_by: account.name_of(db, raise.approval.by),
     stranded_when_approved: raise.approval.split.stranded,
+    needs_counts_from: counts_needed(raise, in_use),
+    why_held: why_held(raise),
   })
+}
+
+fn counts_needed(raise: Raise, in_use: Count?) -> time.Date? {
+  if raise.status is not :waiting { return none }
+  if in_use is some(count) and not counts.are_stale(count, raise.day) { return none }
+  raise.day.plus_days(-counts.days_until_stale)
 }
 
 // If the release is already waiting or held, this moves it. An approval for today is
@@ -80,8 +93,9 @@ fn check_day(today: time.Date, day: time.Date) {
 
 fn check_order(raises: [Raise], minimum: AppVersion, day: time.Date) {
   in_the_way = raises.first_where(other => {
-    (other.approval.minimum < minimum and other.day >= day)
-      or (other.approval.minimum > minimum and other.day <= day)
+    other.status is :waiting
+      and ((other.approval.minimum < minimum and other.day >= day)
+        or (other.approval.minimum > minimum and other.day <= day))
   })
 
   if in_the_way is some(other) {

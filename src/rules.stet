@@ -116,21 +116,61 @@ pub State is saved_state.Stored {
     kept_limits_by_manager = tx.keeps_rule("only the manager sets the limit", limits_by_manager)
     proved require kept_limits_by_manager
 
-    own_proposals = proposals.all_changes(before.proposals, (_, was, now) => match now {
+    is_schedule = tx.user_id == ""
+    own_proposals = proposals.all_changes(before.proposals, (key, was, now) => match now {
       some(proposal) => was is none and is_developer and proposal.by == tx.user_id
-      none => is_manager or was?.by == tx.user_id
+      none => is_manager or was?.by == tx.user_id or after.has_started_through(before, key)
     })
 
-    kept_own_proposals =
-      tx.keeps_rule("a developer proposes, and only they or the manager close it", own_proposals)
+    kept_own_proposals = tx.keeps_rule(
+      "a developer proposes, and only they, the manager or a start close it",
+      own_proposals,
+    )
     proved require kept_own_proposals
 
-    approvals_by_manager = approvals.all_changes(before.approvals, (_, _, _) => is_manager)
+    approvals_by_manager =
+      approvals.all_changes(before.approvals, (_, _, now) => is_manager or is_start(now))
     kept_approvals_by_manager = tx.keeps_rule("only the manager approves", approvals_by_manager)
     proved require kept_approvals_by_manager
 
+    starts_as_approved = approvals.all_changes(before.approvals, (name, _, now) => {
+      now is not some(start)
+        or start.started_on is not some(day)
+        or (is_schedule
+          and before.is_due(key_under(name, start.minimum), tx.now)
+          and before.has_approved(name, start, day))
+    })
+
+    kept_starts_as_approved = tx.keeps_rule(
+      "a raise starts only as it was approved, once its day has begun",
+      starts_as_approved,
+    )
+    proved require kept_starts_as_approved
+
+    starts_safely = approvals.all_changes(before.approvals, (_, _, now) => {
+      now is not some(start)
+        or start.started_on is not some(day)
+        or (start.split.stranded <= start.limit and time.days_between(start.count.date, day) <= 30)
+    })
+
+    kept_starts_safely =
+      tx.keeps_rule("no raise starts by itself over the limit, or on old counts", starts_safely)
+    proved require kept_starts_safely
+
+    // Every change to a plan has an entry. A request waits for a check that's due, so this refuses
+    // only one that arrived just before midnight, or while the check couldn't be saved.
+    checks_come_first = history.all_changes(before.history, ((name, _), _, _) => {
+      is_schedule or not before.raises.keys_in(:under(name)).any(key => before.is_due(key, tx.now))
+    })
+
+    tx.guard_rule(
+      "nothing changes a plan between the start of a raise's day and its check",
+      checks_come_first,
+      message: "Nothing was saved, since a raise is being checked for today. Try again in a moment.",
+    )
+
     on_newest_counts = approvals.all_changes(before.approvals, (platform, _, approval) => {
-      approval?.counts_seen == before.counts.count_under(platform)
+      is_start(approval) or approval?.counts_seen == before.counts.count_under(platform)
     })
 
     kept_on_newest_counts =
@@ -152,7 +192,7 @@ pub State is saved_state.Stored {
     true_figures = approvals.all_changes(before.approvals, (name, was, now) => {
       now is some(approval)
         and approval.was == was?.minimum
-        and (approval.by, approval.at) == (tx.user_id, tx.now)
+        and (is_start(now) or (approval.by, approval.at) == (tx.user_id, tx.now))
         and Platform.all.any(it => it.name == name and before.gives_figures(it, approval))
     })
 
@@ -175,13 +215,21 @@ pub State is saved_state.Stored {
       tx.keeps_rule("the history has no approval that wasn't made", records_are_real)
     proved require kept_records_are_real
 
-    raises_by_manager = raises.all_changes(before.raises, (_, _, _) => is_manager)
+    raises_by_manager = raises.all_changes(before.raises, (key, was, now) => match now {
+      some(raise) if raise.status is :held(_) => is_schedule
+        and before.is_due(key, tx.now)
+        and was == Raise { ..raise, status: :waiting }
+      some(_) => is_manager
+      none => is_manager or after.has_started_through(before, key)
+    })
+
     kept_raises_by_manager =
-      tx.keeps_rule("only the manager changes the schedule", raises_by_manager)
+      tx.keeps_rule("only the manager changes a raise, until its day's check", raises_by_manager)
     proved require kept_raises_by_manager
 
     raises_are_approved = raises.all_changes(before.raises, (key, was, now) => {
       now is not some(raise)
+        or raise.status is not :waiting
         or ((raise.approval.by, raise.approval.at) == (tx.user_id, tx.now)
           and raise.approval.counts_seen == before.counts.count_under(key.0)
           and Platform.all.any(it => it.name == key.0 and before.gives_figures(it, raise.approval))
@@ -304,6 +352,26 @@ fn State.allows(self, name: Str, was: Approval?, now: Approval?) -> Bool {
   approval = now else return true
   (was is some(higher) and approval.minimum < higher.minimum)
     or Platform.all.any(it => it.name == name and @is_within_limit(it, approval.minimum))
+}
+
+fn is_start(approval: Approval?) -> Bool { approval?.started_on is not none }
+
+fn State.is_due(self, key: VersionKey, now: Moment) -> Bool {
+  @raises.get(key) is some(raise) and raise.status is :waiting and raise.day <= @day_at(now)
+}
+
+// Whether the named platform has the raise that this start says it is.
+fn State.has_approved(self, name: Str, start: Approval, day: time.Date) -> Bool {
+  raise = @raises.get(key_under(name, start.minimum)) else return false
+  raise.day == day and (raise.approval.by, raise.approval.at) == (start.by, start.at)
+}
+
+// Whether the schedule has just started a raise to this release, or to a higher one.
+fn State.has_started_through(self, before: State, key: VersionKey) -> Bool {
+  start = @approvals.get(key.0) else return false
+  is_start(start)
+    and before.approvals.get(key.0) != start
+    and key <= key_under(key.0, start.minimum)
 }
 
 fn State.gives_figures(self, platform: Platform, approval: Approval) -> Bool {

@@ -8,6 +8,7 @@ import json { Json }
 import time
 import tzdata
 import unicode
+import zone
 import server/members
 import server/saved_state
 import server/store
@@ -69,6 +70,8 @@ pub data Proposal { id: Text, minimum: AppVersion, reason: Reason, by: Text, at:
 // arrived when the manager looked, as her screen reported it. A platform's approvals are numbered
 // from 1 as they take effect. One that hasn't yet has 0, as do those from before they were
 // numbered.
+//
+// If the schedule started it, `started_on` is its day, and the figures are those of that day.
 pub data Approval {
   number: Int = 0,
   minimum: AppVersion,
@@ -79,15 +82,28 @@ pub data Approval {
   limit: Customers,
   by: Text,
   at: Moment,
+  started_on: time.Date? = none,
 }
 
 pub fn Approval.is_lowering(self) -> Bool { @was is some(higher) and @minimum < higher }
 
+// The figures that a raise was checked against on its day.
+pub data Check { count: Count, split: Split, limit: Customers }
+
+pub type RaiseStatus = waiting | held(Check?)  // with none if no counts stood
+
 // An approval that's for a later day.
-pub data Raise { day: time.Date, approval: Approval }
+pub data Raise { day: time.Date, approval: Approval, status: RaiseStatus = :waiting }
 
 // `changes` counts the changes to a platform's raises, so that even one that was undone shows.
-pub data Schedule { changes: Int = 0 }
+// `next_check` is when the next one's day begins.
+pub data Schedule { changes: Int, next_check: Moment? }
+
+pub data ScheduleIndexes { checks: store.Due }
+
+pub ScheduleIndexes is store.Indexes<Text, Schedule> {
+  fn add_keys(edit self, _platform: Text, schedule: Schedule) { @checks.add(schedule.next_check) }
+}
 
 pub type Action =
   | listed(Release)
@@ -104,10 +120,12 @@ pub type Action =
   | scheduled(Raise)
   | moved(was: time.Date, now: Raise)
   | moved_to_today(Raise)  // Its approval is the next entry.
+  | held(Raise)
   | called_off(raise: Raise, reason: Reason)
   | called_off_by_lowering(raise: Raise, minimum: AppVersion)
   | overtaken(raise: Raise, minimum: AppVersion)
 
+// `by` is "" for what the schedule did.
 pub data Event { action: Action, by: Text, at: Moment }
 
 pub type TeamAction =
@@ -144,15 +162,17 @@ pub type State {
   // By user id. Show these to others, and not email addresses.
   pub names: store.Table<Text, UserName, store.InMemory, NameIndexes> = store.Table(),
   pub releases: store.Table<VersionKey, Release> = store.Table(),
-  pub counts: store.Table<(Text, Int), Count> = store.Table(),       // by platform and number
-  pub lines: store.Table<(Text, Int), List<Line>> = store.Table(),   // by their count's key
-  pub limits: store.Table<Text, Customers> = store.Table(),          // by platform
+  pub counts: store.Table<(Text, Int), Count> = store.Table(),  // by platform and number
+  pub lines: store.Table<(Text, Int), List<Line>> = store.Table(),  // by their count's key
+  pub limits: store.Table<Text, Customers> = store.Table(),  // by platform
   pub proposals: store.Table<VersionKey, Proposal> = store.Table(),  // only the open ones
-  pub approvals: store.Table<Text, Approval> = store.Table(),        // each platform's latest
-  pub raises: store.Table<VersionKey, Raise> = store.Table(),        // only those still to come
-  pub schedules: store.Table<Text, Schedule> = store.Table(),        // by platform
-  pub history: store.Table<(Text, Text), Event> = store.Table(),     // by platform and id
-  pub team_history: store.Table<Text, TeamEvent> = store.Table(),    // by id
+  pub approvals: store.Table<Text, Approval> = store.Table(),  // each platform's latest
+  pub raises: store.Table<VersionKey, Raise> = store.Table(),  // only the waiting and the held
+  pub history: store.Table<(Text, Text), Event> = store.Table(),  // by platform and id
+  pub team_history: store.Table<Text, TeamEvent> = store.Table(),  // by id
+
+  // By platform.
+  pub schedules: store.Table<Text, Schedule, store.InMemory, ScheduleIndexes> = store.Table(),
 
   // main copies the setting TIME_ZONE here at each start, since the rules can't read a setting.
   pub time_zone: Text = "UTC",
@@ -179,7 +199,11 @@ pub fn State.accounts_named(self, name: Str) -> Int {
 pub fn State.day_at(self, moment: Moment) -> time.Date { day_in(@time_zone, moment) }
 
 fn day_in(zone_name: Str, moment: Moment) -> time.Date {
-  (tzdata.load(zone_name) else panic("main saves only a zone that it knows")).to_local(moment).date
+  zone_named(zone_name).to_local(moment).date
+}
+
+fn zone_named(name: Str) -> zone.Zone {
+  tzdata.load(name) else panic("main saves only a zone that it knows")
 }
 
 // ## One platform's rows
@@ -306,9 +330,20 @@ pub fn State.schedule_changes(self, platform: Platform) -> Int {
   @schedules.get(platform.name)?.changes else 0
 }
 
+pub fn State.next_raise(self, platform: Platform) -> Raise? {
+  @raises_of(platform).filter(raise => raise.status is :waiting).min_by(raise => raise.day)
+}
+
+pub fn State.next_check(self, platform: Platform) -> Moment? {
+  @next_raise(platform).map(raise => zone_named(@time_zone).start_of_day(raise.day))
+}
+
 // Call this once, after editing a platform's raises.
 pub fn State.note_schedule_change(edit self, platform: Platform) {
-  @schedules.put(platform.name, Schedule { changes: @schedule_changes(platform) + 1 })
+  @schedules.put(platform.name, Schedule {
+    changes: @schedule_changes(platform) + 1,
+    next_check: @next_check(platform),
+  })
 }
 
 pub fn State.record(edit self, edit tx: saved_state.Tx, platform: Platform, take action: Action) {

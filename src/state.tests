@@ -201,8 +201,8 @@ test "only the manager sets the limit" {
   expect_only(:manager, "only the manager sets the limit", db => db.limits.put("android", 99))
 }
 
-test "a developer proposes, and only they or the manager close it" {
-  rule = "a developer proposes, and only they or the manager close it"
+test "a developer proposes, and only they, the manager or a start close it" {
+  rule = "a developer proposes, and only they, the manager or a start close it"
   expect_only(:developer, rule, db => put_proposal(edit db, "4.5", "ann"))
   expect_only(:manager, rule, db => db.proposals.remove(version_key(:android, app("5.0"))))
   expect broken_rule(:developer, db => put_proposal(edit db, "4.5", "bo")) == rule
@@ -320,8 +320,8 @@ fn put_raise(edit db: State, minimum: Str, day: Int) {
   save_raise(edit db, raise_of(db, minimum, day))
 }
 
-test "only the manager changes the schedule" {
-  expect_only(:manager, "only the manager changes the schedule", db => {
+test "only the manager changes a raise, until its day's check" {
+  expect_only(:manager, "only the manager changes a raise, until its day's check", db => {
     put_raise(edit db, "4.5", each(1, 365))
   })
 }
@@ -362,6 +362,97 @@ test "each change to the schedule is counted, and gets an entry" {
   expect broken_from(before, :manager, db => db.schedules.remove("android")) == rule
   expect broken_unrecorded(starting_state(), :manager, db => put_raise(edit db, "4.5", 5))
     == "each change to a plan gets an entry in its history"
+}
+
+// This raise's day has begun.
+fn state_with_raise_due(minimum: Str, day: Int = 0) -> State {
+  var db = starting_state()
+  put_raise(edit db, minimum, day)
+  db
+}
+
+fn broken_by_schedule(before: State, make_edit: fn(edit State)) -> Text? {
+  var after = copy before, tx = saved_state.fake_tx("", Moment.epoch())
+  make_edit(edit after)
+  after.note_schedule_change(:android)
+  put_event(edit after, "this edit", "")
+  saved_state.run_rules(before, after, edit tx)
+  tx.broken_rule.map(error => "{error.text()}")
+}
+
+fn start_of(db: State, minimum: Str, day: Int = 0) -> Approval {
+  Approval { ..approval_of(db, minimum), started_on: time.date(Moment.epoch() + 24h * day) }
+}
+
+fn save_start(edit db: State, start: Approval) {
+  db.approvals.put("android", start)
+  db.raises.remove(version_key(:android, start.minimum))
+  db.history.put(("android", "start"), Event { action: :approved(start), by: "", at: start.at })
+}
+
+fn hold(edit db: State, minimum: Str) {
+  _ = db.raises.update(version_key(:android, app(minimum)), raise => { raise.status = :held(none) })
+}
+
+test "a raise starts only as it was approved, once its day has begun" {
+  rule = "a raise starts only as it was approved, once its day has begun"
+  due = state_with_raise_due("4.5")
+  honest = start_of(due, "4.5")
+  expect broken_by_schedule(due, db => save_start(edit db, honest)) is none
+  expect broken_from(due, each(Role.all), db => save_start(edit db, honest)) == rule
+  for untrue in [start_of(due, "4.0"), start_of(due, "4.5", -1), Approval { ..honest, by: "bo" }] {
+    expect broken_by_schedule(due, db => save_start(edit db, untrue)) == rule
+  }
+
+  var held = copy due
+  hold(edit held, "4.5")
+  expect broken_by_schedule(held, db => save_start(edit db, honest)) == rule
+  expect broken_by_schedule(starting_state(), db => save_start(edit db, honest)) == rule
+  early = state_with_raise_due("4.5", 1)
+  expect broken_by_schedule(early, db => save_start(edit db, start_of(db, "4.5", 1))) == rule
+  expect broken_by_schedule(due, db => put_approval(edit db, "4.5")) == "only the manager approves"
+}
+
+test "no raise starts by itself over the limit, or on old counts" {
+  rule = "no raise starts by itself over the limit, or on old counts"
+  over = state_with_raise_due("5.0")
+  expect broken_by_schedule(over, db => save_start(edit db, start_of(db, "5.0"))) == rule
+
+  var due = state_with_raise_due("4.5")
+  age = each(30, 31)
+  _ = due.counts.update(("android", 2), count => {
+    count.date = time.date(Moment.epoch() - 24h * age)
+  })
+
+  expect broken_by_schedule(due, db => save_start(edit db, start_of(db, "4.5")))
+    == if age == 30 { none } else { some(Text(rule)) }
+}
+
+test "the schedule holds only a raise that's due, and ends only what a start passes" {
+  rule = "only the manager changes a raise, until its day's check"
+  (due, key) = (state_with_raise_due("4.5"), version_key(:android, app("4.5")))
+  expect broken_by_schedule(due, db => hold(edit db, "4.5")) is none
+  expect broken_by_schedule(state_with_raise_due("4.5", 1), db => hold(edit db, "4.5")) == rule
+  expect broken_by_schedule(due, db => db.raises.remove(key)) == rule
+  expect broken_by_schedule(due, db => put_raise(edit db, "4.5", 9)) == rule
+  expect broken_by_schedule(due, db => {
+    save_start(edit db, start_of(db, "4.5"))
+    db.proposals.remove(version_key(:android, app("5.0")))
+  }) == "a developer proposes, and only they, the manager or a start close it"
+}
+
+test "nothing changes a plan between the start of a raise's day and its check" {
+  var before = state_with_raise_due("4.5")
+  is_checked = each(false, true)
+  if is_checked { hold(edit before, "4.5") }
+  for broken in [
+    broken_from(before, :analyst, db => put_count(edit db, 3, 7)),
+    broken_from(before, :manager, db => db.limits.put("android", 99)),
+    broken_from(before, :developer, db => put_release(edit db, "4.5", "9")),
+  ] {
+    expect broken.map(it => it.contains("a raise is being checked"))
+      == if is_checked { none } else { some(true) }
+  }
 }
 
 // ## How the rows agree
