@@ -68,14 +68,19 @@ fieldset[name=code] { display: contents }
 :is(.impact, .platform) .split-bar { height: 1.5rem }
 .actions { justify-content: end }
 .actions:not(:has(button)) { display: none }
-.proposals { display: grid; gap: .5rem; margin-top: 1.5rem; padding: 0; list-style: none }
-.proposals > li { display: flex; flex-wrap: wrap; align-items: center; gap: .5rem .75rem; padding: .75rem 1rem; border-inline-start: 3px solid var(--primary) }
-.proposal { flex: 1 1 14rem; min-width: 0; overflow-wrap: anywhere }
-.proposal p { margin: 0 }
-.proposal a { margin-inline-end: .6rem; font-weight: 600 }
+.proposals, .raises { display: grid; gap: .5rem; margin-top: 1.5rem; padding: 0; list-style: none }
+:is(.proposals, .raises) > li { display: flex; flex-wrap: wrap; align-items: center; gap: .5rem .75rem; padding: .75rem 1rem; border-inline-start: 3px solid var(--primary) }
+.proposal, .raise { flex: 1 1 14rem; min-width: 0; overflow-wrap: anywhere }
+:is(.proposal, .raise) p { margin: 0 }
+:is(.proposal, .raise) a { margin-inline-end: .6rem; font-weight: 600 }
+.raises > li > svg { flex: none; width: 1.5rem; height: 1.5rem; color: var(--primary) }
+.raises > .held { --primary: var(--stranded); background: color-mix(in srgb, var(--stranded) 9%, transparent) }
+.raise .problem { font-weight: 500 }
+.by-schedule { display: grid; flex: none; place-items: center; width: 2rem; height: 2rem; color: var(--muted-foreground) }
 
 /* The overview */
 .platforms { display: grid; grid-template-columns: repeat(auto-fit, minmax(min(24rem, 100%), 1fr)); align-items: start; gap: 1.5rem }
+.platform .raises { margin: 0 }
 .platform h2 { font-size: 1.35rem }
 .journey { display: flex; align-items: end; gap: 1.5rem; color: var(--muted-foreground) }
 .journey p { margin: 0 }

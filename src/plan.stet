@@ -22,7 +22,8 @@ pub data Choice { key minimum: AppVersion, needs: SystemVersion, split: Split, o
 
 pub Choice is fields.Fields
 
-pub data Minimum { version: AppVersion, approved_by: Text, approved_at: Moment }
+// `started_on` is its day, if the schedule started it.
+pub data Minimum { version: AppVersion, approved_by: Text, approved_at: Moment, started_on: time.Date? }
 
 // `choices` has the newest first, and is empty until there are counts. `highest` is the highest
 // minimum within the limit.
@@ -109,6 +110,7 @@ fn plan_of(db: State, user: User, now: Moment, platform: Platform) -> Plan {
       version: approval.minimum,
       approved_by: account.name_of(db, approval.by),
       approved_at: approval.at,
+      started_on: approval.started_on,
     }),
     limit,
     proposals: proposals.open_for(db, user, platform),

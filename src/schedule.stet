@@ -15,17 +15,11 @@ import ./state { Approval, Check, Raise, State, database, version_key }
 
 // Runs until the server stops.
 pub fn run() {
-  jobs.when_due(
-    database,
-    db => db.schedules.times(it => it.checks),
-    (db, tx, name) => {
-      check_next(
-        edit db,
-        edit tx,
-        Platform.from_name(name) else panic("a schedule is a platform's"),
-      )
-    },
-  )
+  jobs.when_due(database, db => db.schedules.times(it => it.checks), check_named)
+}
+
+fn check_named(edit db: State, edit tx: Tx, name: Str) {
+  check_next(edit db, edit tx, Platform.from_name(name) else panic("a schedule is a platform's"))
 }
 
 // For a start, which may follow days off, or a change of the bank's zone or of its clocks.
@@ -45,14 +39,9 @@ pub fn catch_up() {
 pub fn wait_for_checks() {
   for _ in 0..60 {
     now = Clock.now()
-    if not database.state().schedules
-        .all()
-        .values()
-        .any(it => it.next_check is some(at) and at <= now) {
-      return
-    }
-
-    if tasks.sleep(50ms) is not :woke { return }
+    schedules = database.state().schedules.all().values()
+    is_due = schedules.any(it => it.next_check is some(at) and at <= now)
+    if not is_due or tasks.sleep(50ms) is not :woke { return }
   }
 }
 

@@ -1,5 +1,6 @@
 // Who did what to a platform's plan or to the team, newest first.
 import avatar { Avatar }
+import icons { Icon }
 import locale
 import ../../share/platforms { Platform }
 import ../../src/history { Entry }
@@ -62,7 +63,11 @@ view TeamHistoryScreen(before: Text? = none) at "/team-history" in Shell {
 
 view EntryRow(entry: Entry, children: view()) {
   <li>
-    <Avatar name={entry.by}/>
+    if entry.is_by_schedule {
+      <span class="by-schedule"><Icon name={icons.calendar_clock}/></span>
+    } else {
+      <Avatar name={entry.by}/>
+    }
     <div>
       <p class="what"><strong>{entry.by}</strong> " {entry.deed}"</p>
       if not entry.remark.is_empty() { <p class="remark muted">{entry.remark}</p> }

@@ -7,6 +7,7 @@ import ../../src/account
 import ../../src/plan { Plan }
 import ./layout { Shell }
 import ./next_steps
+import ./raise_views { RaiseList }
 import ./split_views { SplitBar, SplitFigures }
 
 view OverviewScreen() at "/" in Shell {
@@ -42,6 +43,7 @@ view PlatformCard(plan: Plan, may: List<Work>) {
       <p>"Highest within the limit" <strong>{version_or_dash(plan.highest)}</strong></p>
     </div>
     <Outlook plan={plan}/>
+    <RaiseList plan={plan}/>
     <ul class="next-steps" aria-label="Waiting for you on {@platform.label}">
       for i, step in next_steps.for_person(plan, may) key i {
         <li><a href={step.link}>{step.text} <Icon name={icons.chevron_right}/></a></li>

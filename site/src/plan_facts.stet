@@ -18,7 +18,10 @@ pub view PlanFacts(platform: Platform, plan: Plan, may_set_limit: Bool, on.set_l
       <dt>"Minimum today"</dt>
       if plan.minimum is some(minimum) {
         <dd><a href="/{platform}?minimum={minimum.version}">"{minimum.version}"</a></dd>
-        <dd>"Approved by {minimum.approved_by} on {locale.moment_date(minimum.approved_at)}"</dd>
+        <dd>
+          "Approved by {minimum.approved_by} on {locale.moment_date(minimum.approved_at)}"
+          if minimum.started_on is some(day) { ", for {locale.date(day)}" }
+        </dd>
       } else {
         <dd>"None"</dd>
         <dd>"Every release is allowed"</dd>

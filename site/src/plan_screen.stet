@@ -12,6 +12,7 @@ import ./impact { CustomerMap, ImpactCard }
 import ./plan_facts { PlanFacts, PlanWarnings }
 import ./platform_layout { PlatformLayout }
 import ./proposal_views { ProposalList, ProposeButton }
+import ./raise_views { RaiseList }
 import ./trend { Trend }
 
 view PlanScreen(
@@ -45,6 +46,7 @@ view PlanScreen(
     on.set_limit={@seen.limit = value}
   />
   <PlanWarnings platform={platform} plan={@current}/>
+  <RaiseList plan={@current}/>
   <ProposalList
     platform={platform}
     plan={@current}

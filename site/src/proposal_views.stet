@@ -12,8 +12,10 @@ pub view ProposeButton(platform: Platform, plan: Plan, choice: Choice) {
   // The choice on the screen may change while the dialog is open.
   var proposing: AppVersion? = none
   live is_higher = plan.minimum.map(current => current.version < choice.minimum) else true
+  live is_taken = plan.proposals.any(it => it.minimum == choice.minimum)
+    or plan.raises.any(it => it.minimum == choice.minimum)
 
-  if @is_higher and not plan.proposals.any(proposal => proposal.minimum == choice.minimum) {
+  if @is_higher and not @is_taken {
     <button class="primary" on.click={@proposing = choice.minimum}>"Propose this minimum"</button>
   }
   if @proposing is some(minimum) {
