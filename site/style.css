@@ -66,7 +66,8 @@ fieldset[name=code] { display: contents }
 @media (width < 30rem) { .choices :is(th, td):nth-child(2) { display: none } }
 .over-limit { color: var(--destructive); font-weight: 600 }
 :is(.impact, .platform) .split-bar { height: 1.5rem }
-.actions { justify-content: end }
+.actions { justify-content: end; align-items: end }
+.actions .day { margin-inline-end: auto }
 .actions:not(:has(button)) { display: none }
 .proposals, .raises { display: grid; gap: .5rem; margin-top: 1.5rem; padding: 0; list-style: none }
 :is(.proposals, .raises) > li { display: flex; flex-wrap: wrap; align-items: center; gap: .5rem .75rem; padding: .75rem 1rem; border-inline-start: 3px solid var(--primary) }
@@ -75,6 +76,7 @@ fieldset[name=code] { display: contents }
 :is(.proposal, .raise) a { margin-inline-end: .6rem; font-weight: 600 }
 .raises > li > svg { flex: none; width: 1.5rem; height: 1.5rem; color: var(--primary) }
 .raises > .held { --primary: var(--stranded); background: color-mix(in srgb, var(--stranded) 9%, transparent) }
+.raise .muted { display: inline-block }
 .raise .problem { font-weight: 500 }
 .by-schedule { display: grid; flex: none; place-items: center; width: 2rem; height: 2rem; color: var(--muted-foreground) }
 

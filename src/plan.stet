@@ -23,12 +23,18 @@ pub data Choice { key minimum: AppVersion, needs: SystemVersion, split: Split, o
 pub Choice is fields.Fields
 
 // `started_on` is its day, if the schedule started it.
-pub data Minimum { version: AppVersion, approved_by: Text, approved_at: Moment, started_on: time.Date? }
+pub data Minimum {
+  version: AppVersion,
+  approved_by: Text,
+  approved_at: Moment,
+  started_on: time.Date?,
+}
 
 // `choices` has the newest first, and is empty until there are counts. `highest` is the highest
 // minimum within the limit.
 pub data Plan {
   platform: Platform,
+  today: time.Date,
   basis: Basis,
   minimum: Minimum?,
   is_minimum_over_limit: Bool = false,
@@ -105,6 +111,7 @@ fn plan_of(db: State, user: User, now: Moment, platform: Platform) -> Plan {
   limit = db.limit_of(platform)
   var plan = Plan {
     platform,
+    today: db.day_at(now),
     basis: approvals.basis_of(db, platform),
     minimum: db.approvals.get(platform.name).map(approval => Minimum {
       version: approval.minimum,
@@ -120,7 +127,7 @@ fn plan_of(db: State, user: User, now: Moment, platform: Platform) -> Plan {
   count = in_use else return plan
   lines = db.lines_of(platform, count)
   plan.counts = counts.summary(db, count, in_use)
-  plan.are_counts_stale = counts.are_stale(count, db.day_at(now))
+  plan.are_counts_stale = counts.are_stale(count, plan.today)
   plan.choices = releases.reversed().map(it => choice_of(it.version, lines, releases, limit))
   plan.is_minimum_over_limit =
     plan.choice(plan.minimum?.version) is some(today) and today.over_limit_by > 0

@@ -112,3 +112,216 @@ test "case 4: each raise gives the earliest counts that will do, soonest first" 
     expect tabs.all(tab => tab.is_visible("No counts now, against 100 when approved."))
   })
 }
+
+// ## The manager's screen
+
+// Returns the question that she's asked.
+fn ask_to_schedule(tab: BrowserTab, minimum: Str, date: Str, verb: Str = "Schedule") -> Text {
+  tab.click("Try {minimum}")
+  tab.type("Takes effect on", date)
+  tab.click("{verb} this raise")
+  tab.texts(css("dialog[open]")).join(" ")
+}
+
+fn schedule_on(tab: BrowserTab, minimum: Str, date: Str, verb: Str = "Schedule") {
+  _ = ask_to_schedule(tab, minimum, date, verb: verb)
+  tab.click("{verb} {minimum}")
+  wait(1s)
+}
+
+fn call_off_on(tab: BrowserTab, minimum: Str) {
+  tab.click("Call off {minimum}")
+  tab.type("Why are you calling it off?", "Too soon")
+  tab.click("Call off raise")
+  wait(1s)
+}
+
+test "the bank's day is offered, even on a screen from the day before" with test_tabs {
+  play(() => {
+    team = team_in_london()
+    set_clock("2027-03-30T22:59:00Z")
+    tab = team.manager.open_tab("/android?minimum=5.0")
+    expect tab.value("Takes effect on") == "2027-03-30"
+    is_already_asked = each(false, true)
+    if is_already_asked { tab.click("Approve this minimum") }
+    wait(2m)
+    if not is_already_asked {
+      expect tab.value("Takes effect on") == "2027-03-31"
+      tab.click("Approve this minimum")
+    }
+
+    tab.click("Approve 5.0")
+    expect team.minimum() == "5.0"
+  })
+}
+
+test "a blank day, or one that begins while she's asked, starts nothing" with test_tabs {
+  play(() => {
+    team = team_in_london()
+    set_clock("2027-03-01T23:59:00Z")
+    tab = team.manager.open_tab("/android?minimum=5.0")
+    tab.type("Takes effect on", "")
+    expect tab.is_disabled("Approve this minimum")
+    expect ask_to_schedule(tab, "5.0", "2027-03-02")
+      .contains("Raise the Android minimum to 5.0 on Mar 2, 2027?")
+    wait(2m)
+    tab.click("Schedule 5.0")
+    expect tab.has_text(css("body"), "2 March 2027 has already begun.")
+    expect team.minimum() == "4.0" and team.raises().is_empty()
+  })
+}
+
+test "a day that's out of range is refused, and isn't taken for today" with test_tabs {
+  play(() => {
+    team = team_in_london()
+    tab = team.manager.open_tab("/android")
+    (date, reason) = each(("2027-02-28", "has already begun"), ("2028-03-01", "at most 365 days"))
+    schedule_on(tab, "5.0", date)
+    expect tab.has_text(css("body"), reason)
+    expect team.minimum() == "4.0" and team.raises().is_empty()
+  })
+}
+
+test "her own changes to the schedule don't stop her" with test_tabs {
+  play(() => {
+    team = team_in_london()
+    team.propose("5.0")
+    tab = team.manager.open_tab("/android")
+    schedule_on(tab, "5.0", "2027-03-15")
+    expect tab.is_visible("5.0 is scheduled for Mar 15, 2027.")
+    expect tab.value("Takes effect on") == "2027-03-01"
+    schedule_on(tab, "6.0", "2027-03-10")
+    expect tab.has_text(css("body"), "The raise to 5.0 is waiting for 15 March 2027")
+    schedule_on(tab, "6.0", "2027-03-25")
+    schedule_on(tab, "5.0", "2027-03-20", verb: "Move")
+    call_off_on(tab, "6.0")
+    expect team.raises() == ["5.0 2027-03-20"]
+
+    tab.click("Try 6.0")
+    tab.type("Takes effect on", "2027-03-01")
+    tab.click("Approve this minimum")
+    expect tab.has_text(css("dialog"), "This ends the raise to 5.0 for Mar 20, 2027, as overtaken.")
+    tab.click("Approve 6.0")
+    tab.click("Try 4.0")
+    tab.click("Lower the minimum to this")
+    tab.click("Approve 4.0")
+    schedule_on(tab, "5.0", "2027-04-01")
+    expect team.minimum() == "4.0" and team.raises() == ["5.0 2027-04-01"]
+  })
+}
+
+test "a raise that's over the limit can only be put off" with test_tabs {
+  play(() => {
+    team = team_in_london()
+    team.schedule("6.0", "2027-03-15")
+    team.set_limit(299)
+    tab = team.manager.open_tab("/android?minimum=4.0")
+    tab.click("Move the raise to 6.0")
+    expect tab.is_focused("Takes effect on") and tab.is_disabled("Approve this minimum")
+    tab.type("Takes effect on", "2027-03-12")
+    expect tab.is_disabled("Move this raise")
+    schedule_on(tab, "6.0", "2027-03-25", verb: "Move")
+    expect team.raises() == ["6.0 2027-03-25"]
+  })
+}
+
+test "case 6: she's told that lowering the minimum calls off what waits" with test_tabs {
+  play(() => {
+    team = team_in_london()
+    ios = team.on(:ios)
+    ios.set_up_march()
+    ios.schedule("5.0", "2027-03-26")
+    team.schedule("5.0", "2027-03-15")
+    team.schedule("6.0", "2027-03-25")
+    tab = team.manager.open_tab("/android?minimum=5.0")
+    tab.click("Approve this minimum")
+    expect tab.has_text(css("dialog"), "This starts the raise to 5.0 for Mar 15, 2027 now.")
+    expect not tab.has_text(css("dialog"), "6.0")
+    tab.click("Approve 5.0")
+    expect team.minimum() == "5.0" and team.raises() == ["6.0 2027-03-25"]
+    expect team.schedule("4.0", "2027-03-10") fails _
+
+    tab.click("Try 4.0")
+    expect not tab.is_visible("Takes effect on")
+    tab.click("Lower the minimum to this")
+    expect tab.has_text(css("dialog"), "This calls off the raise to 6.0 for Mar 25, 2027.")
+    tab.click("Approve 4.0")
+    expect team.on_day("2027-03-25").minimum() == "4.0" and team.raises().is_empty()
+    expect ios.minimum() == "4.0" and ios.raises() == ["5.0 2027-03-26"]
+    expect ios.last_deeds(1) == ["mia scheduled a raise to 5.0 for 26 March 2027"]
+  })
+}
+
+test "case 7: an undone scheduling stops her once, and a start can't be called off" with test_tabs {
+  play(() => {
+    team = team_in_london()
+    noor = team.with_noor().manager.open_tab("/android")
+    mia = team.manager.open_tab("/android")
+    schedule_on(mia, "5.0", "2027-03-20")
+    mia.click("Call off 5.0")
+    mia.click("Call off raise")
+    expect mia.is_visible("Give a reason, in up to 500 characters.") and team.raises().size == 1
+    mia.type("Why are you calling it off?", "Too soon")
+    mia.click("Call off raise")
+    wait(15s)
+
+    schedule_on(noor, "5.0", "2027-03-15")
+    expect noor.has_text(css("body"), "The schedule has changed since you looked.")
+    expect team.raises().is_empty()
+    schedule_on(noor, "5.0", "2027-03-15")
+    expect team.raises() == ["5.0 2027-03-15"]
+
+    set_clock("2027-03-14T23:59:00Z")
+    wait(15s)
+    mia.click("Call off 5.0")
+    mia.type("Why are you calling it off?", "Not yet")
+    wait(1m)
+    mia.click("Call off raise")
+    expect mia.has_text(css("dialog"), "The raise to 5.0 has already started.")
+    expect team.minimum() == "5.0"
+  })
+}
+
+test "case 8: an edited release holds a raise, and new counts don't stop its end" with test_tabs {
+  play(() => {
+    var team = team_in_london()
+    team.schedule("5.0", "2027-03-15")
+    tabs = open_screens()
+    team.set_limit(250)
+    waiting: Text = "5.0 is waiting for Mar 15, 2027"
+    expect_shown(tabs, [waiting, "Strands 100 now, against 100 when approved."])
+    stricter = Edit.of(needing("9"), needing("10"))
+    _ = team.developer.send(Server.releases.change(:android, app("5.0"), stricter))
+    expect_shown(tabs, [
+      waiting,
+      "Strands 300 now, against 100 when approved.",
+      "Over the limit by 50 customers.",
+    ])
+
+    team = team.on_day("2027-03-15")
+    noor = team.with_noor().manager.open_tab("/android")
+    expect noor.is_visible("5.0 was held on Mar 15, 2027")
+    team.count("2027-03-15", march_lines())
+    call_off_on(noor, "5.0")
+    expect team.raises().is_empty() and team.minimum() == "4.0"
+    team.propose("5.0")
+  })
+}
+
+test "a start or a hold that's drawn on her screen stops her once" with test_tabs {
+  play(() => {
+    team = team_in_london()
+    (date, is_held) = each(("2027-03-31", false), ("2027-04-01", true))
+    team.schedule("5.0", date)
+    tab = team.on_day("2027-03-30").manager.open_tab("/android")
+    set_clock("{date}T09:00:00Z")
+    wait(15s)
+    question = ask_to_schedule(tab, "6.0", "2027-05-01")
+    expect question.contains("it will end the raise to 5.0 for Apr 1, 2027, which is held")
+      == is_held
+    tab.click("Schedule 6.0")
+    expect tab.has_text(css("body"), "The schedule has changed since you looked.")
+    schedule_on(tab, "6.0", "2027-05-01")
+    expect tab.is_visible("6.0 is waiting for May 1, 2027")
+  })
+}

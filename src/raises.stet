@@ -3,6 +3,7 @@ import calls { Seen }
 import time
 import server/backend { Tx }
 import ../share/platforms { Platform }
+import ../share/scheduling { max_days_ahead }
 import ../share/versions { AppVersion }
 import ../share/wording { day_name }
 import ./access
@@ -11,8 +12,6 @@ import ./approvals { Basis }
 import ./counts
 import ./schedule { why_held }
 import ./state { Count, Raise, Reason, State, version_key }
-
-const max_days_ahead = 365
 
 // What it strands now is in the plan's choice of the same minimum.
 pub data PlannedRaise {
@@ -125,7 +124,7 @@ export mutation call_off(
 
   if raise.day != day {
     fail calls.invalid(
-      "The raise to {minimum} has been moved to {day_name(raise.day)} since you looked, and wasn't called off."
+      "The raise to {minimum} has been moved to {day_name(raise.day)} since you looked. To call it off all the same, cancel and begin again."
     )
   }
 

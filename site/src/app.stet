@@ -3,6 +3,7 @@ import calls { CallError }
 import site
 import widgets/dialog
 import ../../src/approvals
+import ../../src/raises
 import ./layout { Layout }
 import ./account_screen
 import ./count_editor
@@ -17,6 +18,7 @@ import ./sign_in { SignInForm }
 
 // No screen approves a minimum without asking the manager first.
 claim before Server.approvals.approve(_, _, _) { dialog.confirm returned true }
+claim before Server.raises.schedule(_, _, _, _) { dialog.confirm returned true }
 
 // The page's settings, which an ordinary app leaves as they are.
 const config = site.Config {}

@@ -2,7 +2,7 @@
 import calls
 import ../../share/platforms { Platform }
 import ../../share/versions { AppVersion }
-import ../../share/wording { minimum_has_changed }
+import ../../share/wording { minimum_has_changed, schedule_has_changed }
 import ../../src/account
 import ../../src/approvals { Basis }
 import ../../src/plan
@@ -12,7 +12,7 @@ import ./impact { CustomerMap, ImpactCard }
 import ./plan_facts { PlanFacts, PlanWarnings }
 import ./platform_layout { PlatformLayout }
 import ./proposal_views { ProposalList, ProposeButton }
-import ./raise_views { RaiseList }
+import ./raise_views { ManagersRaiseList, RaiseList }
 import ./trend { Trend }
 
 view PlanScreen(
@@ -28,6 +28,7 @@ view PlanScreen(
   // they've stopped an approval. `calls.deciding_on` won't do, since it overlooks a change that
   // comes with a sign-in or with the answer to a save.
   var seen = @current.basis
+  var moving: AppVersion? = none
 
   // This is here since the button only knows the plan as it was before she was asked.
   fn stop_approval() {
@@ -46,7 +47,15 @@ view PlanScreen(
     on.set_limit={@seen.limit = value}
   />
   <PlanWarnings platform={platform} plan={@current}/>
-  <RaiseList plan={@current}/>
+  if @me.may.has(:call_off) {
+    <ManagersRaiseList
+      plan={@current}
+      on.move={(@minimum, @moving) = (value, value)}
+      on.call_off={@seen.schedule_changes += 1}
+    />
+  } else {
+    <RaiseList plan={@current}/>
+  }
   <ProposalList
     platform={platform}
     plan={@current}
@@ -63,6 +72,7 @@ view PlanScreen(
             plan={@current}
             choice={impact.choice}
             seen={@seen}
+            moving={edit @moving}
             on.miss={stop_approval()}
             on.stop={@seen = @current.basis}
             on.approve={@seen = value}
@@ -83,9 +93,14 @@ view PlanScreen(
 }
 
 fn what_was_missed(seen: Basis, current: Basis) -> Text {
-  arrivals = "New counts or other changes have arrived since you looked."
-  Basis { minimum, last_approval, proposal_ids, .. } = current
-  if seen.last_approval == last_approval { return arrivals }
-  is_only_approvals = Basis { ..seen, minimum, last_approval, proposal_ids } == current
-  if is_only_approvals { minimum_has_changed } else { "{arrivals} {minimum_has_changed}" }
+  Basis { minimum, last_approval, schedule_changes, proposal_ids, .. } = current
+  var news = List<Text>()
+  if seen.last_approval != last_approval { news.push(minimum_has_changed) }
+  if seen.schedule_changes != schedule_changes { news.push(schedule_has_changed) }
+  is_all = Basis { ..seen, minimum, last_approval, schedule_changes, proposal_ids } == current
+  if news.is_empty() or not is_all {
+    news.insert(0, "New counts or other changes have arrived since you looked.")
+  }
+
+  news.join(" ")
 }

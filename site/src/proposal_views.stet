@@ -106,7 +106,7 @@ view DeclineButton(platform: Platform, proposal: OpenProposal, on.decline) {
   }
 }
 
-view ReasonDialog(title: Str, question: Str, accept: Str, on.send: Reason, on.close) {
+pub view ReasonDialog(title: Str, question: Str, accept: Str, on.send: Reason, on.close) {
   fn send(reason: Reason) {
     await on.send(reason)
     await on.close()
