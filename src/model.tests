@@ -3,11 +3,13 @@
 // list.
 import calls { Edit, ExportCall, Seen }
 import random
+import time
 import server/scenarios { TestClient, kill, start }
 import ../share/platforms { Platform }
 import ../share/versions { AppVersion, SystemVersion, app, os }
 import ./approvals { Basis }
 import ./counts
+import ./dates { set_clock }
 import ./fixtures { Team, team_with_no_releases }
 import ./groups { Group, Split }
 import ./history
@@ -15,29 +17,38 @@ import ./limits
 import ./main { play }
 import ./plan
 import ./proposals
+import ./raises
 import ./releases { Listing, day, needing }
 import ./state { Customers, Line }
 
 // These are in order, which they wouldn't be as text.
 const version_names: [Str] = ["4.0", "5.9", "5.10", "5.10.1", "10.0"]
 const system_names: [Str] = ["7", "9", "15", "15.4"]
-const dates: [Str] = ["2026-12-31", "2027-02-09", "2027-02-10", "2027-02-28"]
+const count_ages: [Int] = [60, 29, 28, 1]
+const notices: [Int] = [-1, 0, 1, 1, 2, 2, 3, 4, 365, 366]
 
 fn version_at(place: Int) -> AppVersion { app(version_names[place]) }
 fn system_at(place: Int) -> SystemVersion { os(system_names[place]) }
+
+// Days are numbered from the scene's first.
+fn date_at(number: Int) -> time.Date { day("2027-03-01").plus_days(number) else panic("a date") }
 
 // ## The model
 
 data Cell { release: Int, system: Int, customers: Customers }
 data Tally { date: Int, cells: List<Cell>, stands: Bool = true }
+data Pending { day: Int, stranded_when_approved: Int, is_held: Bool = false }
 
 data Model {
+  today: Int = 0,
   oldest_systems: List<Int?> = List.filled(version_names.size, none),  // none if it isn't listed
   tallies: List<Tally> = [],
   limit: Customers? = none,
   minimum: Int? = none,
   approvals: Int = 0,
   proposed: Map<Int, Int> = Map(),  // the entry in the history that made each open proposal
+  raises: Map<Int, Pending> = Map(),
+  schedule_news: Int = 0,
   entries: Int = 0,
 }
 
@@ -53,6 +64,8 @@ type Step =
   | withdraw_proposal(release: Int)
   | decline(release: Int)
   | approve(release: Int)
+  | schedule(release: Int, day: Int)
+  | call_off(release: Int)
 
 fn Model.is_listed(self, release: Int) -> Bool { @oldest_systems[release] is not none }
 
@@ -113,6 +126,37 @@ fn Model.differs_from(self, seen: Model) -> Bool {
     or @limit != seen.limit
     or @approvals != seen.approvals
     or @proposed != seen.proposed
+    or @schedule_news != seen.schedule_news
+}
+
+fn Model.has_recent_counts(self, on: Int) -> Bool {
+  @in_use() is some(index) and on - @tallies[index].date <= 30
+}
+
+// Each raise that this ends gets an entry, but for its own.
+fn Model.set_minimum(edit self, release: Int) {
+  is_lower = @minimum is some(minimum) and release < minimum
+  @minimum = release
+  @approvals += 1
+  @proposed.retain((proposed, _) => proposed > release)
+  _ = @raises.swap_remove(release)
+  @entries += @raises.count((other, _) => is_lower or other < release)
+  @raises.retain((other, _) => not is_lower and other > release)
+}
+
+fn Model.begin_next_day(edit self) {
+  @today += 1
+  for release in 0..version_names.size {
+    raise = @raises.get(release) else continue
+    if raise.is_held or raise.day != @today { continue }
+    @entries += 1
+    @schedule_news += 1
+    if @is_within_limit(release) and @has_recent_counts(@today) {
+      @set_minimum(release)
+    } else {
+      @raises[release] = Pending { ..raise, is_held: true }
+    }
+  }
 }
 
 // Returns the plan after the step, or none if the step should be refused.
@@ -129,7 +173,8 @@ fn Model.after(self, step: Step, seen: Model) -> Model? {
     }
     :unlist(release) => {
       if not @is_listed(release) or @minimum == release { return none }
-      if @proposed.has(release) or @has_customers_on(release) { return none }
+      if @proposed.has(release) or @raises.has(release) { return none }
+      if @has_customers_on(release) { return none }
       next.oldest_systems[release] = none
     }
     :count(tally) => {
@@ -151,7 +196,7 @@ fn Model.after(self, step: Step, seen: Model) -> Model? {
       next.limit = limit
     }
     :propose(release) => {
-      if not @is_listed(release) or @proposed.has(release) { return none }
+      if not @is_listed(release) or @proposed.has(release) or @raises.has(release) { return none }
       if @minimum is some(minimum) and release <= minimum { return none }
       next.proposed[release] = next.entries
     }
@@ -161,9 +206,29 @@ fn Model.after(self, step: Step, seen: Model) -> Model? {
       if not @is_listed(release) or @minimum == release { return none }
       is_lower = @minimum is some(minimum) and release < minimum
       if not is_lower and not @is_within_limit(release) { return none }
-      next.minimum = release
-      next.approvals += 1
+      if @raises.has(release) { next.entries += 1 }  // It's moved to today.
+      next.set_minimum(release)
+    }
+    :schedule(release, day) => {
+      if @differs_from(seen) or @limit is none or not @is_listed(release) { return none }
+      if @minimum is some(minimum) and release <= minimum { return none }
+      if day <= @today or day > @today + 365 { return none }
+      former_day = @raises.get(release)?.day
+      if former_day == day { return none }
+      if day <= (former_day else day) and not @is_within_limit(release) { return none }
+      stranded_when_approved = @size(:stranded, try @in_use(), release)
+      next.raises[release] = Pending { day, stranded_when_approved }
+      days = range_of(version_names.size)
+        .filter_map(it => next.raises.get(it))
+        .filter(it => not it.is_held)
+        .map(it => it.day)
+      if days != Set.of(days).keys().sorted() { return none }
+      next.schedule_news += 1
       next.proposed.retain((proposed, _) => proposed > release)
+    }
+    :call_off(release) => {
+      _ = try next.raises.swap_remove(release)
+      next.schedule_news += 1
     }
   }
 
@@ -176,7 +241,7 @@ fn Model.after(self, step: Step, seen: Model) -> Model? {
 fn draw_step(edit dice: random.Rng, model: Model) -> Step {
   (release, system) = (dice.below(version_names.size), dice.below(system_names.size))
   index = model.tallies.size - dice.below(3)
-  match dice.below(20) {
+  match dice.below(30) {
     0..=2 => :list(release, system)
     3 => :change(release, system)
     4 | 5 => :unlist(release)
@@ -186,7 +251,9 @@ fn draw_step(edit dice: random.Rng, model: Model) -> Step {
     10 | 11 => :set_limit(dice.below(6))
     12 | 13 => :propose(release)
     14 => if dice.below(2) == 0 { :withdraw_proposal(release) } else { :decline(release) }
-    else => :approve(release)
+    15..=19 => :approve(release)
+    20 => :call_off(release)
+    else => :schedule(release, model.today + notices[dice.below(notices.size)])
   }
 }
 
@@ -200,7 +267,7 @@ fn draw_tally(edit dice: random.Rng, model: Model) -> Tally {
     }
   }
 
-  Tally { date: dice.below(dates.size), cells }
+  Tally { date: model.today - count_ages[dice.below(count_ages.size)], cells }
 }
 
 // ## The server
@@ -234,10 +301,10 @@ fn send(team: Team, step: Step, model: Model, seen: Basis) -> Bool {
     :unlist(release) =>
       is_accepted(developer, Server.releases.remove(platform, Seen.of(listing(model, release))))
     :count(tally) =>
-      is_accepted(analyst, Server.counts.add(platform, day(dates[tally.date]), lines_in(tally)))
+      is_accepted(analyst, Server.counts.add(platform, date_at(tally.date), lines_in(tally)))
     :correct(index, tally) => is_accepted(
       analyst,
-      Server.counts.correct(platform, index + 1, day(dates[tally.date]), lines_in(tally)),
+      Server.counts.correct(platform, index + 1, date_at(tally.date), lines_in(tally)),
     )
     :withdraw_counts(index) => is_accepted(analyst, Server.counts.withdraw(platform, index + 1))
     :set_limit(limit) =>
@@ -250,6 +317,14 @@ fn send(team: Team, step: Step, model: Model, seen: Basis) -> Bool {
       is_accepted(manager, Server.proposals.decline(platform, proposal_id(team, release), "No"))
     :approve(release) =>
       is_accepted(manager, Server.approvals.approve(platform, version_at(release), Seen.of(seen)))
+    :schedule(release, number) => is_accepted(
+      manager,
+      Server.raises.schedule(platform, version_at(release), date_at(number), Seen.of(seen)),
+    )
+    :call_off(release) => {
+      date = date_at(model.raises.get(release)?.day else model.today)
+      is_accepted(manager, Server.raises.call_off(platform, version_at(release), date, "No"))
+    }
   }
 }
 
@@ -270,6 +345,7 @@ fn expect_same_plan(team: Team, model: Model, tried: Int) {
     == model.proposed.keys().sorted().reversed().map(version_at)
   expect shown.highest == model.listed().last_where(it => model.is_within_limit(it)).map(version_at)
   expect shown.counts?.number == model.in_use().map(index => index + 1)
+  expect_same_raises(shown, model)
   index = model.in_use() else {
     expect shown.choices.is_empty() and planner.impact is none and not shown.is_minimum_over_limit
     return
@@ -289,6 +365,25 @@ fn expect_same_plan(team: Team, model: Model, tried: Int) {
   }
 }
 
+fn expect_same_raises(shown: plan.Plan, model: Model) {
+  soonest_first =
+    model.raises.map((release, raise) => (release, raise)).sorted_by(it => (it.1.day, it.0))
+  expect shown.raises.map(
+    it => (it.minimum, it.day, it.stranded_when_approved, it.why_held is not none)
+  )
+    == soonest_first.map(
+      ((release, it)) => (
+        version_at(release),
+        date_at(it.day),
+        it.stranded_when_approved,
+        it.is_held,
+      )
+    )
+  expect shown.raises.map(it => it.needs_counts_from) == soonest_first.map(((_, it)) => {
+    if it.is_held or model.has_recent_counts(it.day) { none } else { some(date_at(it.day - 30)) }
+  })
+}
+
 fn expect_same_impact(impact: plan.Impact, model: Model, index: Int, minimum: Int) {
   expect impact.choice.minimum == version_at(minimum)
   expect impact.choice.needs
@@ -305,16 +400,21 @@ fn expect_same_impact(impact: plan.Impact, model: Model, index: Int, minimum: In
         )
       )
 
-  standing = range_of(model.tallies.size).filter(it => model.stands(it))
+  standing = range_of(model.tallies.size)
+    .filter(it => model.stands(it))
+    .sorted_by(it => model.tallies[it].date)
   expect impact.trend.map(it => (it.date, it.stranded))
-    == standing
-      .sorted_by(it => model.tallies[it].date)
-      .map(it => (day(dates[model.tallies[it].date]), model.size(:stranded, it, minimum)))
+    == standing[max(0, standing.size - 12)..].map(
+      it => (date_at(model.tallies[it].date), model.size(:stranded, it, minimum))
+    )
 }
 
 // The bank's record of an approval, which was made on the plan `model`.
 fn expect_recorded(team: Team, model: Model, minimum: Int) {
-  entry = copy team.manager.send(Server.history.page(team.platform, none)).entries[0]
+  // The raises that it ends come after it.
+  ended =
+    model.raises.count((it, _) => it < minimum or (model.minimum is some(was) and minimum < was))
+  entry = copy team.entries()[ended]
   (index, limit) = (model.in_use() else panic("no counts"), model.limit else panic("no limit"))
   Split { unaffected, can_update, stranded } = model.split(index, minimum)
   move: Text = match model.minimum {
@@ -339,9 +439,17 @@ fn history_size(team: Team) -> Int {
   size
 }
 
+fn go_to_day(team: Team, number: Int, is_down: Bool = false) -> List<Team> {
+  if is_down { kill() }
+  set_clock("{date_at(number)}T09:00:00Z")
+  if is_down { start([]) }
+  signed_in = team.on_day("{date_at(number)}")
+  Platform.all.map(platform => signed_in.on(platform))
+}
+
 fn play_steps(seed: Int, step_count: Int) {
   team = team_with_no_releases()
-  teams = Platform.all.map(platform => team.on(platform))
+  var teams = Platform.all.map(platform => team.on(platform))
   var dice = random.new(seed)
   var models = teams.map(_ => Model {})
   var last_looks = teams.map(it => (Model {}, copy it.plan().basis))
@@ -365,6 +473,14 @@ fn play_steps(seed: Int, step_count: Int) {
       start([])
     }
 
+    if dice.below(12) == 0 {
+      for _ in 0..=dice.below(3) {
+        for edit model in models { model.begin_next_day() }
+      }
+
+      teams = go_to_day(team, models[0].today, is_down: dice.below(4) == 0)
+    }
+
     for i, model in models {
       expect_same_plan(teams[i], model, dice.below(version_names.size))
     }
@@ -375,5 +491,5 @@ fn play_steps(seed: Int, step_count: Int) {
 
 test "the server agrees with a plain model, on both platforms at once" (seed: u16) with scenarios {
   set_time_limit(5m)
-  play(() => play_steps(seed, 250))
+  play(() => play_steps(seed, 400))
 }
