@@ -30,6 +30,14 @@ fieldset[name=code] { display: contents }
 /* Counts */
 .count-form { max-width: none }
 .pasted { min-height: 10rem; font-family: ui-monospace, monospace }
+.matrix { max-height: 65vh }
+
+/* The grid leaves room for the total and Save, which stay in view even if a notice takes that. */
+.count-form .matrix { max-height: max(14rem, 100dvh - 25.75rem) }
+@media (width >= 60rem) {
+  .count-form > footer { position: sticky; bottom: 0; z-index: 5; margin-block: -.5rem; padding-block: .5rem; background: var(--background) }
+  html:has(.count-form) { scroll-padding-bottom: 4rem }
+}
 .matrix :is(td, th):not(:first-child) { padding-inline: .3rem }
 .toolbar { align-items: end }
 .running-total { align-self: center; margin-inline-end: auto; font-variant-numeric: tabular-nums }
@@ -60,6 +68,8 @@ fieldset[name=code] { display: contents }
 .facts dd:first-of-type a { color: inherit; text-decoration: none }
 .planner { margin-top: 2rem; display: grid; grid-template-columns: repeat(auto-fit, minmax(min(26rem, 100%), 1fr)); align-items: start; gap: 2rem 2.5rem }
 .choices h2 { margin-bottom: .5rem }
+.choices .long { max-height: 37.5rem }
+.impact { position: sticky; top: 4.5rem }
 .choices td:nth-child(2) { width: 26% }
 .choice-name { display: flex; flex-wrap: wrap; align-items: center; gap: .3rem }
 .choice-name button { width: auto; text-align: start; min-width: 2.4rem; font-weight: 600 }

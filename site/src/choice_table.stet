@@ -5,6 +5,9 @@ import ../../src/plan { Choice, Plan }
 import ./split_views { SplitBar }
 import ./tables { Pager, drawn_column }
 
+// A longer table scrolls, so that the rest of the plan isn't far below.
+const rows_shown_whole = 20
+
 pub view ChoiceTable(plan: Plan, chosen: AppVersion, on.choose: AppVersion) {
   live columns = [
     drawn_column("release", "Minimum"),
@@ -12,6 +15,7 @@ pub view ChoiceTable(plan: Plan, chosen: AppVersion, on.choose: AppVersion) {
     drawn_column("updating", "Can update", numeric: true),
     drawn_column("stranded", "Stranded", numeric: true),
   ]
+  live is_long = plan.choices.size > rows_shown_whole
   var query = tables.long_pages
   live table = data_table.table(
     plan.choices,
@@ -23,12 +27,12 @@ pub view ChoiceTable(plan: Plan, chosen: AppVersion, on.choose: AppVersion) {
 
   <section class="choices">
     <h2>"Possible minimums"</h2>
-    <data_table.Table
-      table={@table}
-      label="Possible minimums"
-      cards={false}
-      style.max-height="36rem"
-    >
+    if @is_long {
+      <p class="muted">
+        "There are {plan.choices.size.with_commas()}. Scroll the table for the older ones."
+      </p>
+    }
+    <data_table.Table table={@table} label="Possible minimums" cards={false} class.long={@is_long}>
       view cell(choice, field) {
         match field {
           "release" => <ChoiceName

@@ -24,13 +24,7 @@ pub view Matrix(
   live table =
     data_table.table(@rows, row => "{row.release}", @columns, @query, on.query: @query = value)
 
-  <data_table.Table
-    table={@table}
-    label={label}
-    cards={false}
-    class="matrix pin-first"
-    style.max-height="65vh"
-  >
+  <data_table.Table table={@table} label={label} cards={false} class="matrix pin-first">
     // A `cell` given straight to the table would hold `square` twice, which a build refuses.
     view body() {
       for index, row in @table.page key row.id {

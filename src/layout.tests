@@ -1,0 +1,48 @@
+// What has to be in view on a laptop's screen.
+import test_tabs { BrowserTab, css }
+import server/scenarios { TestClient }
+import ./fixtures { Team, team_with_no_releases }
+import ./groups { line }
+import ./main { play }
+
+with scenarios
+
+fn team_with(releases: Int) -> Team {
+  team = team_with_no_releases()
+  for major in 1..=releases { team.list("{major}.0", "{6 + major / 2}") }
+  team.count("2027-02-20", List.filled_by(releases, i => line("{i + 1}.0", "{6 + i % 9}", 1_000)))
+  team.set_limit(3_000)
+  team
+}
+
+fn open_on_laptop(person: TestClient, address: Str) -> BrowserTab {
+  tab = person.open_tab(address)
+  tab.resize(1280, 800)
+  tab
+}
+
+fn bottom_of(tab: BrowserTab, target: Str) -> F64 {
+  box = tab.bounding_box(target)
+  box.y + box.height
+}
+
+test "every possible minimum is shown, or else the table says that there are more" with test_tabs {
+  play(() => {
+    releases = each(14, 20, 21)
+    tab = open_on_laptop(team_with(releases).manager, "/android")
+    is_cut_off = bottom_of(tab, "Try 1.0") > bottom_of(tab, css(".choices"))
+    expect is_cut_off == (releases == 21)
+    expect tab.is_visible("There are {releases}. Scroll the table for the older ones.")
+      == is_cut_off
+  })
+}
+
+test "the analyst's total and Save are in view, and cover none of the grid" with test_tabs {
+  play(() => {
+    address = each("/android/counts/new", "/android/counts/1/correct")
+    tab = open_on_laptop(team_with(each(14, 40)).analyst, address)
+    expect bottom_of(tab, "Save counts") <= 800.0 and bottom_of(tab, css(".running-total")) <= 800.0
+    expect bottom_of(tab, css(".matrix")) < bottom_of(tab, "Add column")
+    expect bottom_of(tab, "Add column") <= tab.bounding_box(css(".count-form > footer")).y
+  })
+}
