@@ -8,7 +8,7 @@ import ../share/wording { customers, minimum_has_changed, schedule_has_changed }
 import ./access
 import ./groups
 import ./releases
-import ./state { Approval, Customers, State, VersionKey, version_key }
+import ./state { Action, Approval, Customers, Raise, State, VersionKey, version_key }
 
 // Everything that the manager's decision rests on. Her screen is sent this with the figures, and
 // sends it back with her approval.
@@ -88,10 +88,20 @@ export mutation approve(
     db.approvals.row(platform.name) is some(saved) and saved.number == seen.value.last_approval + 1
   }
 
+  // No raise outlasts a lower minimum.
+  claim if succeeds and (old db).minimum_of(platform) is some(higher) and minimum < higher {
+    every key: VersionKey {
+      if key.0 == platform.name { db.raises.row(key) is none }
+    }
+  }
+
   approval = Approval {
     ..prepare(db, tx, platform, minimum, seen),
     number: db.last_approval(platform) + 1,
   }
+
+  prove seen.value.counts_received == db.counts.count_under(platform.name)
+  prove approval.number == seen.value.last_approval + 1
 
   // Lowering the minimum strands nobody new, so the limit doesn't stand in its way.
   if not approval.is_lowering() { check_limit(approval) }
@@ -104,28 +114,69 @@ export mutation approve(
 }
 
 pub fn take_effect(edit db: State, edit tx: Tx, platform: Platform, approval: Approval) {
+  // The proof that a start is in the history isn't found without this.
+  claim db.approvals.row(platform.name) == approval and db.times_recorded(old db, approval) == 1
+
   db.approvals.put(platform.name, approval)
   db.record(edit tx, platform, :approved(approval))
   close_proposals_through(edit db, platform, approval.minimum)
-  end_raises(edit db, edit tx, platform, approval)
+
+  ended = end_raises(edit db, platform, approval.minimum, approval.is_lowering())
+  if not ended.is_empty() { db.note_schedule_change(platform) }
+  record_endings(edit db, edit tx, platform, ended, approval)
 }
 
 // A higher minimum ends the raises up to it, and a lower one ends them all.
-fn end_raises(edit db: State, edit tx: Tx, platform: Platform, approval: Approval) {
-  minimum = approval.minimum
-  ended = db.raises.keys_in(:under(platform.name))
-    .filter(key => approval.is_lowering() or key <= version_key(platform, minimum))
-  for key in ended {
-    raise = db.raises.get(key) else panic("its key was just read")
-    db.raises.remove(key)
-    if approval.is_lowering() {
-      db.record(edit tx, platform, :called_off_by_lowering(raise, minimum))
-    } else if raise.approval.minimum != minimum {
-      db.record(edit tx, platform, :overtaken(raise, minimum))
-    }
+fn end_raises(
+  edit db: State,
+  platform: Platform,
+  minimum: AppVersion,
+  is_lowering: Bool,
+) -> List<Raise> {
+  claim every key: VersionKey {
+    is_ended = key.0 == platform.name and (is_lowering or key <= version_key(platform, minimum))
+    db.raises.row(key) == if is_ended { none } else { (old db).raises.row(key) }
   }
 
-  if not ended.is_empty() { db.note_schedule_change(platform) }
+  claim if result.is_empty() {
+    every key: VersionKey { db.raises.row(key) == (old db).raises.row(key) }
+  }
+
+  keys = db.raises.keys_in(:under(platform.name))
+    .filter(key => is_lowering or key <= version_key(platform, minimum))
+  ended = keys.map(key => db.raises.get(key) else panic("its key was just read"))
+  for done, key in keys {
+    invariant every other: VersionKey {
+      db.raises.row(other)
+        == if keys[..done].has(other) { none } else { (old db).raises.row(other) }
+    }
+
+    db.raises.remove(key)
+  }
+
+  ended
+}
+
+fn record_endings(
+  edit db: State,
+  edit tx: Tx,
+  platform: Platform,
+  ended: [Raise],
+  approval: Approval,
+) {
+  for raise in ended {
+    invariant db.history.count_in(:under(platform.name))
+      >= (old db).history.count_in(:under(platform.name))
+
+    if raise.approval.minimum == approval.minimum { continue }
+    action: Action = if approval.is_lowering() {
+      :called_off_by_lowering(raise, approval.minimum)
+    } else {
+      :overtaken(raise, approval.minimum)
+    }
+
+    db.record(edit tx, platform, action)
+  }
 }
 
 // Makes the checks that every approval has, whatever its day, and works out its figures.
@@ -136,6 +187,12 @@ pub fn prepare(
   minimum: AppVersion,
   seen: Seen<Basis>,
 ) -> Approval {
+  claim if succeeds {
+    seen.value.counts_received == db.counts.count_under(platform.name)
+  }
+
+  claim if succeeds { seen.value.last_approval == db.last_approval(platform) }
+
   access.permit(tx, :approve)
   current = basis_of(db, platform)
   seen.check_unchanged(

@@ -125,6 +125,9 @@ export mutation correct(
   claim if succeeds { has_arrived(old db, db, platform, result, date, lines) }
   claim if succeeds { db.counts.row((platform.name, number))?.status == :replaced }
 
+  // The proof of `State.invariants` isn't found without this.
+  claim if succeeds and (old db).dates_have_one_set() { db.dates_have_one_set() }
+
   access.permit(tx, :enter_counts)
   replaced = set_aside(edit db, platform, number, :replaced)
   count = save(edit db, tx, platform, date, lines)

@@ -14,7 +14,6 @@ pub spec fn State.is_valid(self) -> Bool {
     and @dates_have_one_set()
     and @minimums_are_listed()
     and @raises_are_sound()
-    and @raises_are_in_order()
 }
 
 pub proof fn new_state_is_valid() { claim State {}.is_valid() }
@@ -43,7 +42,7 @@ spec fn State.counts_name_listed_releases(self) -> Bool {
   }
 }
 
-spec fn State.dates_have_one_set(self) -> Bool {
+pub spec fn State.dates_have_one_set(self) -> Bool {
   every key: (Text, Int) {
     if @counts.row(key) is not none { @is_first_for_its_date(key) }
   }
@@ -73,19 +72,6 @@ spec fn State.raises_are_sound(self) -> Bool {
       key == key_under(key.0, raise.approval.minimum)
         and @releases.row(key) is not none
         and if @approvals.row(key.0) is some(today) { today.minimum < raise.approval.minimum }
-    }
-  }
-}
-
-spec fn State.raises_are_in_order(self) -> Bool {
-  every low: VersionKey {
-    every high: VersionKey {
-      if low.0 == high.0
-          and low < high
-          and @raises.row(low) is some(a)
-          and @raises.row(high) is some(b) {
-        a.status is not :waiting or b.status is not :waiting or a.day < b.day
-      }
     }
   }
 }
@@ -145,7 +131,8 @@ fn State.is_sound_raise(self, key: VersionKey) -> Bool {
     and (@approvals.get(key.0) is not some(today) or today.minimum < raise.approval.minimum)
 }
 
-fn State.are_in_order(self, low: VersionKey, high: VersionKey) -> Bool {
-  (some(a), some(b)) = (@raises.get(low), @raises.get(high)) else return true
-  low >= high or a.status is not :waiting or b.status is not :waiting or a.day < b.day
+fn State.are_in_order(self, low_key: VersionKey, high_key: VersionKey) -> Bool {
+  (some(low), some(high)) = (@raises.get(low_key), @raises.get(high_key)) else return true
+  are_waiting = low.status is :waiting and high.status is :waiting
+  not are_waiting or low.approval.minimum >= high.approval.minimum or low.day < high.day
 }

@@ -3,6 +3,7 @@ import calls { Seen }
 import time
 import server/backend { Tx }
 import ../share/platforms { Platform }
+import ../share/roles { Role }
 import ../share/scheduling { max_days_ahead }
 import ../share/versions { AppVersion }
 import ../share/wording { day_name }
@@ -10,8 +11,9 @@ import ./access
 import ./account
 import ./approvals { Basis }
 import ./counts
+import ./groups
 import ./schedule { why_held }
-import ./state { Count, Raise, Reason, State, version_key }
+import ./state { Count, Raise, Reason, State, VersionKey, version_key }
 
 // What it strands now is in the plan's choice of the same minimum.
 pub data PlannedRaise {
@@ -42,6 +44,33 @@ fn counts_needed(raise: Raise, in_use: Count?) -> time.Date? {
   raise.day.plus_days(-counts.days_until_stale)
 }
 
+// Whether the manager may approve this for that day, once she has seen the plan as it is.
+spec fn may_wait(
+  db: State,
+  platform: Platform,
+  minimum: AppVersion,
+  today: time.Date,
+  day: time.Date,
+) -> Bool {
+  count = db.count_in_use(platform) else return false
+  limit = db.limits.row(platform.name) else return false
+  own = db.raises.row(version_key(platform, minimum))
+  stranded =
+    groups.size_of(:stranded, db.lines_of(platform, count), db.releases_of(platform), minimum)
+  db.releases.row(version_key(platform, minimum)) is not none
+    and (if db.approvals.row(platform.name) is some(current) { current.minimum < minimum })
+    and today < day
+    and time.days_between(today, day) <= 365
+    and own?.day != day
+    and (stranded <= limit or (own is some(sooner) and sooner.day < day))
+    and every other in db.raises_of(platform) {
+      if other.status is :waiting {
+        (if other.approval.minimum < minimum { other.day < day })
+          and (if minimum < other.approval.minimum { day < other.day })
+      }
+    }
+}
+
 // If the release is already waiting or held, this moves it. An approval for today is
 // `approvals.approve`. So this refuses a day that has begun, even while she was being asked, since
 // she hasn't been told what starting at once would do.
@@ -53,6 +82,38 @@ export mutation schedule(
   day: time.Date,
   seen: Seen<Basis>,
 ) {
+  claim succeeds
+    == (tx.role == Role.manager.rank()
+      and seen.value.is_current(old db, platform)
+      and may_wait(old db, platform, minimum, (old db).day_at(tx.now), day))
+
+  // It waits for the day that she chose, and the minimum stays.
+  claim if succeeds {
+    db.raises.row(version_key(platform, minimum)) is some(saved)
+      and saved.status is :waiting
+      and (saved.approval.minimum, saved.day) == (minimum, day)
+      and db.approvals.row(platform.name) == (old db).approvals.row(platform.name)
+  }
+
+  // It changes only this platform's plan, which gets an entry in its history.
+  claim if succeeds {
+    db.history.count_in(:under(platform.name)) > (old db).history.count_in(:under(platform.name))
+      and every key: VersionKey {
+        (key == version_key(platform, minimum) or db.raises.row(key) == (old db).raises.row(key))
+          and (key.0 == platform.name or db.proposals.row(key) == (old db).proposals.row(key))
+      }
+  }
+
+  // Of two raises that wait, the higher has the later day.
+  claim if succeeds {
+    every key: VersionKey {
+      if key.0 == platform.name and db.raises.row(key) is some(other) and other.status is :waiting {
+        (if other.approval.minimum < minimum { other.day < day })
+          and (if minimum < other.approval.minimum { day < other.day })
+      }
+    }
+  }
+
   approval = approvals.prepare(db, tx, platform, minimum, seen)
   if approval.is_lowering() {
     fail calls.invalid("Lowering the minimum is always immediate, so it can't be scheduled.")
@@ -113,6 +174,11 @@ export mutation call_off(
   day: time.Date,
   reason: Reason,
 ) {
+  claim succeeds
+    == (tx.role == Role.manager.rank()
+      and (old db).raises.row(version_key(platform, minimum))?.day == day)
+  claim if succeeds { db.raises.row(version_key(platform, minimum)) is none }
+
   access.permit(tx, :call_off)
   raise = db.raises.get(version_key(platform, minimum)) else fail calls.invalid(
     if db.minimum_of(platform) == minimum {

@@ -200,7 +200,7 @@ pub State is saved_state.Stored {
     proved require kept_true_figures
 
     approvals_recorded = approvals.all_changes(before.approvals, (_, _, now) => {
-      history.total_change(before.history, event => Int(event.approval() == now)) == 1
+      after.times_recorded(before, now) == 1
     })
 
     kept_approvals_recorded = tx.keeps_rule("every approval is in the history", approvals_recorded)
@@ -227,20 +227,51 @@ pub State is saved_state.Stored {
       tx.keeps_rule("only the manager changes a raise, until its day's check", raises_by_manager)
     proved require kept_raises_by_manager
 
-    raises_are_approved = raises.all_changes(before.raises, (key, was, now) => {
+    raises_are_true = raises.all_changes(before.raises, (key, _, now) => {
       now is not some(raise)
         or raise.status is not :waiting
         or ((raise.approval.by, raise.approval.at) == (tx.user_id, tx.now)
           and raise.approval.counts_seen == before.counts.count_under(key.0)
-          and Platform.all.any(it => it.name == key.0 and before.gives_figures(it, raise.approval))
-          and (raise.approval.split.stranded <= raise.approval.limit
-            or (was is some(sooner) and sooner.day < raise.day))
-          and 1 <= time.days_between(before.day_at(tx.now), raise.day) <= 365)
+          and Platform.all.any(it => it.name == key.0 and before.gives_figures(it, raise.approval)))
     })
 
-    kept_raises_are_approved =
-      tx.keeps_rule("a raise is scheduled with an approval's checks", raises_are_approved)
-    proved require kept_raises_are_approved
+    kept_raises_are_true =
+      tx.keeps_rule("a raise is scheduled on the true figures, as she saw them", raises_are_true)
+    proved require kept_raises_are_true
+
+    raises_within_limit = raises.all_changes(before.raises, (_, was, now) => {
+      now is not some(raise)
+        or raise.status is not :waiting
+        or raise.approval.split.stranded <= raise.approval.limit
+        or (was is some(sooner) and sooner.day < raise.day)
+    })
+
+    kept_raises_within_limit =
+      tx.keeps_rule("a raise is scheduled over the limit only to put it off", raises_within_limit)
+    proved require kept_raises_within_limit
+
+    within_a_year = raises.all_changes(before.raises, (_, _, now) => {
+      now is not some(raise)
+        or raise.status is not :waiting
+        or (before.day_at(tx.now) < raise.day
+          and time.days_between(before.day_at(tx.now), raise.day) <= 365)
+    })
+
+    kept_within_a_year = tx.keeps_rule("a raise is scheduled 1 to 365 days ahead", within_a_year)
+    proved require kept_within_a_year
+
+    // Without this, the rules would all hold if every raise were held.
+    holds_are_true = raises.all_changes(before.raises, (key, _, now) => {
+      now is not some(raise)
+        or raise.status is not :held(found)
+        or Platform.all.any(it => it.name == key.0 and before.is_reason_to_hold(it, raise, found))
+    })
+
+    kept_holds_are_true = tx.keeps_rule(
+      "a raise is held only if it fails its check, on the true figures",
+      holds_are_true,
+    )
+    proved require kept_holds_are_true
 
     changes_are_counted = raises.all_changes(before.raises, (key, _, _) => {
       (schedules.get(key.0)?.changes else 0) > (before.schedules.get(key.0)?.changes else 0)
@@ -279,7 +310,8 @@ pub State is saved_state.Stored {
 
   // A rule that ties two tables together can be broken from either side, so it has two guards.
   // Each `proved require` says that the guards above it are enough, even for rows that another
-  // build saved. Keep it straight after them, or its proof may not be found.
+  // build saved. Keep it straight after them, and have it assume only the parts of `is_valid` that
+  // it needs, or its proof may not be found.
   fn invariants(before: State, after: State, edit checks: saved_state.Checks) {
     State { releases, counts, lines, approvals, raises, .. } = after
 
@@ -288,7 +320,7 @@ pub State is saved_state.Stored {
     })
 
     checks.guard_rule("a release is filed under its own version", is_filed)
-    proved require if before.is_valid() and checks.have_passed() {
+    proved require if before.releases_are_filed_by_version() and checks.have_passed() {
       after.releases_are_filed_by_version()
     }
 
@@ -296,7 +328,7 @@ pub State is saved_state.Stored {
     checks.guard_rule("a set of counts has its number, its lines and their total", totals_add_up)
     lines_add_up = lines.all_changes(before.lines, (key, _, _) => after.adds_up(key))
     checks.guard_rule("lines add up to their set's total", lines_add_up)
-    proved require if before.is_valid() and checks.have_passed() { after.counts_add_up() }
+    proved require if before.counts_add_up() and checks.have_passed() { after.counts_add_up() }
 
     are_listed = counts.all_changes(before.counts, (key, _, _) => after.names_listed_releases(key))
     checks.guard_rule("counts that stand name only listed releases", are_listed)
@@ -305,19 +337,30 @@ pub State is saved_state.Stored {
     })
 
     checks.guard_rule("a release in counts that stand isn't removed", counted_stay)
-    proved require if before.is_valid() and checks.have_passed() {
+    proved require if before.counts_name_listed_releases()
+        and before.releases_are_filed_by_version()
+        and before.counts_add_up()
+        and checks.have_passed() {
       after.counts_name_listed_releases()
     }
 
     dates_differ = counts.all_changes(before.counts, (key, _, _) => not after.repeats_a_date(key))
     checks.guard_rule("a date has one set of counts that stands", dates_differ)
-    proved require if before.is_valid() and checks.have_passed() { after.dates_have_one_set() }
+    proved require if before.dates_have_one_set()
+        and before.counts_add_up()
+        and checks.have_passed() {
+      after.dates_have_one_set()
+    }
 
     is_listed = approvals.all_changes(before.approvals, (name, _, _) => after.lists_minimum(name))
     checks.guard_rule("the minimum is a listed release", is_listed)
     minimum_stays = releases.all_changes(before.releases, (key, _, _) => after.lists_minimum(key.0))
     checks.guard_rule("the minimum's release isn't removed", minimum_stays)
-    proved require if before.is_valid() and checks.have_passed() { after.minimums_are_listed() }
+    proved require if before.minimums_are_listed()
+        and before.raises_are_sound()
+        and checks.have_passed() {
+      after.minimums_are_listed()
+    }
 
     are_raises = raises.all_changes(before.raises, (key, _, _) => after.is_sound_raise(key))
     checks.guard_rule("a raise is to a listed release above the minimum", are_raises)
@@ -328,16 +371,19 @@ pub State is saved_state.Stored {
     })
 
     checks.guard_rule("the raises that the minimum reaches end", passed_end)
-    proved require if before.is_valid() and checks.have_passed() { after.raises_are_sound() }
+    proved require if before.raises_are_sound() and checks.have_passed() {
+      after.raises_are_sound()
+    }
 
+    // No other proof rests on this, so it isn't a part of `is_valid`.
     in_order = raises.all_changes(before.raises, (key, _, _) => {
-      raises.keys_in(:under(key.0)).all(other => {
-        after.are_in_order(key, other) and after.are_in_order(other, key)
-      })
+      raises.keys_in(:under(key.0))
+        .all(other => after.are_in_order(key, other) and after.are_in_order(other, key))
     })
 
-    checks.guard_rule("of two raises that wait, the higher has the later day", in_order)
-    proved require if before.is_valid() and checks.have_passed() { after.raises_are_in_order() }
+    kept_in_order =
+      checks.keeps_rule("of two raises that wait, the higher has the later day", in_order)
+    proved require kept_in_order
   }
 }
 
@@ -379,6 +425,16 @@ fn State.gives_figures(self, platform: Platform, approval: Approval) -> Bool {
     and @limit_of(platform) == approval.limit
     and groups.split(@lines_of(platform, approval.count), @releases_of(platform), approval.minimum)
       == approval.split
+}
+
+fn State.is_reason_to_hold(self, platform: Platform, raise: Raise, found: Check?) -> Bool {
+  Check { count, split, limit } = found else return @count_in_use(platform) is none
+  @gives_figures(platform, Approval { ..raise.approval, count, split, limit })
+    and (split.stranded > limit or time.days_between(count.date, raise.day) > 30)
+}
+
+pub fn State.times_recorded(self, before: State, approval: Approval?) -> i128 {
+  @history.total_change(before.history, event => Int(event.approval() == approval))
 }
 
 fn Event.approval(self) -> Approval? {

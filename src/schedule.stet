@@ -50,6 +50,12 @@ fn check_next(edit db: State, edit tx: Tx, platform: Platform) -> ignorable Bool
   raise = db.next_raise(platform) else return false
   if raise.day > db.day_at(tx.now) { return false }
 
+  key = version_key(platform, raise.approval.minimum)
+  if db.raises.get(key) != raise { panic("a raise is filed under its own version") }
+  if db.minimum_of(platform) is some(current) and raise.approval.minimum <= current {
+    panic("a raise is above the minimum")
+  }
+
   found = check_of(db, platform, raise)
   if found is some(check)
       and check.split.stranded <= check.limit
@@ -65,7 +71,7 @@ fn check_next(edit db: State, edit tx: Tx, platform: Platform) -> ignorable Bool
     })
   } else {
     held = Raise { ..raise, status: :held(found) }
-    db.raises.put(version_key(platform, raise.approval.minimum), held)
+    db.raises.put(key, held)
     db.record(edit tx, platform, :held(held))
     db.note_schedule_change(platform)
   }

@@ -331,6 +331,11 @@ pub fn State.schedule_changes(self, platform: Platform) -> Int {
 }
 
 pub fn State.next_raise(self, platform: Platform) -> Raise? {
+  claim if result is some(next) { next.status is :waiting and @raises_of(platform).has(next) }
+  claim every raise in @raises_of(platform) {
+    if raise.status is :waiting { result is some(next) and next.day <= raise.day }
+  }
+
   @raises_of(platform).filter(raise => raise.status is :waiting).min_by(raise => raise.day)
 }
 

@@ -326,28 +326,32 @@ test "only the manager changes a raise, until its day's check" {
   })
 }
 
-test "a raise is scheduled with an approval's checks" {
+test "a raise is scheduled 1 to 365 days ahead" {
+  expect broken_rule(:manager, db => put_raise(edit db, "4.5", each(0, 366)))
+    == "a raise is scheduled 1 to 365 days ahead"
+}
+
+test "a raise is scheduled on the true figures, as she saw them" {
   db = starting_state()
   honest = raise_of(db, "4.5", 5)
   for untrue in [
-    raise_of(db, "4.5", 0),
-    raise_of(db, "4.5", 366),
-    raise_of(db, "5.0", 5),
     Raise { ..honest, approval: Approval { ..honest.approval, counts_seen: 1 } },
     Raise { ..honest, approval: Approval { ..honest.approval, limit: 99 } },
     Raise { ..honest, approval: Approval { ..honest.approval, by: "bo" } },
   ] {
     expect broken_rule(:manager, after => save_raise(edit after, untrue))
-      == "a raise is scheduled with an approval's checks"
+      == "a raise is scheduled on the true figures, as she saw them"
   }
 }
 
-test "a raise that's over the limit can be put off, but not brought forward" {
+test "a raise is scheduled over the limit only to put it off" {
+  rule = "a raise is scheduled over the limit only to put it off"
+  expect broken_rule(:manager, db => put_raise(edit db, "5.0", 5)) == rule
+
   var before = starting_state()
   put_raise(edit before, "5.0", 5)
   expect broken_from(before, :manager, db => put_raise(edit db, "5.0", 6)) is none
-  expect broken_from(before, :manager, db => put_raise(edit db, "5.0", 4))
-    == "a raise is scheduled with an approval's checks"
+  expect broken_from(before, :manager, db => put_raise(edit db, "5.0", 4)) == rule
 }
 
 test "each change to the schedule is counted, and gets an entry" {
@@ -391,7 +395,14 @@ fn save_start(edit db: State, start: Approval) {
 }
 
 fn hold(edit db: State, minimum: Str) {
-  _ = db.raises.update(version_key(:android, app(minimum)), raise => { raise.status = :held(none) })
+  Approval { count, split, limit, .. } = approval_of(db, minimum)
+  hold_on(edit db, minimum, Check { count, split, limit })
+}
+
+fn hold_on(edit db: State, minimum: Str, found: Check?) {
+  _ = db.raises.update(version_key(:android, app(minimum)), raise => {
+    raise.status = :held(found)
+  })
 }
 
 test "a raise starts only as it was approved, once its day has begun" {
@@ -431,14 +442,23 @@ test "no raise starts by itself over the limit, or on old counts" {
 test "the schedule holds only a raise that's due, and ends only what a start passes" {
   rule = "only the manager changes a raise, until its day's check"
   (due, key) = (state_with_raise_due("4.5"), version_key(:android, app("4.5")))
-  expect broken_by_schedule(due, db => hold(edit db, "4.5")) is none
-  expect broken_by_schedule(state_with_raise_due("4.5", 1), db => hold(edit db, "4.5")) == rule
+  expect broken_by_schedule(state_with_raise_due("5.0"), db => hold(edit db, "5.0")) is none
+  expect broken_by_schedule(state_with_raise_due("5.0", 1), db => hold(edit db, "5.0")) == rule
   expect broken_by_schedule(due, db => db.raises.remove(key)) == rule
   expect broken_by_schedule(due, db => put_raise(edit db, "4.5", 9)) == rule
   expect broken_by_schedule(due, db => {
     save_start(edit db, start_of(db, "4.5"))
     db.proposals.remove(version_key(:android, app("5.0")))
   }) == "a developer proposes, and only they, the manager or a start close it"
+}
+
+test "a raise is held only if it fails its check, on the true figures" {
+  rule = "a raise is held only if it fails its check, on the true figures"
+  due = state_with_raise_due("4.5")
+  Approval { count, limit, .. } = approval_of(due, "4.5")
+  expect broken_by_schedule(due, db => hold(edit db, "4.5")) == rule
+  untrue = each(none, some(Check { count, split: Split { stranded: 10 }, limit }))
+  expect broken_by_schedule(due, db => hold_on(edit db, "4.5", untrue)) == rule
 }
 
 test "nothing changes a plan between the start of a raise's day and its check" {
