@@ -61,8 +61,12 @@ fn describe(db: State, platform: Platform, action: Action) -> Text {
     :proposed(proposal) => "proposed {proposal.minimum} as the minimum"
     :withdrew_proposal(proposal) => "withdrew the proposal of {proposal.minimum}"
     :declined(proposal, _) => "declined the proposal of {proposal.minimum}"
-    :approved(approval) if approval.started_on is some(day) => "started {name_raise(Raise { day, approval })}, approved by {account.name_of(db, approval.by)}"
-    :approved(approval) => describe_approval(approval)
+    :approved(approval) if approval.started_on is some(day) => {
+      deed = with_former_minimum("started {name_raise(Raise { day, approval })}", approval)
+      "{deed}, approved by {account.name_of(db, approval.by)}"
+    }
+    :approved(approval) =>
+      with_former_minimum("approved {approval.minimum} as the minimum", approval)
     :held(raise) => "held {name_raise(raise)}, approved by {account.name_of(db, raise.approval.by)}"
     :scheduled(raise) => "scheduled a raise to {raise.approval.minimum} for {day_name(raise.day)}"
     :moved(was, now) =>
@@ -77,8 +81,7 @@ fn name_raise(raise: Raise) -> Text {
   "the raise to {raise.approval.minimum} for {day_name(raise.day)}"
 }
 
-fn describe_approval(approval: Approval) -> Text {
-  deed: Text = "approved {approval.minimum} as the minimum"
+fn with_former_minimum(deed: Str, approval: Approval) -> Text {
   was = approval.was else return deed
   if was < approval.minimum { "{deed}, up from {was}" } else { "{deed}, down from {was}" }
 }

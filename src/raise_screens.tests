@@ -53,7 +53,7 @@ test "case 1: a raise starts at the bank's midnight, though its approver has gon
 
     tab.click("History")
     expect tab.texts(css(".history li:has(.by-schedule) :is(.what, .remark, a)")) == [
-      "The schedule started the raise to 5.0 for 31 March 2027, approved by mia",
+      "The schedule started the raise to 5.0 for 31 March 2027, up from 4.0, approved by mia",
       "700 unaffected, 200 could update and 100 stranded, against a limit of 300.",
       "Counts of Mar 1, 2027",
     ]

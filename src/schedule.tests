@@ -54,7 +54,7 @@ test "case 4: a raise is held on old counts, and a later one overtakes it" {
     team = team.on_day("2027-04-20")
     expect team.minimum() == "6.0" and team.raises().is_empty()
     expect team.last_deeds(2) == [
-      "The schedule started the raise to 6.0 for 20 April 2027, approved by mia",
+      "The schedule started the raise to 6.0 for 20 April 2027, up from 4.0, approved by mia",
       "The schedule ended the raise to 5.0 for 1 April 2027 as overtaken",
     ]
   })
@@ -72,7 +72,7 @@ test "case 5: missed days are decided in order, before anything that's sent" {
     if is_down { start([]) }
     team.count("2027-03-31", march_lines())
     expect team.last_deeds(3) == [
-      "The schedule started the raise to 5.0 for 15 March 2027, approved by mia",
+      "The schedule started the raise to 5.0 for 15 March 2027, up from 4.0, approved by mia",
       "The schedule held the raise to 6.0 for 1 April 2027, approved by mia",
       "ana entered counts of 1,000 customers",
     ]
