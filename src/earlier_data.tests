@@ -7,11 +7,11 @@ import server/rules
 import server/saved_state
 import server/scenarios { start }
 import server/store
-import ../share/versions { app, os }
+import ../share/versions { AppVersion, app, os }
 import ./account { signed_in }
 import ./counts
 import ./fixtures { team_with_no_releases }
-import ./groups { line }
+import ./groups { Split, line }
 import ./main
 import ./people
 import ./releases { day }
@@ -19,11 +19,23 @@ import ./state { Count, Line, Release, UserName, VersionKey, version_key }
 
 with scenarios
 
+data EarlierApproval {
+  minimum: AppVersion,
+  was: AppVersion?,
+  count: Count,
+  counts_seen: Int,
+  split: Split,
+  limit: Int,
+  by: Text,
+  at: Moment,
+}
+
 type EarlierState {
   names: store.Table<Text, UserName> = store.Table(),
   releases: store.Table<VersionKey, Release> = store.Table(),
   counts: store.Table<(Text, Int), Count> = store.Table(),
   lines: store.Table<(Text, Int), List<Line>> = store.Table(),
+  approvals: store.Table<Text, EarlierApproval> = store.Table(),
 }
 
 EarlierState is store.Tables
@@ -102,5 +114,39 @@ test "tomorrow's counts on Android 1200 are still used, until they're mended" wi
     tab.click("Save counts")
     tab.click("Save anyway")
     expect team.plan().counts?.total == 1_200
+  })
+}
+
+fn save_approved_plan() -> u8 {
+  save_earlier((db, tx) => {
+    (version, date) = (app("4.0"), day("2027-03-01"))
+    release = Release { version, oldest_system: os("8"), released_on: date }
+    count = Count { number: 1, date, total: 8, by: "", at: tx.now }
+    db.releases.insert(version_key(:android, version), release)
+    db.counts.insert(("android", 1), count)
+    db.lines.insert(("android", 1), [line("4.0", "8", 8)])
+    db.approvals.insert("android", EarlierApproval {
+      minimum: version,
+      was: none,
+      count,
+      counts_seen: 1,
+      split: Split { unaffected: 8 },
+      limit: 0,
+      by: "",
+      at: tx.now,
+    })
+  })
+
+  0
+}
+
+test "a saved approval stays in force until a raise starts" {
+  main.play_after(save_approved_plan, () => {
+    team = team_with_no_releases()
+    team.list("5.0", "8")
+    team.set_limit(0)
+    team.schedule("5.0", "2027-03-15")
+    expect team.minimum() == "4.0" and team.plan().minimum?.started_on is none
+    expect team.on_day("2027-03-15").minimum() == "5.0"
   })
 }

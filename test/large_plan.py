@@ -2,7 +2,10 @@
 """Runs a large plan through the built server, and compares it with a plain model of the rules.
 
 It has 200 releases on 25 phone systems, and a year of monthly counts with every pair filled in.
+Then a raise waits for nearly every release.
 """
+import contextlib
+import datetime
 import json
 import os
 import random
@@ -116,18 +119,74 @@ def check_plan(manager, counts):
     assert manager.call("plan/overview")[0]["minimum"]["version"] == plan["highest"]
 
 
-def main():
-    settings = {"ADMIN_EMAIL": "admin@example.com", "ADMIN_PASSWORD": PASSWORD, "SMTP": "log"}
+def plan_of(manager):
+    return manager.call("plan/explore", platform="android", minimum=None)["plan"]
+
+
+def approve(manager, version):
+    manager.call("approvals/approve", platform="android", minimum=text(version), seen=plan_of(manager)["basis"])
+
+
+def schedule_every_release(analyst, manager):
+    """Returns the counts, which let every raise start."""
+    today = datetime.date.fromisoformat(manager.call("dates/today"))
+    counts = {(v, s): random.randint(1, 1000) for v in RELEASES for s in SYSTEMS}
+    lines = [{"release": text(v), "system": str(s), "customers": n} for (v, s), n in counts.items()]
+    analyst.call("counts/add", platform="android", date=str(today), lines=lines)
+    lowest, *rest = RELEASES
+    if plan_of(manager)["minimum"]["version"] != text(lowest):
+        approve(manager, lowest)
+
+    basis = plan_of(manager)["basis"]
+    started = time.monotonic()
+    for ahead, version in enumerate(rest, 1):
+        day = str(today + datetime.timedelta(ahead))
+        manager.call("raises/schedule", platform="android", minimum=text(version), day=day, seen=basis)
+        basis["schedule_changes"] += 1
+    print(f"Scheduling {len(rest)} raises took {time.monotonic() - started:.2f} s.")
+    return counts
+
+
+def check_raises(manager, counts):
+    versions = list(RELEASES)
+    plan = plan_of(manager)
+    assert plan["minimum"]["version"] == text(versions[1])
+    assert [(it["minimum"], it["stranded_when_approved"]) for it in plan["raises"]] == [
+        (text(version), expected_split(counts, version)["stranded"]) for version in versions[2:]
+    ]
+
+    last = plan["raises"][-1]
+    manager.call("raises/call_off", platform="android", minimum=last["minimum"], day=last["day"], reason="No")
+    started = time.monotonic()
+    approve(manager, versions[0])
+    print(f"Calling off the rest took {time.monotonic() - started:.2f} s.")
+    assert plan_of(manager)["raises"] == []
+
+
+@contextlib.contextmanager
+def serving(zone):
+    settings = {"ADMIN_EMAIL": "admin@example.com", "ADMIN_PASSWORD": PASSWORD, "SMTP": "log", "TIME_ZONE": zone}
     with LOG.open("w") as log:
         server = subprocess.Popen([os.environ["PROGRAM"]], env=os.environ | settings, stdout=log, stderr=log)
     try:
         wait_for(is_serving)
-        admin = signed_in("admin")
-        counts = enter_data(invited(admin, "developer"), invited(admin, "analyst"))
-        check_plan(invited(admin, "manager"), counts)
+        yield
     finally:
         server.terminate()
         server.wait()
+
+
+def main():
+    # The second zone is 24 hours ahead of the first, and the next midnight is over an hour off.
+    hours_behind = 10 if datetime.datetime.now(datetime.timezone.utc).hour in (10, 11) else 12
+    with serving(f"Etc/GMT+{hours_behind}"):
+        admin = signed_in("admin")
+        analyst, manager = invited(admin, "analyst"), invited(admin, "manager")
+        check_plan(manager, enter_data(invited(admin, "developer"), analyst))
+        counts = schedule_every_release(analyst, manager)
+
+    with serving(f"Etc/GMT-{24 - hours_behind}"):
+        check_raises(manager, counts)
 
 
 main()
