@@ -73,7 +73,8 @@ Who may do what. Each person has one role, and no role includes another's work.
 - Days that the server missed are decided in order as it starts, each as on its own day. If TIME_ZONE has changed, a raise keeps its date, which begins by the new zone.
 - A request that arrives as a raise is being checked waits for the check. A change that still gets ahead of it is refused, and can be sent again.
 - Approving a waiting or held release for another day moves it, and for today starts it now. The manager who moves it becomes its approver, and "when approved" is then the move. Only a move to a later day, after today, may be over the limit. Its own day is refused, unless that's today.
-- Calling off takes a reason, and closed proposals stay closed. It's refused if the raise has started or ended, and is stopped once if it has been moved since she began. Nothing else stops it.
+- Calling off takes a reason, and closed proposals stay closed. It's refused if the raise has started or ended, or has been moved since she opened the dialog. New counts and a hold don't stop it.
 - When the minimum rises, the waiting and held raises below it end as overtaken. Lowering it calls off all of that platform's raises. The manager is told which before she confirms.
 - A start, a hold and whatever a start overtakes are credited to the schedule. What a manager's approval overtakes or calls off is credited to her.
 - A minimum that the schedule started shows its approver, when she approved it, and its day.
+- A raise's check goes by its own day, so the history's time for a missed one is when the server got to it, and the entry gives the day.
