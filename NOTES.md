@@ -1,7 +1,7 @@
 # Notes
 
 ## Open questions
-There are none.
+- Should "Put off all" do something other than refuse when a higher release is held, and a lower one has a later day? Both would then be waiting, out of order, which rule 18 forbids. So it's refused, naming both, and the manager moves or calls off one of them first.
 
 ## Rules that must always hold
 Who may do what. Each person has one role, and no role includes another's work.
@@ -12,7 +12,7 @@ Who may do what. Each person has one role, and no role includes another's work.
 | Viewer, and every role below | See all releases, counts, proposals, approvals, raises and history, including the team's |
 | Developer | List, edit and remove releases. Propose a minimum, and withdraw their own proposal |
 | Analyst | Enter, correct and withdraw counts |
-| Service manager | Set the limit, approve a minimum, and decline a proposal. Schedule, move and call off a raise, whoever approved it |
+| Service manager | Set the limit, approve a minimum, and decline a proposal. Schedule, move and call off a raise, whoever approved it. Put off all of a platform's raises |
 | Admin | Invite people, give roles and disable accounts. Nobody else sees email addresses |
 
 1. Every counted customer is in exactly one group: unaffected, can update, or stranded.
@@ -33,6 +33,8 @@ Who may do what. Each person has one role, and no role includes another's work.
 16. No raise starts by itself over the limit, or on counts that are over 30 days old on its day. A held raise never starts by itself.
 17. No change that's made after a day has begun affects that day's check.
 18. A waiting or held raise is to a listed release above the minimum. Of two that wait, the higher has the later day.
+19. Either all of a platform's raises are put off, by the same number of days, or none is.
+20. Putting off never changes today's minimum.
 
 ## Other rules
 - An invitation is refused if its name is blank or invisible, or is another account's, even a disabled or invited one's. Letter case, and leading, trailing and repeated spaces, are ignored. A resent invitation may keep its name, and a withdrawn one frees it.
@@ -78,3 +80,10 @@ Who may do what. Each person has one role, and no role includes another's work.
 - A start, a hold and whatever a start overtakes are credited to the schedule. What a manager's approval overtakes or calls off is credited to her.
 - A minimum that the schedule started shows its approver, when she approved it, and its day.
 - A raise's check goes by its own day, so the history's time for a missed one is when the server got to it, and the entry gives the day.
+- "Possible minimums" marks a release that's waiting or held. A raise's card writes all of its dates in the reader's format.
+
+### Putting off all
+- A manager puts off all of a platform's waiting and held raises by 1 to 90 days, after seeing each one's old day and its new one. Each then waits for the day that many days after its own, even if it's over the limit.
+- It's a move of each raise: she becomes its approver, on today's figures, and the proposals up to the highest are closed. The history has the moves soonest first.
+- It's an approval, so whatever she has missed stops it once, as in rules 5 and 14. It stops other managers' approvals in turn, but not her own on that screen.
+- It's refused if no counts stand, or if a new day would be today or earlier, or over 365 days ahead. If several raises are out of range, the refusal names the lowest.
