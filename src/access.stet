@@ -13,6 +13,7 @@ pub table Work  | role: Role | refusal: Str {
   approve       | :manager   | "Only the service manager can approve a minimum."
   decline       | :manager   | "Only the service manager can decline a proposal."
   call_off      | :manager   | "Only the service manager can call off a raise."
+  put_off       | :manager   | "Only the service manager can put off the raises."
   manage_people | :admin     | "Only an admin can manage people."
 }
 

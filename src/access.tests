@@ -52,6 +52,7 @@ test "only an admin can tell what a member's email address is" with scenarios {
       _ = outsider.post_call(
         Server.raises.schedule(:android, app("1.0"), day("2027-09-01"), Seen.of(basis))
       )
+      _ = outsider.post_call(Server.raises.put_off_all(:android, 1, Seen.of(basis)))
     }
   })
 }
@@ -63,7 +64,7 @@ fn work_as(admin: TestClient, address: Str) -> Reply {
   anonymous().send(Server.reset.set_password(mailed_code(address, since), "a-password"))
   id = copy admin.send(Server.people.list()).first_where(it => it.name == "Ann")?.id else ""
   ann = signed_in(address)
-  for version in ["1.0", "1.5", "2.0"] {
+  for version in ["1.0", "1.2", "1.5", "2.0"] {
     ann.send(Server.releases.add(:ios, app(version), needing("8")))
   }
 
@@ -74,8 +75,13 @@ fn work_as(admin: TestClient, address: Str) -> Reply {
   _ = ann.send(Server.limits.set(:ios, Edit.of(none, some(100))))
   basis = ann.send(Server.plan.explore(:ios, none)).plan.basis
   ann.send(Server.approvals.approve(:ios, app("1.0"), Seen.of(basis)))
-  approved = ann.send(Server.plan.explore(:ios, none)).plan.basis
-  ann.post_call(Server.raises.schedule(:ios, app("1.5"), day("2027-09-01"), Seen.of(approved)))
+  for (version, date) in [("1.2", "2027-07-31"), ("1.5", "2027-08-31")] {
+    approved = ann.send(Server.plan.explore(:ios, none)).plan.basis
+    ann.send(Server.raises.schedule(:ios, app(version), day(date), Seen.of(approved)))
+  }
+
+  scheduled = ann.send(Server.plan.explore(:ios, none)).plan.basis
+  ann.post_call(Server.raises.put_off_all(:ios, 1, Seen.of(scheduled)))
 }
 
 // The outsiders are given every word in the scene, so they could sign in with Ann's own password.
@@ -105,6 +111,7 @@ test "nothing that a member has done gives their email address away" with scenar
           line("1.0", "8", 1),
         ]))
         _ = outsider.post_call(team.scheduling("2.0", "2027-09-01"))
+        _ = outsider.post_call(team.calling_off("1.2", "2027-08-01"))
         _ = outsider.post_call(Server.proposals.withdraw(:ios, seen.proposals[0].id))
         _ = outsider.post_call(Server.proposals.decline(:ios, seen.proposals[0].id, "No"))
       }
@@ -166,7 +173,9 @@ fn set_up_users(name: Str, first_platform: Platform) -> Customer {
   manager.send(Server.approvals.approve(platform, app("2.0"), Seen.of(basis)))
   approved = manager.send(Server.plan.explore(platform, none)).plan.basis
   manager.send(Server.raises.schedule(platform, app("4.0"), day("2027-09-01"), Seen.of(approved)))
-  manager.send(Server.raises.call_off(platform, app("4.0"), day("2027-09-01"), "{name} says no"))
+  scheduled = manager.send(Server.plan.explore(platform, none)).plan.basis
+  manager.send(Server.raises.put_off_all(platform, 1, Seen.of(scheduled)))
+  manager.send(Server.raises.call_off(platform, app("4.0"), day("2027-09-02"), "{name} says no"))
   analyst.send(Server.counts.withdraw(platform, 2))
 
   Customer {

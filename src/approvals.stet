@@ -236,7 +236,7 @@ pub fn close_proposals_through(edit db: State, platform: Platform, minimum: AppV
 }
 
 // She's always told of another approval or a change to the schedule, whatever else has changed.
-fn what_changed(seen: Basis, current: Basis) -> Text {
+pub fn what_changed(seen: Basis, current: Basis) -> Text {
   var news = List<Text>()
   if changed_figures(seen, current) is some(figures) { news.push(figures) }
   if seen.last_approval != current.last_approval { news.push(minimum_has_changed) }

@@ -2,6 +2,7 @@
 import calls { Edit, ExportCall, Seen }
 import server/scenarios { TestClient, start }
 import ../share/platforms { Platform }
+import ../share/scheduling { Delay }
 import ../share/versions { app }
 import ./account { signed_in }
 import ./approvals
@@ -166,6 +167,12 @@ pub fn Team.scheduling(self, minimum: Str, date: Str) -> ExportCall<()> {
 }
 
 pub fn Team.schedule(self, minimum: Str, date: Str) { @manager.send(@scheduling(minimum, date)) }
+
+pub fn Team.putting_off(self, days: Delay) -> ExportCall<()> {
+  Server.raises.put_off_all(@platform, days, Seen.of(@plan().basis))
+}
+
+pub fn Team.put_off(self, days: Delay) { @manager.send(@putting_off(days)) }
 
 pub fn Team.calling_off(self, minimum: Str, date: Str) -> ExportCall<()> {
   Server.raises.call_off(@platform, app(minimum), day(date), "Too soon")

@@ -4,7 +4,7 @@ import time
 import server/backend { Tx }
 import ../share/platforms { Platform }
 import ../share/roles { Role }
-import ../share/scheduling { max_days_ahead }
+import ../share/scheduling { Delay, max_days_ahead }
 import ../share/versions { AppVersion }
 import ../share/wording { day_name }
 import ./access
@@ -161,6 +161,69 @@ fn check_order(raises: [Raise], minimum: AppVersion, day: time.Date) {
   if in_the_way is some(other) {
     fail calls.invalid(
       "The raise to {other.approval.minimum} is waiting for {day_name(other.day)}, and a higher release must have a later day."
+    )
+  }
+}
+
+// Moves each of the platform's raises, whether it's waiting or held.
+export mutation put_off_all(
+  edit db: State,
+  edit tx: Tx,
+  platform: Platform,
+  days: Delay,
+  seen: Seen<Basis>,
+) {
+  access.permit(tx, :put_off)
+  current = approvals.basis_of(db, platform)
+  seen.check_unchanged(
+    current,
+    "Nothing was put off. {approvals.what_changed(seen.value, current)} Check the figures, and try again if they still suit you.",
+  )
+
+  raises = db.raises_of(platform)
+  highest = raises.last() else fail calls.invalid("There are no raises to put off.")
+  today = db.day_at(tx.now)
+  moves = raises.map(raise => Move {
+    former_day: raise.day,
+    raise: Raise {
+      approval: approvals.prepare(db, tx, platform, raise.approval.minimum, seen),
+      day: day_once_put_off(raise, days, today),
+    },
+  })
+
+  check_stages(moves.map(it => it.raise))
+
+  // The lowest comes first, and that's now the soonest.
+  for move in moves {
+    db.raises.put(version_key(platform, move.raise.approval.minimum), move.raise)
+    db.record(edit tx, platform, :moved(move.former_day, move.raise))
+  }
+
+  db.note_schedule_change(platform)
+  approvals.close_proposals_through(edit db, platform, highest.approval.minimum)
+}
+
+data Move { former_day: time.Date, raise: Raise }
+
+fn day_once_put_off(raise: Raise, days: Delay, today: time.Date) -> time.Date {
+  day = raise.day.plus_days(days) else panic("a raise is at most a year ahead")
+  name: Text = "The raise to {raise.approval.minimum} would be put off to {day_name(day)}"
+  if day <= today { fail calls.invalid("{name}, which has already begun.") }
+  if time.days_between(today, day) > max_days_ahead {
+    fail calls.invalid("{name}, which is over {max_days_ahead} days ahead.")
+  }
+
+  day
+}
+
+// A held raise may have an earlier day than a lower one, but not once they both wait.
+fn check_stages(raises: [Raise]) {
+  for low in raises {
+    high = raises.first_where(
+      it => it.approval.minimum > low.approval.minimum and it.day <= low.day
+    ) else continue
+    fail calls.invalid(
+      "The raise to {high.approval.minimum} would wait for {day_name(high.day)} and the raise to {low.approval.minimum} for {day_name(low.day)}, but a higher release must have a later day. Move or call off one of them first."
     )
   }
 }
