@@ -26,3 +26,15 @@ expect day_name(time.date(Moment.epoch())) == "1 January 1970"
 
 pub const minimum_has_changed = "The minimum has changed since you looked."
 pub const schedule_has_changed = "The schedule has changed since you looked."
+
+pub type Decision = approval | putting_off
+
+// What a manager is told when `news` that she had missed stops her.
+pub fn Decision.stopped_by(self, news: Str) -> Text {
+  match self {
+    :approval =>
+      "Nothing was approved. {news} Check the figures, and approve again if they still suit you."
+    :putting_off =>
+      "Nothing was put off. {news} Check the figures, and try again if they still suit you."
+  }
+}

@@ -88,6 +88,11 @@ fieldset[name=code] { display: contents }
 .raises > .held { --primary: var(--stranded); background: color-mix(in srgb, var(--stranded) 9%, transparent) }
 .raise .muted { display: inline-block }
 .raise .problem { font-weight: 500 }
+.put-off { display: flex; flex-wrap: wrap; align-items: start; justify-content: end; gap: .5rem .75rem; max-width: none; margin-top: .75rem }
+.put-off label { display: flex; align-items: center; justify-content: end; gap: .5rem }
+.put-off input { width: 4.5rem }
+.put-off .form-error { flex-basis: 100%; max-width: none }
+dialog.confirm p { white-space: pre-line }
 .by-schedule { display: grid; flex: none; place-items: center; width: 2rem; height: 2rem; color: var(--muted-foreground) }
 
 /* The overview */

@@ -4,7 +4,7 @@ import server/backend { Tx }
 import ../share/platforms { Platform }
 import ../share/roles { Role }
 import ../share/versions { AppVersion, SystemVersion }
-import ../share/wording { customers, minimum_has_changed, schedule_has_changed }
+import ../share/wording { Decision, customers, minimum_has_changed, schedule_has_changed }
 import ./access
 import ./groups
 import ./releases
@@ -194,20 +194,17 @@ pub fn prepare(
   claim if succeeds { seen.value.last_approval == db.last_approval(platform) }
 
   access.permit(tx, :approve)
-  current = basis_of(db, platform)
-  seen.check_unchanged(
-    current,
-    "Nothing was approved. {what_changed(seen.value, current)} Check the figures, and approve again if they still suit you.",
-  )
-
+  check_seen(db, platform, seen, :approval)
   count = db.count_in_use(platform) else fail calls.invalid("There are no counts to go by yet.")
-  limit = current.limit else fail calls.invalid("Set your limit on stranded customers first.")
+  limit =
+    db.limit_of(platform) else fail calls.invalid("Set your limit on stranded customers first.")
   _ = releases.find(db, platform, minimum)
-  if current.minimum == minimum { fail calls.invalid("{minimum} is already the minimum.") }
+  was = db.minimum_of(platform)
+  if was == minimum { fail calls.invalid("{minimum} is already the minimum.") }
 
   Approval {
     minimum,
-    was: current.minimum,
+    was,
     count,
     counts_seen: seen.value.counts_received,
     split: groups.split(db.lines_of(platform, count), db.releases_of(platform), minimum),
@@ -215,6 +212,11 @@ pub fn prepare(
     by: tx.user_id,
     at: tx.now,
   }
+}
+
+pub fn check_seen(db: State, platform: Platform, seen: Seen<Basis>, decision: Decision) {
+  current = basis_of(db, platform)
+  seen.check_unchanged(current, decision.stopped_by(what_changed(seen.value, current)))
 }
 
 pub fn close_proposals_through(edit db: State, platform: Platform, minimum: AppVersion) {
@@ -236,7 +238,7 @@ pub fn close_proposals_through(edit db: State, platform: Platform, minimum: AppV
 }
 
 // She's always told of another approval or a change to the schedule, whatever else has changed.
-pub fn what_changed(seen: Basis, current: Basis) -> Text {
+fn what_changed(seen: Basis, current: Basis) -> Text {
   var news = List<Text>()
   if changed_figures(seen, current) is some(figures) { news.push(figures) }
   if seen.last_approval != current.last_approval { news.push(minimum_has_changed) }

@@ -5,7 +5,6 @@ import ../share/platforms { Platform }
 import ../share/roles { Role }
 import ../share/scheduling { Delay }
 import ../share/versions { app }
-import ./counts
 import ./dates { set_clock }
 import ./fixtures { Team, march_lines, team_in_london }
 import ./main { play }

@@ -174,12 +174,7 @@ export mutation put_off_all(
   seen: Seen<Basis>,
 ) {
   access.permit(tx, :put_off)
-  current = approvals.basis_of(db, platform)
-  seen.check_unchanged(
-    current,
-    "Nothing was put off. {approvals.what_changed(seen.value, current)} Check the figures, and try again if they still suit you.",
-  )
-
+  approvals.check_seen(db, platform, seen, :putting_off)
   raises = db.raises_of(platform)
   highest = raises.last() else fail calls.invalid("There are no raises to put off.")
   today = db.day_at(tx.now)

@@ -19,6 +19,7 @@ import ./sign_in { SignInForm }
 // No screen approves a minimum without asking the manager first.
 claim before Server.approvals.approve(_, _, _) { dialog.confirm returned true }
 claim before Server.raises.schedule(_, _, _, _) { dialog.confirm returned true }
+claim before Server.raises.put_off_all(_, _, _) { dialog.confirm returned true }
 
 // The page's settings, which an ordinary app leaves as they are.
 const config = site.Config {}

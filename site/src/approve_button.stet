@@ -112,7 +112,7 @@ fn is_lower(plan: Plan, minimum: AppVersion) -> Bool {
   plan.minimum is some(current) and minimum < current.version
 }
 
-fn once_approved(plan: Plan, minimum: AppVersion, later_day: time.Date?) -> Basis {
+pub fn once_approved(plan: Plan, minimum: AppVersion, later_day: time.Date?) -> Basis {
   closed = plan.proposals.filter(it => it.minimum <= minimum).map(it => it.id)
   var basis = copy plan.basis
   basis.proposal_ids.retain(id => not closed.has(id))

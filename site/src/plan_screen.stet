@@ -2,7 +2,7 @@
 import calls
 import ../../share/platforms { Platform }
 import ../../share/versions { AppVersion }
-import ../../share/wording { minimum_has_changed, schedule_has_changed }
+import ../../share/wording { Decision, minimum_has_changed, schedule_has_changed }
 import ../../src/account
 import ../../src/approvals { Basis }
 import ../../src/plan
@@ -12,6 +12,7 @@ import ./impact { CustomerMap, ImpactCard }
 import ./plan_facts { PlanFacts, PlanWarnings }
 import ./platform_layout { PlatformLayout }
 import ./proposal_views { ProposalList, ProposeButton }
+import ./put_off_form { PutOffForm }
 import ./raise_views { ManagersRaiseList, RaiseList }
 import ./trend { Trend }
 
@@ -31,12 +32,10 @@ view PlanScreen(
   var moving: AppVersion? = none
 
   // This is here since the button only knows the plan as it was before she was asked.
-  fn stop_approval() {
+  fn stop(decision: Decision) {
     missed = what_was_missed(@seen, @current.basis)
     @seen = @current.basis
-    fail calls.invalid(
-      "Nothing was approved. {missed} Check the figures, and approve again if they still suit you."
-    )
+    fail calls.invalid(decision.stopped_by(missed))
   }
 
   <title>"{platform.label} plan"</title>
@@ -56,6 +55,15 @@ view PlanScreen(
   } else {
     <RaiseList plan={@current}/>
   }
+  if @me.may.has(:put_off) {
+    <PutOffForm
+      plan={@current}
+      seen={@seen}
+      on.miss={stop(:putting_off)}
+      on.stop={@seen = @current.basis}
+      on.put_off={@seen = value}
+    />
+  }
   <ProposalList
     platform={platform}
     plan={@current}
@@ -73,7 +81,7 @@ view PlanScreen(
             choice={impact.choice}
             seen={@seen}
             moving={edit @moving}
-            on.miss={stop_approval()}
+            on.miss={stop(:approval)}
             on.stop={@seen = @current.basis}
             on.approve={@seen = value}
           />
