@@ -2,6 +2,7 @@
 import time
 import server/backend { User }
 import ../share/platforms { Platform }
+import ../share/scheduling { explain_hold }
 import ../share/wording { customers, day_name }
 import ./account
 import ./groups { Split }
@@ -91,7 +92,7 @@ fn remark_on(action: Action) -> Text {
     :approved(approval) | :scheduled(Raise { approval, .. }) | :moved(_, Raise { approval, .. }) =>
       describe_groups(approval.split, approval.limit)
     :held(raise) => {
-      reason = schedule.why_held(raise) else ""
+      reason = explain_hold(schedule.why_held(raise) else [], day_name)
       :held(some(check)) = raise.status else return reason
       "{reason} {describe_groups(check.split, check.limit)}"
     }

@@ -94,6 +94,37 @@ test "case 2: only 1 to 90 whole days will do, and her own change doesn't stop h
   })
 }
 
+fn marked(tab: BrowserTab) -> List<Text> { tab.texts(css(".choice-name")) }
+
+test "case 5: held and waiting raises are marked, and start on their new days" with test_tabs {
+  play(() => {
+    var team = team_in_london()
+    team.schedule("5.0", "2027-04-01")
+    team.schedule("6.0", "2027-04-20")
+    team = team.on_day("2027-04-01")
+    for address in ["/android", "/"] {
+      expect team.analyst.open_tab(address).texts(css(".held :is(a, .problem)")) == [
+        "5.0 was held on Apr 1, 2027",
+        "The counts of Mar 1, 2027 were over 30 days old. It won't start by itself.",
+      ]
+    }
+
+    expect marked(team.analyst.open_tab("/android"))
+      == ["7.0 Over limit", "6.0 Waiting Highest", "5.0 Held", "4.0 Today"]
+
+    team = team.on_day("2027-04-02")
+    tab = team.manager.open_tab("/android")
+    put_off_on(tab, 7)
+    expect team.raises() == ["5.0 2027-04-08", "6.0 2027-04-27"]
+    expect marked(tab) == ["7.0 Over limit", "6.0 Waiting Highest", "5.0 Waiting", "4.0 Today"]
+
+    team.on_day("2027-04-05").count("2027-04-05", march_lines())
+    for (date, minimum) in [("07", "4.0"), ("08", "5.0"), ("26", "5.0"), ("27", "6.0")] {
+      expect team.on_day("2027-04-{date}").minimum() == minimum
+    }
+  })
+}
+
 test "case 6: it's offered to managers if there's a raise, and leaves iOS alone" with test_tabs {
   play(() => {
     team = team_in_london()

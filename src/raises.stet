@@ -4,7 +4,7 @@ import time
 import server/backend { Tx }
 import ../share/platforms { Platform }
 import ../share/roles { Role }
-import ../share/scheduling { Delay, max_days_ahead }
+import ../share/scheduling { Delay, HoldReason, max_days_ahead }
 import ../share/versions { AppVersion }
 import ../share/wording { day_name }
 import ./access
@@ -22,7 +22,7 @@ pub data PlannedRaise {
   approved_by: Text,
   stranded_when_approved: Int,
   needs_counts_from: time.Date?,  // if it's waiting, and the counts in use won't do
-  why_held: Text?,
+  why_held: List<HoldReason>?,
 }
 
 // The soonest comes first.

@@ -7,7 +7,7 @@ import server/backend { Tx }
 import server/jobs
 import server/rules
 import ../share/platforms { Platform }
-import ../share/wording { customers, day_name }
+import ../share/scheduling { HoldReason }
 import ./approvals
 import ./counts
 import ./groups
@@ -91,20 +91,17 @@ fn check_of(db: State, platform: Platform, raise: Raise) -> Check? {
 }
 
 // Returns none for a raise that's waiting.
-pub fn why_held(raise: Raise) -> Text? {
+pub fn why_held(raise: Raise) -> List<HoldReason>? {
   :held(found) = raise.status else return none
-  Check { count, split, limit } = found else return "There were no counts to go by."
-  var reasons = List<Text>()
+  Check { count, split, limit } = found else return [:no_counts]
+  var reasons = List<HoldReason>()
   if split.stranded > limit {
-    excess = (split.stranded - limit).with_commas()
-    reasons.push("It would have stranded {customers(split.stranded)}, over the limit by {excess}.")
+    reasons.push(:over_limit(split.stranded, split.stranded - limit))
   }
 
   if counts.are_stale(count, raise.day) {
-    reasons.push(
-      "The counts of {day_name(count.date)} were over {counts.days_until_stale} days old."
-    )
+    reasons.push(:old_counts(count.date, counts.days_until_stale))
   }
 
-  reasons.join(" ")
+  reasons
 }

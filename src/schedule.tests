@@ -2,7 +2,9 @@
 import calls { Edit }
 import time
 import server/scenarios { kill, start, wait }
+import ../share/scheduling { explain_hold }
 import ../share/versions { app }
+import ../share/wording { day_name }
 import ./dates { set_clock }
 import ./fixtures { Team, march_lines, team_in_london }
 import ./main { play }
@@ -11,7 +13,9 @@ import ./limits
 
 with scenarios
 
-fn Team.reasons(self) -> List<Text?> { @plan().raises.map(it => it.why_held) }
+fn Team.reasons(self) -> List<Text?> {
+  @plan().raises.map(it => it.why_held.map(reasons => explain_hold(reasons, day_name)))
+}
 
 test "a raise starts as the bank's day begins, with nobody there, and closes proposals" {
   play(() => {

@@ -68,6 +68,13 @@ view ChoiceName(plan: Plan, choice: Choice, is_chosen: Bool, on.choose) {
     if plan.proposals.any(it => it.minimum == choice.minimum) {
       <span class="badge">"Proposed"</span>
     }
+    if plan.raises.first_where(it => it.minimum == choice.minimum) is some(raise) {
+      if raise.why_held is none {
+        <span class="badge">"Waiting"</span>
+      } else {
+        <span class="badge warning">"Held"</span>
+      }
+    }
     if choice.over_limit_by > 0 { <span class="badge danger">"Over limit"</span> }
     if choice.minimum == plan.highest { <span class="badge success">"Highest"</span> }
   </div>

@@ -1,6 +1,7 @@
 // The raises that are waiting or held, as the plan and the overview show them.
 import icons { Icon }
 import locale
+import ../../share/scheduling { explain_hold }
 import ../../share/versions { AppVersion }
 import ../../share/wording { customers }
 import ../../src/plan { Plan }
@@ -77,8 +78,10 @@ view RaiseText(plan: Plan, raise: PlannedRaise) {
     <p class="figures">
       "{@now}, against {raise.stranded_when_approved.with_commas()} when approved."
     </p>
-    if raise.why_held is some(reason) {
-      <p class="problem danger">"{reason} It won't start by itself."</p>
+    if raise.why_held is some(reasons) {
+      <p class="problem danger">
+        "{explain_hold(reasons, day => locale.date(day))} It won't start by itself."
+      </p>
     } else if @choice is some(it) and it.over_limit_by > 0 {
       <p class="problem danger">"Over the limit by {customers(it.over_limit_by)}."</p>
     }
