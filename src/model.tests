@@ -6,6 +6,7 @@ import random
 import time
 import server/scenarios { TestClient, kill, start }
 import ../share/platforms { Platform }
+import ../share/scheduling { Delay }
 import ../share/versions { AppVersion, SystemVersion, app, os }
 import ./approvals { Basis }
 import ./counts
@@ -26,6 +27,7 @@ const version_names: [Str] = ["4.0", "5.9", "5.10", "5.10.1", "10.0"]
 const system_names: [Str] = ["7", "9", "15", "15.4"]
 const count_ages: [Int] = [60, 29, 28, 1]
 const notices: [Int] = [-1, 0, 1, 1, 2, 2, 3, 4, 365, 366]
+const delays: [Delay] = [1, 1, 2, 4, 90]
 
 fn version_at(place: Int) -> AppVersion { app(version_names[place]) }
 fn system_at(place: Int) -> SystemVersion { os(system_names[place]) }
@@ -65,6 +67,7 @@ type Step =
   | decline(release: Int)
   | approve(release: Int)
   | schedule(release: Int, day: Int)
+  | put_off_all(days: Delay)
   | call_off(release: Int)
 
 fn Model.is_listed(self, release: Int) -> Bool { @oldest_systems[release] is not none }
@@ -131,6 +134,14 @@ fn Model.differs_from(self, seen: Model) -> Bool {
 
 fn Model.has_recent_counts(self, on: Int) -> Bool {
   @in_use() is some(index) and on - @tallies[index].date <= 30
+}
+
+fn Model.waits_in_order(self) -> Bool {
+  days = range_of(version_names.size)
+    .filter_map(it => @raises.get(it))
+    .filter(it => not it.is_held)
+    .map(it => it.day)
+  days == Set.of(days).keys().sorted()
 }
 
 // Each raise that this ends gets an entry, but for its own.
@@ -218,13 +229,23 @@ fn Model.after(self, step: Step, seen: Model) -> Model? {
       if day <= (former_day else day) and not @is_within_limit(release) { return none }
       stranded_when_approved = @size(:stranded, try @in_use(), release)
       next.raises[release] = Pending { day, stranded_when_approved }
-      days = range_of(version_names.size)
-        .filter_map(it => next.raises.get(it))
-        .filter(it => not it.is_held)
-        .map(it => it.day)
-      if days != Set.of(days).keys().sorted() { return none }
+      if not next.waits_in_order() { return none }
       next.schedule_news += 1
       next.proposed.retain((proposed, _) => proposed > release)
+    }
+    :put_off_all(days) => {
+      if @differs_from(seen) or @raises.is_empty() { return none }
+      for release, raise in @raises {
+        day = raise.day + days
+        if day <= @today or day > @today + 365 { return none }
+        stranded_when_approved = @size(:stranded, try @in_use(), release)
+        next.raises[release] = Pending { day, stranded_when_approved }
+        next.proposed.retain((proposed, _) => proposed > release)
+      }
+
+      if not next.waits_in_order() { return none }
+      next.entries = @entries + @raises.size
+      next.schedule_news += 1
     }
     :call_off(release) => {
       _ = try next.raises.swap_remove(release)
@@ -241,7 +262,7 @@ fn Model.after(self, step: Step, seen: Model) -> Model? {
 fn draw_step(edit dice: random.Rng, model: Model) -> Step {
   (release, system) = (dice.below(version_names.size), dice.below(system_names.size))
   index = model.tallies.size - dice.below(3)
-  match dice.below(30) {
+  match dice.below(33) {
     0..=2 => :list(release, system)
     3 => :change(release, system)
     4 | 5 => :unlist(release)
@@ -253,6 +274,7 @@ fn draw_step(edit dice: random.Rng, model: Model) -> Step {
     14 => if dice.below(2) == 0 { :withdraw_proposal(release) } else { :decline(release) }
     15..=19 => :approve(release)
     20 => :call_off(release)
+    21..=23 => :put_off_all(delays[dice.below(delays.size)])
     else => :schedule(release, model.today + notices[dice.below(notices.size)])
   }
 }
@@ -321,6 +343,8 @@ fn send(team: Team, step: Step, model: Model, seen: Basis) -> Bool {
       manager,
       Server.raises.schedule(platform, version_at(release), date_at(number), Seen.of(seen)),
     )
+    :put_off_all(days) =>
+      is_accepted(manager, Server.raises.put_off_all(platform, days, Seen.of(seen)))
     :call_off(release) => {
       date = date_at(model.raises.get(release)?.day else model.today)
       is_accepted(manager, Server.raises.call_off(platform, version_at(release), date, "No"))

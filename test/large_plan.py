@@ -2,7 +2,7 @@
 """Runs a large plan through the built server, and compares it with a plain model of the rules.
 
 It has 200 releases on 25 phone systems, and a year of monthly counts with every pair filled in.
-Then a raise waits for nearly every release.
+Then a raise waits for nearly every release, and they're all put off.
 """
 import contextlib
 import datetime
@@ -147,6 +147,26 @@ def schedule_every_release(analyst, manager):
     return counts
 
 
+def put_off_all(manager, plan):
+    """Returns the raises, with their new days."""
+    for days in (None, 0, -1, 1.5, 91):
+        try:
+            manager.call("raises/put_off_all", platform="android", days=days, seen=plan["basis"])
+        except RuntimeError as error:
+            assert "put_off_all: 400" in str(error), error
+        assert plan_of(manager) == plan
+
+    started = time.monotonic()
+    manager.call("raises/put_off_all", platform="android", days=90, seen=plan["basis"])
+    print(f"Putting off {len(plan['raises'])} raises took {time.monotonic() - started:.2f} s.")
+    later = plan_of(manager)
+    assert later["minimum"] == plan["minimum"]
+    assert [(it["minimum"], it["day"]) for it in later["raises"]] == [
+        (it["minimum"], str(datetime.date.fromisoformat(it["day"]) + datetime.timedelta(90))) for it in plan["raises"]
+    ]
+    return later["raises"]
+
+
 def check_raises(manager, counts):
     versions = list(RELEASES)
     plan = plan_of(manager)
@@ -155,7 +175,7 @@ def check_raises(manager, counts):
         (text(version), expected_split(counts, version)["stranded"]) for version in versions[2:]
     ]
 
-    last = plan["raises"][-1]
+    last = put_off_all(manager, plan)[-1]
     manager.call("raises/call_off", platform="android", minimum=last["minimum"], day=last["day"], reason="No")
     started = time.monotonic()
     approve(manager, versions[0])
