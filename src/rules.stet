@@ -420,7 +420,7 @@ fn State.has_started_through(self, before: State, key: VersionKey) -> Bool {
     and key <= key_under(key.0, start.minimum)
 }
 
-fn State.gives_figures(self, platform: Platform, approval: Approval) -> Bool {
+pub fn State.gives_figures(self, platform: Platform, approval: Approval) -> Bool {
   @count_in_use(platform) == approval.count
     and @limit_of(platform) == approval.limit
     and groups.split(@lines_of(platform, approval.count), @releases_of(platform), approval.minimum)
