@@ -92,7 +92,7 @@ fieldset[name=code] { display: contents }
 .put-off label { display: flex; align-items: center; justify-content: end; gap: .5rem }
 .put-off input { width: 4.5rem }
 .put-off .form-error { flex-basis: 100%; max-width: none }
-dialog.confirm p { white-space: pre-line }
+dialog.confirm p { max-height: 60dvh; overflow-y: auto; white-space: pre-line }
 .by-schedule { display: grid; flex: none; place-items: center; width: 2rem; height: 2rem; color: var(--muted-foreground) }
 
 /* The overview */

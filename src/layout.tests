@@ -46,3 +46,19 @@ test "the analyst's total and Save are in view, and cover none of the grid" with
     expect bottom_of(tab, "Add column") <= tab.bounding_box(css(".count-form > footer")).y
   })
 }
+
+test "the question and its answer are in view, however many raises are put off" with test_tabs {
+  play(() => {
+    team = team_with(40)
+    team.set_limit(40_000)
+    for major in 1..=40 {
+      team.schedule("{major}.0", "2027-0{4 + major / 25}-{(1 + major % 25).zero_pad(2)}")
+    }
+
+    tab = open_on_laptop(team.manager, "/android")
+    tab.type("Days to put off by", "7")
+    tab.click("Put off all")
+    expect tab.bounding_box(css("dialog[open] h2")).y >= 0.0
+    expect bottom_of(tab, "Put off by 7 days") <= 800.0
+  })
+}
