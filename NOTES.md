@@ -87,3 +87,4 @@ Who may do what. Each person has one role, and no role includes another's work.
 - It's a move of each raise: she becomes its approver, on today's figures, and the proposals up to the highest are closed. The history has the moves soonest first.
 - It's an approval, so whatever she has missed stops it once, as in rules 5 and 14. It stops other managers' approvals in turn, but not her own on that screen.
 - It's refused if no counts stand, or if a new day would be today or earlier, or over 365 days ahead. If several raises are out of range, the refusal names the lowest.
+- It's also refused if a held raise would then wait for a day that's no later than a lower one's, and the refusal names both.

@@ -4,7 +4,7 @@ A planner for retiring old releases of a banking app. For any minimum release, i
 
 - **Developers** list releases with the oldest phone system that each supports, and propose minimums.
 - **Analysts** type or paste dated counts of customers, by release and phone system.
-- **The service manager** sets a limit on stranded customers, sees the highest minimum within it, and approves one, for today or up to 365 days ahead. She can move a raise, or call it off.
+- **The service manager** sets a limit on stranded customers, sees the highest minimum within it, and approves one, for today or up to 365 days ahead. She can move a raise, call it off, or put off all of a platform's raises by up to 90 days.
 - **The schedule** checks each raise as its day begins. It starts one that's within the limit on counts up to 30 days old, and otherwise holds it for a manager.
 - **Everyone** can try any minimum, see who it affects and how that's changing, follow the raises, and read each platform's history and the team's.
 
@@ -50,8 +50,10 @@ For an approval (src/approvals.stet and src/raises.stet):
 - Given that, one for today is accepted just when there are counts and a limit, and the release is listed, isn't the minimum already, and is within the limit or below the minimum.
 - One for a later day is accepted just when there are counts and a limit, the release is listed and above the minimum, the day is within 365 days, isn't the one that it already has and is in order with the raises that wait, and it's within the limit or is being put off. The minimum stays as it is.
 - Lowering the minimum leaves that platform no raises. Calling off is accepted just when a manager names a raise and its day, and the raise is then gone.
+- Putting off all is accepted just when the platform has a raise, counts and a limit, each new day is 1 to 365 days ahead, and each higher raise has the later day. Being over the limit doesn't stop it.
+- Then every one of that platform's raises waits for the day that many days after its own, in her name. If it's refused, none changes. It never changes a minimum or the other platform's raises, and leaves no raise to start today.
 - What's saved is the minimum and the day that she asked for. Counts and limits are saved as they were sent too, and each new set of counts is an arrival that stops an approval.
-- The page never sends an approval without asking first (site/src/app.stet).
+- The page never sends an approval, or puts off the raises, without asking first (site/src/app.stet).
 
 For every change that the server can make (src/rules.stet), and checked again as each is saved:
 - Only the service manager approves a minimum, schedules, moves or calls off a raise, or sets the limit. Only developers change releases or make proposals, and only analysts change counts.
@@ -84,7 +86,9 @@ For every change that the server can make (src/rules.stet), and checked again as
 ## What's only tested
 - Everything else on the page: that it remembers what the manager has seen (src/overtaken_approvals.tests), draws the figures that it's sent, and keeps unfinished counts with their date.
 - That each raise is checked at all: at the bank's midnight, in order after missed days, and before a request that arrives just then (src/schedule.tests).
-- That a higher minimum leaves the raises above it alone, that each raise that ends gets its own entry, and that scheduling and starting close proposals.
+- That a higher minimum leaves the raises above it alone, that each raise that ends gets its own entry, and that scheduling, putting off and starting close proposals.
+- That putting off takes only 1 to 90 days, gives each raise its own entry, soonest first, and names the right raise in a refusal (src/putting_off.tests).
+- The old and new days that she's shown before putting off, and the marks on waiting and held minimums (src/putting_off_screens.tests).
 - The list of raises, with the counts that each needs and why one was held, and what a manager is told that an approval will end (src/raise_screens.tests). What a raise strands now is its release's proved choice.
 - That a release or a proposal is saved as it was typed, and that a change to one platform leaves the other alone.
 - What the screens of releases, counts and history are sent, including the figures that a correction starts from.
@@ -96,7 +100,7 @@ For every change that the server can make (src/rules.stet), and checked again as
 - Working out the bank's day from TIME_ZONE, the date that forms offer, and the 30-day warning.
 - The checks on a paste, what a stopped manager is told, and which releases may be proposed.
 - That a visitor sees nothing, and that only admins see email addresses. package.stet also keeps the plan's modules from looking up a member. No table is private, since the whole team may read the whole plan.
-- People acting at once, lost replies, crashes and restarts, and a plan of 200 releases with 5,000 figures in each set of counts, on the server and in the analyst's form. The server is also tried with 199 raises.
+- People acting at once, lost replies, crashes and restarts, and a plan of 200 releases with 5,000 figures in each set of counts, on the server and in the analyst's form. The server is also tried with 199 raises, and with putting off 198.
 - That every possible minimum can be found, and that the analyst's total and Save are in view at 1280 by 800 (src/layout.tests).
 
 ## Finding your way
