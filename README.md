@@ -31,51 +31,63 @@ A paste is refused if a phone system's first number is over 99, or if its 5.1 ma
 - Missing rows, wrong figures, or the other platform's counts. The page only asks if the total has moved by over a fifth.
 
 ## What's proved
-For any releases and counts (src/groups.stet):
+An *approval* is a manager's choice of a minimum, for today or for a later day. One for a later day is a *raise*, which waits until its day, and then starts or is held. The *counts in use* are the set with the latest date that hasn't been replaced or withdrawn.
+
+The three groups (src/groups.stet):
 - Every counted customer is in exactly one group.
-- A customer is stranded just when their release is below the minimum, and no release from the minimum up supports their phone.
+- A customer is stranded just when their release is below the minimum, and every listed release from the minimum up needs a newer phone system than theirs.
 - The highest minimum within the limit is a listed release that's within it, and no higher one is.
 - Lowering the minimum strands nobody new.
 
-For what the planner and the overview are sent (src/plan_claims.stet):
-- A plan goes by its own platform's releases, limit and minimum, and by the set of counts that stands with the latest date (src/state.stet).
-- Once there are counts, every listed release is a choice. Its three groups, the oldest phone that can update, and how far it's over the limit are right, and so is the highest minimum.
-- "Customers counted" is the sum of the three groups, for every choice.
-- The map has a square for each line of the counts, in the right group. Each point of the trend is right for a set of counts that stands.
+The figures on the plan and the overview (src/plan_claims.stet):
+- A plan goes by its own platform's releases, limit, minimum and counts in use.
+- Once there are counts, every listed release is a possible minimum. Its three groups, the oldest phone that can update, and how far it's over the limit are right, and so is the highest minimum.
+- "Customers counted" is the sum of the three groups.
+- "Where each customer falls" has every figure of the counts, in the right group. Each point of the trend is right for its date's counts, by today's releases.
 - The warning about today's minimum is given just when it strands more than the limit.
-- Once there's a limit, a higher minimum that's shown as within it can be approved, and one that's shown as over it can't.
+- Once there's a limit, a higher minimum can be approved for today just when it's shown as within it.
 
-For an approval (src/approvals.stet and src/raises.stet):
-- It's refused unless the manager sends it, and the counts, releases, limit, minimum, latest approval, schedule and open proposals are still those that her screen says it showed. Each change of the minimum takes the next number, and each change to the raises is counted (src/rules.stet), so one that was undone still stops hers.
-- Given that, one for today is accepted just when there are counts and a limit, and the release is listed, isn't the minimum already, and is within the limit or below the minimum.
-- One for a later day is accepted just when there are counts and a limit, the release is listed and above the minimum, the day is within 365 days, isn't the one that it already has and is in order with the raises that wait, and it's within the limit or is being put off. The minimum stays as it is.
-- Lowering the minimum leaves that platform no raises. Calling off is accepted just when a manager names a raise and its day, and the raise is then gone.
-- Putting off all is accepted just when the platform has a raise, counts and a limit, each new day is 1 to 365 days ahead, and each higher raise has the later day. Being over the limit doesn't stop it.
-- Then every one of that platform's raises waits for the day that many days after its own, in her name. If it's refused, none changes. It never changes a minimum or the other platform's raises, and leaves no raise to start today.
-- What's saved is the minimum and the day that she asked for. Counts and limits are saved as they were sent too, and each new set of counts is an arrival that stops an approval.
-- The page never sends an approval, or puts off the raises, without asking first (site/src/app.stet).
+Approving (src/approvals.stet and src/raises.stet):
+- Approving, moving a raise and putting off all are refused if the manager is out of date. That's when the counts in use, the releases and the systems that they need, the limit or the open proposals aren't the ones that she saw. It's also when any counts have arrived, or the minimum or a raise has changed, even if that was undone.
+- All three also need counts and a limit.
+- Beyond that, an approval for today is accepted just when the release is listed, isn't the minimum already, and is within the limit or below the minimum.
+- One for a later day is accepted just when all of these hold, and it leaves the minimum as it is:
+  - The release is listed and above the minimum.
+  - The day is 1 to 365 days ahead, and isn't the one that this raise already has.
+  - The day is after those of the lower raises that wait, and before those of the higher ones.
+  - It's within the limit, or it's a raise that's being moved later.
+- Putting off all is accepted just when the platform has a raise, each new day is 1 to 365 days ahead, and each higher raise has the later day. Being over the limit doesn't stop it.
+- It puts off all of that platform's raises by the same number of days, in her name, or none of them. It never changes a minimum or the other platform's raises.
+- Lowering the minimum ends all of that platform's raises.
+- A manager can call off a raise just when it's waiting or held for the day that she saw, and it's then gone. Nothing proves that it's still the same raise (REVIEWS.md).
+- The minimum, the day, the limit and the counts are saved as they were sent.
+- The page gets a yes before it sends an approval or puts off the raises (site/src/app.stet). That its question describes what's sent is only tested.
 
-For every change that the server can make (src/rules.stet), and checked again as each is saved:
-- Only the service manager approves a minimum, schedules, moves or calls off a raise, or sets the limit. Only developers change releases or make proposals, and only analysts change counts.
-- A manager's approval, for any day, is saved only if no counts have arrived since the ones that the manager's screen says it showed.
-- The minimum is never raised to one that strands more customers than the limit.
-- Apart from a manager's approval for today, the minimum changes only to a raise that's still waiting, once its day has begun. So a raise that's held or was called off never starts by itself.
-- No raise starts by itself over the limit, or on counts that are over 30 days old on its day. One is held only once its day has begun, and only if it fails one of those or no counts stand.
-- An approval, a start and a hold are each saved with the true counts, groups, limit and approver. Each change of the minimum has the true former minimum and time of approval, and is in the history just as it was saved. The history has none that wasn't made.
-- Every other change to a plan gets an entry in that platform's history.
-- Saved figures and the history are never rewritten, and an entry in the history has the account that made it, or none if the server did.
-- No account is given a name that another has.
-- The team history is never rewritten, and each entry has the account that acted and the true time.
+Every change that the server can make (src/rules.stet), which is checked again as it's saved:
+- Only a service manager approves a minimum, schedules, moves or calls off a raise, or sets the limit. Only developers change releases or make proposals, and only analysts change counts.
+- No approval is saved if counts have arrived since the manager looked.
+- The minimum is never raised to one that strands more than the limit, by the counts in use at that moment. New counts, an edited or removed release, or a lower limit can put it over afterwards.
+- The minimum changes only by a manager's approval for today, or by a waiting raise whose day has begun. A raise that's held or was called off never starts by itself.
+- No raise starts by itself over the limit, or on counts that are over 30 days old on its day. A raise is held only for one of those reasons or for having no counts, and never before its day.
+- An approval, a start and a hold are each saved with the true counts, groups, limit and approver.
+- Each change of the minimum is in the history with those figures, the former minimum and when it was approved. The history has no change of the minimum that wasn't made.
+- Every other change to a plan adds to that platform's history. What those entries say is only tested, even for a raise that's scheduled, moved or held.
+- Saved counts and both kinds of history are never rewritten. Each entry has the account that acted, or none for the schedule, and the team's entries have the true time.
+- No account is given a name that another has. Two names can still look the same.
 - No release or counts are saved with a phone system of 100 or more, or with a date after the bank's day.
-- Counts that stand name only listed releases, a date has one set that stands, a set's total is the sum of its lines, and the minimum is a listed release (src/invariants.stet). A waiting or held raise is to a listed release above the minimum, and of two that wait, the higher has the later day. A build also checks these on the rows that another build saved, and won't start if one is false.
+
+The saved data (src/invariants.stet). A build won't start on another build's data if one of these is false:
+- A date has one set of counts that stands. That set names only listed releases, and every set's total is the sum of its figures.
+- The minimum is a listed release, and each waiting or held raise is to a listed release above it.
+- Of two raises that wait, the higher has the later day.
 
 ### Where the proofs stop
 - They take Stet's store, its sign-in and its page runtime on trust, and say nothing of a call that panics.
-- The claims about a reply end where the query returns it, before it's sent and drawn.
-- The rules about approvals and the history cover this build's changes. Entries that an earlier build saved aren't checked again.
 - They take the page's word for what the manager has seen, and the machine's clock for the day.
-- The rules about names, dates and phone systems cover what this build saves. An earlier build's dates and systems are used as they are.
-- The code and the claims compare versions and names in the same way, count days and work out the bank's day in the same way, and look up a role's rank in the same table.
+- They cover the figures that the server sends and receives, and not how the page draws them or reads what's typed or pasted.
+- "Accepted" means that the action's own checks pass. That it's then saved is only tested, and it's refused for a moment while a raise that's due awaits its check.
+- Apart from the rules for the saved data, they cover only what this build saves. An earlier build's history, dates and phone systems are used as they are.
+- The code and the claims share how they compare versions and names, count days, work out the bank's day and look up a role. A slip in one of those would be in both.
 
 ## What's only checked as it runs
 - Only an admin can set someone else's name, except that the server numbers repeated ones as it starts.
@@ -91,16 +103,16 @@ For every change that the server can make (src/rules.stet), and checked again as
 - The old and new days that she's shown before putting off, and the marks on waiting and held minimums (src/putting_off_screens.tests).
 - The list of raises, with the counts that each needs and why one was held, and what a manager is told that an approval will end (src/raise_screens.tests). What a raise strands now is its release's proved choice.
 - That a release or a proposal is saved as it was typed, and that a change to one platform leaves the other alone.
-- What the screens of releases, counts and history are sent, including the figures that a correction starts from.
+- What the screens of releases, counts and history are sent, including the figures that a correction starts from. Likewise the plan's proposals, and who it says approved the minimum.
 - Reading and comparing versions, reading numbers, the order of each list, which twelve dates the trend has, and which minimum the planner opens on.
 - That a valid change other than an approval is accepted, and that the checks on saving let every valid change through. src/model.tests compares the server with a plain model, on generated steps across both platforms, as days pass.
-- The wording of the history, and that an entry other than an approval says the right thing.
+- The wording of the history, and that an entry other than a change of the minimum says the right thing.
 - Which names count as the same or as blank, and that repeated names from an earlier build are all numbered (src/earlier_data.tests).
 - That disabling and enabling are in the team history, and that each entry there says the right thing.
 - Working out the bank's day from TIME_ZONE, the date that forms offer, and the 30-day warning.
 - The checks on a paste, what a stopped manager is told, and which releases may be proposed.
 - That a visitor sees nothing, and that only admins see email addresses. package.stet also keeps the plan's modules from looking up a member. No table is private, since the whole team may read the whole plan.
-- People acting at once, lost replies, crashes and restarts, and a plan of 200 releases with 5,000 figures in each set of counts, on the server and in the analyst's form. The server is also tried with 199 raises, and with putting off 198.
+- People acting at once, lost replies, crashes and restarts, and a plan of 200 releases on 25 phone systems, on the server and in the analyst's form. With many more systems, the form can fail to save (REVIEWS.md). The server is also tried with 199 raises, and with putting off 198.
 - That every possible minimum can be found, and that the analyst's total and Save are in view at 1280 by 800 (src/layout.tests).
 
 ## Finding your way
