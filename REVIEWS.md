@@ -54,3 +54,36 @@ Each was tried, and README.md or NOTES.md allows it or is silent. Unless it says
 - **Does "iOS 15" in the counts mean 15.0?** It's taken so, and all 100 such customers were shown as stranded by a release that needs 15.4.
 - **Should a raise trust the machine's clock?** With the clock two weeks fast, the raise for 15 March started, and it stayed once the clock was put back to 2 March.
 - **The open question in NOTES.md is easy to reach.** With 6.0 held on 5 March and 5.0 waiting for 15 March, "Put off all" is refused until one of them is moved or called off.
+
+## 9 January 2027, a second review, at b7d0636
+This looked where the review above didn't. That review's bugs are still open, since no code has changed. Three more were found, and the first lets a manager approve after counts that she missed. Unless it says otherwise, the plan is that of the ticket's cases.
+
+### What was tried
+- **The manager's screen:** Back, links within the plan, trying a minimum during an outage, a script that loads late, signing in from another tab, Back after signing out, a phone's width, and approving on 200 releases and 126 iOS versions, which took 5 s in Chromium.
+- **The analyst's form:** the real keyboard and clipboard, a release that's listed as she types, typing during a slow save, a grid of two pages, and pastes with a byte order mark, millions or odd line ends.
+- **Accounts:** withdrawn, replaced and disabled invitations, two admins who demote each other at once, an ADMIN_EMAIL that's already a member's, and a mail relay that's down, slow or refuses an address.
+- **The saved data:** 1,100 daily sets of 3,000 figures, on which a restart took 0.3 s, a journal cut short, a second server on the same folder, and going back to an earlier copy.
+
+### Bugs, worst first
+**1. After Back on a bad connection, the manager isn't stopped by counts that arrive later.**
+- Input: Mia opens the plan, with 5.0 chosen, and follows the link to History. Her connection drops, and she presses Back. The plan shows that 5.0 strands 100, with a notice that it couldn't be brought up to date. Twenty seconds later the analyst saves counts on which 5.0 strands 290. Her connection returns, and she presses "Approve this minimum" and confirms.
+- Right answer: it's refused once, since counts have arrived since she looked (SPEC.md, and rule 5 in NOTES.md). NOTES.md says that a change that's only drawn on her open screen still stops her. It does if she stays on the plan through the same outage.
+- It did: the screen and the question changed to 290, and the notice went. Nothing said that counts had arrived, and 5.0 became the minimum at her first try. This was the built server in Chromium.
+- Scenes showed the same if the server was down and not her connection, and for rule 14 too. If Noor approves 5.0 and undoes it in that time, Mia then approves 5.0 unwarned. If Noor puts off all by 14 days, Mia's 14 days go through as well, so 15 March becomes 12 April.
+
+**2. Two figures that are pasted into one square are saved as one large number.**
+- Input: the counts in use have 2,000,100 customers. In a new grid, type 2000000 for 7.0 on Android 12. Copy two cells of a spreadsheet's column, 300 above 100, paste them into the square for 5.0 on Android 9, and save. This was the built server in Chromium.
+- Right answer: the square is marked and the save is refused, as happens with 300 above 10, or with 300 beside 100. Or else each figure gets its own square. She gave 400 customers.
+- It did: the square showed "300 100", unmarked, and 300,100 customers were saved. There was no question, since the total had moved by under a fifth. The plan then said that 6.0 strands 300,100.
+
+**3. A paste is refused if an empty row of the spreadsheet is above its headings.**
+- Input: a line of just two tabs, then the tab-separated headings `Release`, `Android` and `Customers`, and then the row `4.0`, `8`, `100`.
+- Right answer: the grid has 100 on 4.0 with Android 8. NOTES.md says that headings are ignored, and an empty row is skipped anywhere else.
+- It did: "Row 2 isn't a release, an Android version and a number."
+
+### For the owner to decide
+Each was tried, and README.md or NOTES.md allows it or is silent.
+- **Should the page ask about counts that are by Android's API level?** The same 1,000 customers were pasted under the heading "API level", with 26, 28, 29 and 31 for Android 8, 9, 10 and 12. They were saved with no question, and every minimum then showed 0 stranded. 7.0 really strands 600. README.md doesn't list this among what a paste can hide.
+- **Should the page ask when a correction's date takes the counts out of use?** Changing just the year, from 2027 to 2026, put the plan back on an earlier set, and 5.0 showed 0 stranded in place of 100. The saved set is marked "Earlier", but the history says only "corrected counts of 1,000 customers to 1,000", with the new date as a link.
+- **Should disabling an admin end the invitations that they sent?** An admin invited a second address as an admin, and was then disabled. The link still worked, and the new account was a full admin.
+- **Should restoring a backup stop the managers who had the plan open?** Mia saw counts on which 5.0 strands 100. The data went back to a copy from before those, and the analyst entered others, on which it strands 290. An approval that was sent with what Mia had seen was accepted.
