@@ -19,7 +19,7 @@ Who may do what. Each person has one role, and no role includes another's work.
 2. A customer is stranded only if their release is older than the minimum, and no listed release from the minimum up supports their phone.
 3. The minimum that's shown as the highest within the limit is within it, and no higher one is.
 4. Only the service manager approves a minimum or sets the limit.
-5. An approval is refused if counts have arrived since the manager looked.
+5. An approval is refused if counts have arrived since the manager looked, however she came to the plan.
 6. The minimum is never raised to one that strands more customers than the limit.
 7. Only developers change releases, and only analysts change counts.
 8. Saved figures and the history are never rewritten.
@@ -61,7 +61,7 @@ Who may do what. Each person has one role, and no role includes another's work.
 - The manager may approve a minimum that nobody proposed. She may lower one whatever her limit is, since that strands nobody new.
 - Any counts that arrive for the platform stop an approval once, even if they carry an earlier date.
 - Stranding exactly as many customers as the limit is within it. Nothing can be approved until there are counts and a limit.
-- The manager has "looked" when she opens or reloads the plan, and again when an approval is stopped and she's told to check the figures. A change that's only drawn on her open screen still stops her once, even if she has signed in again since. What she saves on that screen doesn't.
+- The manager has "looked" at the first figures that she's shown each time she comes to the plan, and again when an approval is stopped and she's told to check them. After Back or Forward those may be the ones that she left, even if newer ones follow at once. A change that's only drawn on her open screen still stops her once, even if she has signed in again since. What she saves on that screen doesn't.
 - Another approval stops hers once even if it was undone, and she's told that the minimum has changed since she looked.
 - An approval is also refused if the releases, the limit or the open proposals have changed since the manager looked, or if the counts in use were withdrawn. It goes by how they stand when she approves, so a limit that was changed and changed back doesn't stop it. Nor does an edit to a release's date or note.
 - A proposal has to be above the minimum, and not for a release that's waiting or held. A release has one open proposal at a time, which may be over the limit. An approval closes the proposals at or below its release, even if it's for a later day, and so does a start.

@@ -96,7 +96,7 @@ The saved data (src/invariants.stet). A build won't start on another build's dat
 - Nobody changes a plan between the start of a raise's day and its check. That's why a late check gives the answer that it would have given on time.
 
 ## What's only tested
-- Everything else on the page: that it remembers what the manager has seen (src/overtaken_approvals.tests), draws the figures that it's sent, and keeps unfinished counts with their date.
+- Everything else on the page: that it remembers what the manager has seen (src/overtaken_approvals.tests) however she came to the plan (src/going_back.tests), draws the figures that it's sent, and keeps unfinished counts with their date.
 - That each raise is checked at all: at the bank's midnight, in order after missed days, and before a request that arrives just then (src/schedule.tests).
 - That a higher minimum leaves the raises above it alone, that each raise that ends gets its own entry, and that scheduling, putting off and starting close proposals.
 - That putting off takes only 1 to 90 days, gives each raise its own entry, soonest first, and names the right raise in a refusal (src/putting_off.tests).

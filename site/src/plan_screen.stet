@@ -9,6 +9,7 @@ import ../../src/plan
 import ./approve_button { ApproveButton }
 import ./choice_table { ChoiceTable }
 import ./impact { CustomerMap, ImpactCard }
+import ./looking { looking_at }
 import ./plan_facts { PlanFacts, PlanWarnings }
 import ./platform_layout { PlatformLayout }
 import ./proposal_views { ProposalList, ProposeButton }
@@ -23,18 +24,13 @@ view PlanScreen(
   live me = await Server.account.me()
   live planner = await Server.plan.explore(platform, @minimum)
   live current = @planner.plan
-
-  // The plan as it was when this screen opened, with the manager's own changes since. Other
-  // people's are drawn as they come, but she may not notice them, so they stay out of this until
-  // they've stopped an approval. `calls.deciding_on` won't do, since it overlooks a change that
-  // comes with a sign-in or with the answer to a save.
-  var seen = @current.basis
+  live look = looking_at(platform, @current.basis)
   var moving: AppVersion? = none
 
   // This is here since the button only knows the plan as it was before she was asked.
   fn stop(decision: Decision) {
-    missed = what_was_missed(@seen, @current.basis)
-    @seen = @current.basis
+    missed = what_was_missed(@look.seen, @current.basis)
+    @look.set(@current.basis)
     fail calls.invalid(decision.stopped_by(missed))
   }
 
@@ -43,14 +39,14 @@ view PlanScreen(
     platform={platform}
     plan={@current}
     may_set_limit={@me.may.has(:set_limit)}
-    on.set_limit={@seen.limit = value}
+    on.set_limit={@look.change(seen => seen.limit = value)}
   />
   <PlanWarnings platform={platform} plan={@current}/>
   if @me.may.has(:call_off) {
     <ManagersRaiseList
       plan={@current}
       on.move={(@minimum, @moving) = (value, value)}
-      on.call_off={@seen.schedule_changes += 1}
+      on.call_off={@look.change(seen => seen.schedule_changes += 1)}
     />
   } else {
     <RaiseList plan={@current}/>
@@ -58,17 +54,17 @@ view PlanScreen(
   if @me.may.has(:put_off) {
     <PutOffForm
       plan={@current}
-      seen={@seen}
+      seen={@look.seen}
       on.miss={stop(:putting_off)}
-      on.stop={@seen = @current.basis}
-      on.put_off={@seen = value}
+      on.stop={@look.set(@current.basis)}
+      on.put_off={@look.set(value)}
     />
   }
   <ProposalList
     platform={platform}
     plan={@current}
     may_decline={@me.may.has(:decline)}
-    on.decline={@seen.proposal_ids.retain(id => id != value)}
+    on.decline={@look.change(seen => seen.proposal_ids.retain(id => id != value))}
   />
   if @planner.impact is some(impact) {
     <div class="planner">
@@ -79,11 +75,11 @@ view PlanScreen(
             platform={platform}
             plan={@current}
             choice={impact.choice}
-            seen={@seen}
+            seen={@look.seen}
             moving={edit @moving}
             on.miss={stop(:approval)}
-            on.stop={@seen = @current.basis}
-            on.approve={@seen = value}
+            on.stop={@look.set(@current.basis)}
+            on.approve={@look.set(value)}
           />
         }
         if @me.may.has(:propose) {
