@@ -89,3 +89,14 @@ test "a paste is read as it was meant, or not at all" (meant: [Meant; 9], is_swa
   expect found == truth.join(" ") or found.starts_with("Row ")
   expect outcome_with(listed, lettered.join("\n")) == truth.join(" ")
 }
+
+test "the headings may have digits in the third, and an empty row above them" {
+  above = each("", "\t\t\n")
+  third = each("Customers", "Active users (30 days)", "28-day users", "Customers, 1 March 2027")
+  expect outcome("{above}Release\tAndroid\t{third}\n4.0\t8\t100") == "4.0/8=100"
+}
+
+test "a first row of faulty counts isn't taken for headings" {
+  row = each("4.0\t8\t1OO", "v4.0\tAndroid 8\tmany", "Unknown\tUnknown\t100")
+  expect outcome("{row}\n4.0\t9\t1") == "Row 1 isn't a release, an Android version and a number."
+}
