@@ -100,3 +100,49 @@ test "a first row of faulty counts isn't taken for headings" {
   row = each("4.0\t8\t1OO", "v4.0\tAndroid 8\tmany", "Unknown\tUnknown\t100")
   expect outcome("{row}\n4.0\t9\t1") == "Row 1 isn't a release, an Android version and a number."
 }
+
+// ## Any first row
+
+// What a cell may hold, sorted by hand. None of these is a listed release.
+type Content = blank | words | number | both
+
+table samples(content: Content) -> List<Text> {
+  :blank  => ["", " "]
+  :words  => ["Release", "Users, active, on any phone, in all", "用户", "a; b; c; d", "#"]
+  :number => ["100", "1,200", "7.1", "(30)", "１００"]
+  :both   => ["v7.1", "Active users (30 days)", "Users, active, 1 March, 2027", "30日間", "1OO"]
+}
+
+data Sample { content: Content, choice: u8 }
+
+fn Sample.text(self) -> Text {
+  texts = samples(@content)
+  copy texts[Int(@choice) % texts.size]
+}
+
+fn row_text(cells: List<Text>, separator: Str) -> Text {
+  cells.map(it => if it.contains(separator) { Text("\"{it}\"") } else { copy it }).join(separator)
+}
+
+test "only headings are passed over, and only in the first row that isn't empty" (
+  first: [Sample; 3],
+  extra: Sample?,
+  is_below_counts: Bool,
+) {
+  separator = each("\t", ",", ";")
+  empty_rows = each(0..3)
+  cells = first.map(it => it) + if extra is some(it) { [copy it] } else { List<Sample>() }
+  var rows = List.filled(empty_rows, row_text(["", "", ""], separator))
+  if is_below_counts { rows.push(row_text(["4.0", "7", "5"], separator)) }
+  rows.push(row_text(cells.map(it => it.text()), separator))
+  number = rows.size
+  rows.push(row_text(["4.0", "8", "1,200"], separator))
+  found = outcome(rows.join("\n"))
+
+  has_counts = cells.count(it => it.content is :number | :both) > Int(first[2].content is :both)
+  if cells.all(it => it.content is :blank) or not (has_counts or is_below_counts) {
+    expect found == if is_below_counts { "4.0/7=5 4.0/8=1,200" } else { "4.0/8=1,200" }
+  } else {
+    expect found.starts_with("Row {number} ")
+  }
+}
