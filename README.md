@@ -23,7 +23,10 @@ An admin can't approve anything or change their own role. One admin can still ad
     stet accept              # records the saved types, after they change
 
 ## What the checks on a paste can't catch
-A paste is refused if a phone system's first number is over 99, or if its 5.1 may be a listed 5.10 that has lost its zero. Headings are ignored, so the analyst still has to look in the grid for:
+A paste's first row that isn't empty is headings if it has no digit, or if its only digits are in a third cell that also has letters, as in "Active users (30 days)". Any other row that can't be used refuses the whole paste. So does a phone system whose first number is over 99, or a 5.1 that may be a listed 5.10 that has lost its zero.
+
+Headings are ignored, so the analyst still has to look in the grid for:
+- A first row that reads as headings by that rule, such as "Unknown", "Unknown", "about 100".
 - Systems and customers that are swapped, if every count is 99 or less.
 - Releases and systems that are swapped, if each system's number is a listed release too.
 - A 5.10 that became 5.1, if another row still has a bare 5.10, if 5.10 isn't listed yet, or if the "v" was added afterwards.

@@ -1,6 +1,7 @@
 // Reads counts that are copied from a spreadsheet or a CSV file.
 import calls
 import csv
+import unicode
 import ../../share/platforms { Platform }
 import ../../share/versions { AppVersion, SystemVersion, system_limit }
 import ./sheet { Cell, read_customers }
@@ -8,11 +9,12 @@ import ./sheet { Cell, read_customers }
 // Each row has a release, a system and a number of customers, and the first may be headings. If any
 // row can't be used then none is, since a skipped one could hide stranded customers.
 pub fn read_cells(platform: Platform, listed: [AppVersion], text: Str) -> List<Cell> {
-  rows = csv.rows(text, csv.guess_separator(text)) catch error { fail refusal("{error}") }
+  rows = csv.rows(text, separator_of(platform, text)) catch error { fail refusal("{error}") }
   var cells = List<Cell>()
   var first_bare_rows = Map<AppVersion, Int>()
+  first = rows.find_where(row => not is_empty(row))
   for index, row in rows {
-    if row.all(it => it.is_blank()) or (index == 0 and is_heading(row)) { continue }
+    if is_empty(row) or (index == first and is_heading(row)) { continue }
     cell = read_row(platform, row) else fail refusal(
       "Row {index + 1} isn't a release, an {platform.label} version and a number."
     )
@@ -47,6 +49,18 @@ pub fn read_cells(platform: Platform, listed: [AppVersion], text: Str) -> List<C
   cells
 }
 
+// The guess goes by the headings, whose own commas can mislead it. So it has to read some counts.
+fn separator_of(platform: Platform, text: Str) -> csv.Separator {
+  guess = csv.guess_separator(text)
+  candidates: List<csv.Separator> = [guess, '\t', ';', ',', '|']
+  for separator in candidates {
+    rows = csv.rows(text, separator) catch _ { continue }
+    if rows.any(row => read_row(platform, row) is not none) { return separator }
+  }
+
+  guess
+}
+
 // Whether a spreadsheet would take this release for a decimal number.
 fn is_bare(release: Str) -> Bool {
   not release.lower_ascii().contains("v") and release.bytes.count(byte => byte == '.') == 1
@@ -73,7 +87,17 @@ fn shortens_to(long: AppVersion, short: AppVersion) -> Bool {
 
 fn refusal(message: Str) -> calls.CallError { calls.invalid(message, field: "rows") }
 
-fn is_heading(row: [Text]) -> Bool { not row.any(it => it.bytes.any(byte => byte.is_digit())) }
+fn is_empty(row: [Text]) -> Bool { row.all(it => it.is_blank()) }
+
+// Only the third may have digits, and then it needs letters too, as in "Active users (30 days)".
+fn is_heading(row: [Text]) -> Bool {
+  for column, cell in row {
+    may_have_digits = column == 2 and cell.chars.any(unicode.is_letter)
+    if cell.chars.any(unicode.is_digit) and not may_have_digits { return false }
+  }
+
+  true
+}
 
 fn read_row(platform: Platform, row: [Text]) -> Cell? {
   [release, system, customers] = row else return none

@@ -96,8 +96,12 @@ test "the headings may have digits in the third, and an empty row above them" {
   expect outcome("{above}Release\tAndroid\t{third}\n4.0\t8\t100") == "4.0/8=100"
 }
 
+test "commas in a heading aren't taken for the separator" {
+  expect outcome("Release\tAndroid\tUsers, active, 1 March, 2027\n4.0\t8\t1,200") == "4.0/8=1,200"
+}
+
 test "a first row of faulty counts isn't taken for headings" {
-  row = each("4.0\t8\t1OO", "v4.0\tAndroid 8\tmany", "Unknown\tUnknown\t100")
+  row = each("4.0\t8\t1OO", "v4.0\tAndroid 8\tmany", "Unknown\tUnknown\t100", "４.０\t８\t１００")
   expect outcome("{row}\n4.0\t9\t1") == "Row 1 isn't a release, an Android version and a number."
 }
 
