@@ -35,6 +35,7 @@ Who may do what. Each person has one role, and no role includes another's work.
 18. A waiting or held raise is to a listed release above the minimum. Of two that wait, the higher has the later day.
 19. Either all of a platform's raises are put off, by the same number of days, or none is.
 20. Putting off never changes today's minimum.
+21. Each saved figure is one that the analyst gave, and no row of counts is passed over as headings.
 
 ## Other rules
 - An invitation is refused if its name is blank or invisible, or is another account's, even a disabled or invited one's. Letter case, and leading, trailing and repeated spaces, are ignored. A resent invitation may keep its name, and a withdrawn one frees it.
@@ -51,6 +52,7 @@ Who may do what. Each person has one role, and no role includes another's work.
 - "Today" is the bank's day, wherever the reader is: for the dates of releases, counts and raises, the date that forms offer, unfinished counts, and the 30-day warning. The time at which something was done is shown by the reader's own clock.
 - Counts may name only listed releases, so that a mistyped version can't make customers look unaffected. They name each pair of release and system once.
 - The page asks before saving counts whose total differs by over a fifth from those in use. A paste is refused whole if any row of it can't be used.
+- Several figures that are pasted or dropped into one square are refused. It keeps what it had, and she's pointed to "Paste from a spreadsheet". One figure is taken, even with a line end or empty cells round it, or spaces between its thousands.
 - A paste's columns are the release, the phone system and the customers, and its headings are ignored. README.md says which row is headings, and the digits and letters there may be of any script. A release may have a "v" or "V" before it. A row with a phone system of 100 or more is refused, with its number and the order of the columns.
 - A pasted release is bare if it's just two numbers, unlike "v5.1" or "5.1.0". A bare one is refused if a listed release is the same with more trailing zeros, as 5.10 or 5.100 is for 5.1, unless the paste has that one bare too.
 - A phone system of 100 or more that's already saved is still used. Its counts can be withdrawn and its release removed, but a correction or an edit has to mend it.

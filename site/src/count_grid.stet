@@ -6,6 +6,7 @@ import ./matrix { Matrix }
 import ./sheet { Cell }
 
 pub view CountGrid(platform: Platform, blank: Blank, cells: List<Cell>, on.change: List<Cell>) {
+  var is_paste_refused = false
   live typed = Map.of(cells, cell => ((cell.release, cell.system), cell.typed))
   live oldest_systems = Map.of(blank.releases, it => (it.version, it.details.oldest_system))
 
@@ -15,6 +16,18 @@ pub view CountGrid(platform: Platform, blank: Blank, cells: List<Cell>, on.chang
 
   fn enter(release: AppVersion, system: SystemVersion, text: Str) {
     on.change(sheet.with_cell(cells, Cell { release, system, typed: text }))
+  }
+
+  // The browser would join 300 above 100 with a space, and "300 100" reads as one number.
+  fn check_paste(event: TextEvent) {
+    @is_paste_refused = sheet.has_several_figures(event.text)
+    if @is_paste_refused { event.prevent_default() }
+  }
+
+  task forget_refusal {
+    restart on cells
+
+    @is_paste_refused = false
   }
 
   <Matrix platform={platform} label="Customers" releases={@releases} systems={@systems}>
@@ -30,6 +43,8 @@ pub view CountGrid(platform: Platform, blank: Blank, cells: List<Cell>, on.chang
         value={text}
         on.input={enter(release, system, value)}
         on.keydown.enter={event.prevent_default()}
+        on.paste={check_paste(event)}
+        on.drop={check_paste(event)}
       />
     }
   </Matrix>
@@ -40,9 +55,15 @@ pub view CountGrid(platform: Platform, blank: Blank, cells: List<Cell>, on.chang
         if not @systems.has(value) and @releases.max() is some(newest) { enter(newest, value, "") }
       }
     />
-    <small class="muted end">
-      "A blank is nobody. A hatched square is a phone that the release doesn't support."
-    </small>
+    if @is_paste_refused {
+      <p class="danger end" role="alert">
+        "A square takes one figure. For several, use “Paste from a spreadsheet”."
+      </p>
+    } else {
+      <small class="muted end">
+        "A blank is nobody. A hatched square is a phone that the release doesn't support."
+      </small>
+    }
   </div>
 }
 

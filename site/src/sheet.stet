@@ -34,6 +34,11 @@ pub fn read_customers(typed: Str) -> Customers? {
   Customers.of(try parts.join("").parse_digits(10))
 }
 
+// A spreadsheet's cells are copied with tabs or line ends between them.
+pub fn has_several_figures(pasted: Str) -> Bool {
+  pasted.replace("\r", "\t").replace("\n", "\t").split('\t').list().count(it => not it.is_blank()) > 1
+}
+
 // This leaves out what can't be read, so it's only for a running total.
 pub fn total_so_far(cells: [Cell]) -> Int {
   cells.sum(cell => Int(read_customers(cell.typed) else 0))
