@@ -75,3 +75,78 @@ const pasted_cells: List<List<(Text, Int?)>> = [
   [("", none), ("300", 300)],
   [("300", 300), ("", none), ("10", 10)],
 ]
+
+// ## The oldest phone system
+
+fn question(tab: BrowserTab) -> Text { tab.texts(css("dialog[open] p")).join(" ") }
+
+fn fill_grid(tab: BrowserTab, rows: Str) {
+  tab.click("Paste from a spreadsheet")
+  tab.paste("Rows", rows)
+  tab.click("Fill the grid")
+}
+
+fn rows_of(lines: [Line]) -> Text {
+  lines.map(it => "{it.release}\t{it.system}\t{it.customers}").join("\n")
+}
+
+fn by_api_level() -> List<Line> {
+  [line("4.0", "26", 100), line("4.0", "28", 200), line("5.0", "29", 300), line("7.0", "31", 400)]
+}
+
+fn later_than_8(system: Str) -> Text {
+  "Your oldest phone system with customers is Android {system}, and the counts in use go back to Android 8."
+}
+
+test "counts by API level are only saved once she has been asked" with test_tabs {
+  play(() => {
+    team = team_on_2_march()
+    tab = team.analyst.open_tab("/android/counts/new")
+    fill_grid(tab, rows_of(by_api_level()))
+    tab.click("Save counts")
+    expect question(tab) == later_than_8("26")
+    tab.click("Keep editing")
+    expect team.plan().basis.counts_received == 1
+    expect tab.value("4.0 on Android 26") == "100" and total(tab) == "1,000 customers"
+    tab.click("Save counts")
+    tab.click("Save anyway")
+    expect team.saved_lines(2) == by_api_level()
+  })
+}
+
+test "with no counts in use, she isn't asked" with test_tabs {
+  play(() => {
+    team = team_on_2_march()
+    team.analyst.send(Server.counts.withdraw(:android, 1))
+    tab = team.analyst.open_tab("/android/counts/new")
+    fill_grid(tab, rows_of(by_api_level()))
+    tab.click("Save counts")
+    expect team.saved_lines(2) == by_api_level()
+  })
+}
+
+test "she's asked if nobody is left on the oldest system, and told of the total too"
+    with test_tabs {
+  play(() => {
+    team = team_on_2_march()
+    is_correction = each(false, true)
+    tab = team.analyst.open_tab("/android/counts/{if is_correction { "1/correct" } else { "new" }}")
+    if not is_correction { fill_grid(tab, rows_of(march_lines())) }
+    low_total = "You've entered 700 customers, and the counts in use have 1,000."
+    variants: List<(List<(Text, Text)>, Text)> = [
+      ([("8", "0")], later_than_8("9")),
+      ([("8", "")], later_than_8("9")),
+      ([("8", "1")], ""),
+      ([("7", "5")], ""),
+      ([("8", ""), ("9", "")], "{later_than_8("10")} {low_total}"),
+    ]
+
+    (edits, expected) = variants[each(0..5)]
+    tab.type("Another Android version", "7")
+    tab.click("Add column")
+    for (system, typed) in edits { tab.type("4.0 on Android {system}", typed) }
+    tab.click("Save counts")
+    expect question(tab) == expected
+    expect team.plan().basis.counts_received == if expected == "" { 2 } else { 1 }
+  })
+}
