@@ -6,7 +6,7 @@ import ./counts
 import ./fixtures { Team, march_lines, team_in_london }
 import ./groups { line }
 import ./main { play }
-import ./state { Line }
+import ./state { Customers, Line }
 
 with scenarios
 
@@ -148,5 +148,41 @@ test "she's asked if nobody is left on the oldest system, and told of the total 
     tab.click("Save counts")
     expect question(tab) == expected
     expect team.plan().basis.counts_received == if expected == "" { 2 } else { 1 }
+  })
+}
+
+// Oldest first, which isn't their order as text.
+const systems: List<Text> = ["9.2", "9.10", "10"]
+
+// The total is always 1,200. The newest system comes first, and each has a line even for nobody.
+fn spread_over(has_customers: [Bool]) -> List<Line> {
+  share = Customers(1_200 / has_customers.count(it => it))
+  [2, 1, 0].map(i => line("4.0", systems[i], if has_customers[i] { share } else { 0 }))
+}
+
+test "she's asked just when her counts leave out the oldest phones of those in use" with test_tabs {
+  play(() => {
+    oldest_in_use = each(0..3)
+    entered = [each(false, true), each(false, true), each(false, true)]
+    oldest = entered.find(true) else return
+
+    // Sets 1 and 3 have older phones, but one is withdrawn and the other has an earlier date.
+    team = team_in_london()
+    team.analyst.send(Server.counts.withdraw(:android, 1))
+    team.count("2027-02-20", spread_over([0, 1, 2].map(i => i >= oldest_in_use)))
+    team.count("2027-02-10", [line("4.0", "7", 5)])
+
+    tab = team.analyst.open_tab("/android/counts/{each("new", "2/correct", "3/correct")}")
+    fill_grid(tab, rows_of(spread_over(entered)))
+    tab.click("Save counts")
+    is_held_back = team.plan().basis.counts_received == 3
+    expect is_held_back == (oldest > oldest_in_use)
+    if is_held_back {
+      expect question(tab).contains("Android {systems[oldest]},")
+      expect question(tab).contains("Android {systems[oldest_in_use]}.")
+      tab.click("Save anyway")
+    }
+
+    expect team.saved_lines(4) == spread_over(entered).filter(it => it.customers > 0)
   })
 }
