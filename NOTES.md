@@ -51,7 +51,8 @@ Who may do what. Each person has one role, and no role includes another's work.
 - A set of counts covers all of a platform's customers on one date. The plan uses the set with the latest date, and never adds sets together.
 - "Today" is the bank's day, wherever the reader is: for the dates of releases, counts and raises, the date that forms offer, unfinished counts, and the 30-day warning. The time at which something was done is shown by the reader's own clock.
 - Counts may name only listed releases, so that a mistyped version can't make customers look unaffected. They name each pair of release and system once.
-- The page asks before saving counts whose total differs by over a fifth from those in use. A paste is refused whole if any row of it can't be used.
+- The page asks before saving new or corrected counts whose total differs by over a fifth from those in use, or whose oldest phone system that has customers is later than theirs. It names both systems, and one question has both doubts. It goes by the counts in use even for counts of an earlier date.
+- A paste is refused whole if any row of it can't be used.
 - Several figures that are pasted or dropped into one square are refused. It keeps what it had, and she's pointed to "Paste from a spreadsheet". One figure is taken, even with a line end or empty cells round it, or spaces between its thousands.
 - A paste's columns are the release, the phone system and the customers, and its headings are ignored. README.md says which row is headings, and the digits and letters there may be of any script. A release may have a "v" or "V" before it. A row with a phone system of 100 or more is refused, with its number and the order of the columns.
 - A pasted release is bare if it's just two numbers, unlike "v5.1" or "5.1.0". A bare one is refused if a listed release is the same with more trailing zeros, as 5.10 or 5.100 is for 5.1, unless the paste has that one bare too.

@@ -31,7 +31,9 @@ Headings are ignored, so the analyst still has to look in the grid for:
 - Releases and systems that are swapped, if each system's number is a listed release too.
 - A 5.10 that became 5.1, if another row still has a bare 5.10, if 5.10 isn't listed yet, or if the "v" was added afterwards.
 - A 5.1 that a spreadsheet has padded to 5.10, or a phone system that has lost a zero, such as 15.10.
-- Missing rows, wrong figures, or the other platform's counts. The page only asks if the total has moved by over a fifth.
+- Missing rows, wrong figures, the other platform's counts, or Android's API levels in place of its versions.
+
+Before saving new or corrected counts, the page compares them with the counts in use. It asks if the total has moved by over a fifth, or if the oldest phone system that has customers is a later one. With no counts in use it doesn't ask, so a first set by API level is saved unquestioned. So is the next, once a set by API level is in use.
 
 ## What's proved
 An *approval* is a manager's choice of a minimum, for today or for a later day. One for a later day is a *raise*, which waits until its day, and then starts or is held. The *counts in use* are the set with the latest date that hasn't been replaced or withdrawn.
@@ -113,7 +115,7 @@ The saved data (src/invariants.stet). A build won't start on another build's dat
 - Which names count as the same or as blank, and that repeated names from an earlier build are all numbered (src/earlier_data.tests).
 - That disabling and enabling are in the team history, and that each entry there says the right thing.
 - Working out the bank's day from TIME_ZONE, the date that forms offer, and the 30-day warning.
-- The checks on a paste, what a stopped manager is told, and which releases may be proposed.
+- The checks on a paste, when the analyst is asked before saving (src/entering_counts.tests), what a stopped manager is told, and which releases may be proposed.
 - That a visitor sees nothing, and that only admins see email addresses. package.stet also keeps the plan's modules from looking up a member. No table is private, since the whole team may read the whole plan.
 - People acting at once, lost replies, crashes and restarts, and a plan of 200 releases on 25 phone systems, on the server and in the analyst's form. With many more systems, the form can fail to save (REVIEWS.md). The server is also tried with 199 raises, and with putting off 198.
 - That every possible minimum can be found, and that the analyst's total and Save are in view at 1280 by 800 (src/layout.tests).

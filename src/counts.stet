@@ -52,27 +52,25 @@ export query one(_: User, db: State, platform: Platform, number: Int) -> Figures
   }
 }
 
-// What an empty grid is drawn from. `last_total` is that of the counts in use.
+// What an empty grid is drawn from. `last_total` and `last_oldest_system` are those of the counts
+// in use.
 pub data Blank {
   releases: List<Listing>,
   systems: List<SystemVersion>,
   last_total: Int?,
+  last_oldest_system: SystemVersion?,
   today: time.Date,
 }
 
 export query blank(user: User, db: State, now: Now, platform: Platform) -> Blank {
   access.check_allowed(user, :enter_counts)
   listed = db.releases_of(platform)
-  in_use = db.count_in_use(platform)
-  var systems = Set.of(listed.map(release => release.oldest_system))
-  if in_use is some(count) {
-    for line in db.lines_of(platform, count) { systems.add(line.system) }
-  }
-
+  counted = db.lines_in_use(platform).map(line => line.system)
   Blank {
     releases: listed.map(release => Listing(release)),
-    systems: systems.keys(),
-    last_total: in_use?.total,
+    systems: Set.of(listed.map(release => release.oldest_system) + counted).keys(),
+    last_total: db.count_in_use(platform)?.total,
+    last_oldest_system: counted.min(),
     today: db.day_at(now),
   }
 }

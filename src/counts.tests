@@ -250,6 +250,7 @@ test "counts that are finished days later don't displace newer ones" with test_t
     thursday = team.analyst.open_tab("/android/counts/new")
     continue_draft(thursday)
     thursday.click("Save counts")
+    thursday.click("Save anyway")  // Hers have nobody on Android 8.
     expect team.manager.send(Server.counts.list(:android)).map(it => (it.date, it.total))
       == [(day("2027-03-03"), 45), (day("2027-03-01"), 42)]
   })

@@ -11,6 +11,7 @@ import widgets/toasts
 import ../../share/platforms { Platform }
 import ../../share/wording { customers }
 import ../../src/counts { Blank, Figures }
+import ../../src/state { Line }
 import ./count_grid { CountGrid }
 import ./layout { Field }
 import ./paste_dialog { PasteDialog }
@@ -56,7 +57,7 @@ view CountForm(platform: Platform, blank: Blank, correcting: Figures? = none) {
   // Returns the saved counts' number, or none if the analyst thought again.
   fn save(entered: Entered) -> Int? {
     lines = sheet.lines_of(platform, @cells)
-    if not await is_total_intended(sheet.total_so_far(@cells), blank.last_total) { return none }
+    if not await are_intended(platform, lines, blank) { return none }
 
     match correcting {
       some(figures) =>
@@ -119,13 +120,31 @@ view CountForm(platform: Platform, blank: Blank, correcting: Figures? = none) {
   }
 }
 
-fn is_total_intended(total: Int, last_total: Int?) -> Bool {
-  last = last_total else return true
-  if total == 0 or not sheet.is_surprising(total, last) { return true }
-  await dialog.confirm(
-    "Are these all of the customers?",
-    detail: "You've entered {customers(total)}, and the counts in use have {last.with_commas()}.",
-    accept: "Save anyway",
-    decline: "Keep editing",
-  )
+// Asks about whatever is unlike the counts in use. The server refuses counts of nobody.
+fn are_intended(platform: Platform, lines: List<Line>, blank: Blank) -> Bool {
+  oldest = lines.map(line => line.system).min() else return true
+  total = lines.sum(line => Int(line.customers))
+  var doubts = List<Text>()
+
+  // Counts by Android's API level, or without the oldest phones, make every minimum look safer.
+  if blank.last_oldest_system is some(last) and oldest > last {
+    doubts.push(
+      "Your oldest phone system with customers is {platform.system_name(oldest)}, and the counts in use go back to {platform.system_name(last)}."
+    )
+  }
+
+  title = if doubts.is_empty() {
+    "Are these all of the customers?"
+  } else {
+    "Are these the right phone systems?"
+  }
+
+  if blank.last_total is some(last) and sheet.is_surprising(total, last) {
+    doubts.push(
+      "You've entered {customers(total)}, and the counts in use have {last.with_commas()}."
+    )
+  }
+
+  if doubts.is_empty() { return true }
+  await dialog.confirm(title, detail: doubts.join(" "), accept: "Save anyway", decline: "Keep editing")
 }
