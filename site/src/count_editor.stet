@@ -146,5 +146,10 @@ fn are_intended(platform: Platform, lines: List<Line>, blank: Blank) -> Bool {
   }
 
   if doubts.is_empty() { return true }
-  await dialog.confirm(title, detail: doubts.join(" "), accept: "Save anyway", decline: "Keep editing")
+  await dialog.confirm(
+    title,
+    detail: doubts.join(" "),
+    accept: "Save anyway",
+    decline: "Keep editing",
+  )
 }

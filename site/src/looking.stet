@@ -24,8 +24,12 @@ task forget_once_she_leaves {
 // or with the answer to a save.
 pub helper looking_at(platform: Platform, shown: Basis) {
   var first_shown = shown
-  pub live seen: Basis =
-    if @look is some(it) and it.platform == platform { it.basis } else { @first_shown }
+
+  pub live seen: Basis = if @look is some(it) and it.platform == platform {
+    it.basis
+  } else {
+    @first_shown
+  }
 
   task begin { set(@seen) }
 

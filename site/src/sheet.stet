@@ -36,7 +36,8 @@ pub fn read_customers(typed: Str) -> Customers? {
 
 // A spreadsheet's cells are copied with tabs or line ends between them.
 pub fn has_several_figures(pasted: Str) -> Bool {
-  pasted.replace("\r", "\t").replace("\n", "\t").split('\t').list().count(it => not it.is_blank()) > 1
+  pasted.replace("\r", "\t").replace("\n", "\t").split('\t').list().count(it => not it.is_blank())
+    > 1
 }
 
 // This leaves out what can't be read, so it's only for a running total.
