@@ -44,7 +44,7 @@ pub view CountGrid(platform: Platform, blank: Blank, cells: List<Cell>, on.chang
         on.input={enter(release, system, value)}
         on.keydown.enter={event.prevent_default()}
         on.paste={check_paste(event)}
-        on.drop={check_paste(event)}
+        on.beforeinput={check_paste(event)}  // This hears dropped text.
       />
     }
   </Matrix>
