@@ -6,6 +6,7 @@ import ./counts
 import ./fixtures { Team, team_with_no_releases }
 import ./groups { line }
 import ./main { play }
+import ./state { Line }
 
 with scenarios
 
@@ -47,5 +48,45 @@ test "either form takes a paste of 5,000 figures, keeps it and saves it in time"
     tab.paste("Rows", rows.join("\n"))
     tab.click("Fill the grid")
     change_a_few_then_reload_and_save(team, tab)
+  })
+}
+
+// ## Many phone systems
+
+fn ios_team_with(releases: Int) -> Team {
+  team = team_with_no_releases().on(:ios)
+  for minor in 0..releases { team.list("1.{minor}", "12") }
+  team
+}
+
+// The first 126 go from 12.0.0 to 18.5.2.
+fn exact_version(i: Int) -> Text { "{12 + i / 18}.{i / 3 % 6}.{i % 3}" }
+
+fn Team.saved_lines(self, number: Int) -> List<Line> {
+  in_order(@analyst.send(Server.counts.one(:ios, number)).lines)
+}
+
+fn in_order(lines: [Line]) -> List<Line> { lines.sorted_by(it => (it.release, it.system)) }
+
+test "5,000 figures over 126 systems are pasted and corrected in time" with test_tabs {
+  set_time_limit(2m)
+  play(() => {
+    team = ios_team_with(200)
+    var lines = List.filled_by(5_000, i => line("1.{i / 25}", exact_version(i % 126), 10))
+    tab = team.analyst.open_tab("/ios/counts/new")
+
+    // Asking for a box moves the test to Chromium, which is where a large form is slow.
+    expect tab.bounding_box("Save counts").width > 0.0
+    tab.click("Paste from a spreadsheet")
+    tab.paste("Rows", lines.map(it => "{it.release}\t{it.system}\t10").join("\n"))
+    tab.click("Fill the grid")
+    tab.click("Save counts")
+    expect team.saved_lines(1) == in_order(lines) and team.plan().counts?.total == 50_000
+
+    tab.click("Correct")
+    tab.type("1.199 on iOS {lines[4_999].system}", "7")
+    tab.click("Save counts")
+    lines[4_999].customers = 7
+    expect team.saved_lines(2) == in_order(lines) and team.plan().counts?.total == 49_997
   })
 }
