@@ -90,3 +90,32 @@ test "5,000 figures over 126 systems are pasted and corrected in time" with test
     expect team.saved_lines(2) == in_order(lines) and team.plan().counts?.total == 49_997
   })
 }
+
+test "whatever the grid's shape, the form stays small and has every square" with test_tabs {
+  set_time_limit(2m)
+  play(() => {
+    (releases, systems) = each((200, 26), (45, 126), (3, 1_700))
+    team = ios_team_with(releases)
+    var lines = List.filled_by(systems, i => line("1.{i % releases}", "12.{i}", 10))
+    team.count("2027-02-20", lines)
+    tab = team.analyst.open_tab("/ios/counts/1/correct")
+    var shown = List<Text>()
+    loop {
+      rows = tab.texts(css(".matrix tbody strong"))
+      squares = tab.count(css("form .figure"))
+
+      // The tests above show that a form of 5,000 fields is saved in time.
+      expect squares <= 5_000 and squares == rows.size * systems
+      tab.type("{rows[0]} on iOS 12.1", "1")
+      lines.retain(it => it != line(rows[0], "12.1", 10))
+      lines.push(line(rows[0], "12.1", 1))
+      shown.extend(rows)
+      if shown.size >= releases { break }
+      tab.click("Next page")
+    }
+
+    expect shown == List.filled_by(releases, i => Text("1.{i}")).reversed()
+    tab.click("Save counts")
+    expect team.saved_lines(2) == in_order(lines)
+  })
+}
