@@ -57,6 +57,7 @@ Who may do what. Each person has one role, and no role includes another's work.
 - A paste's columns are the release, the phone system and the customers, and its headings are ignored. README.md says which row is headings, and the digits and letters there may be of any script. A release may have a "v" or "V" before it. A row with a phone system of 100 or more is refused, with its number and the order of the columns.
 - A pasted release is bare if it's just two numbers, unlike "v5.1" or "5.1.0". A bare one is refused if a listed release is the same with more trailing zeros, as 5.10 or 5.100 is for 5.1, unless the paste has that one bare too.
 - A phone system of 100 or more that's already saved is still used. Its counts can be withdrawn and its release removed, but a correction or an edit has to mend it.
+- Where the analyst's grid would show over 5,000 squares at once, it has shorter pages, of as many releases as fit in 2,500, and at least one. The total and Save cover every page.
 - Unfinished counts are kept on the analyst's device, with the date that the form showed. On a later day the page asks whether to continue them.
 - A date has one set of counts. A correction replaces the set, and the replaced one stays on record. It doesn't come back if the correction is withdrawn.
 - The plan warns when its counts are more than 30 days old, but they can still be approved on. If the latest set is withdrawn, it goes back to the one before, however old.

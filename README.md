@@ -117,13 +117,13 @@ The saved data (src/invariants.stet). A build won't start on another build's dat
 - Working out the bank's day from TIME_ZONE, the date that forms offer, and the 30-day warning.
 - The checks on a paste, when the analyst is asked before saving (src/entering_counts.tests), what a stopped manager is told, and which releases may be proposed.
 - That a visitor sees nothing, and that only admins see email addresses. package.stet also keeps the plan's modules from looking up a member. No table is private, since the whole team may read the whole plan.
-- People acting at once, lost replies, crashes and restarts, and a plan of 200 releases on 25 phone systems, on the server and in the analyst's form. With many more systems, the form can fail to save (REVIEWS.md). The server is also tried with 199 raises, and with putting off 198.
+- People acting at once, lost replies, crashes and restarts, and a plan of 200 releases on 25 phone systems, on the server and in the analyst's form. The form is also tried in Chromium with 5,000 figures over 126 systems (src/large_counts.tests). The server is also tried with 199 raises, and with putting off 198.
 - That every possible minimum can be found, and that the analyst's total and Save are in view at 1280 by 800 (src/layout.tests).
 
 ## Finding your way
 - src/ is the server. Start with groups.stet, state.stet, rules.stet and invariants.stet. access.stet says who may do what, and approvals.stet has the approval. raises.stet has what a manager does to a raise, and schedule.stet what happens on its day.
 - site/src/ is the page, which starts in app.stet. share/ is for both.
-- The page uses Stet's look, data tables, dialogs, menus, toasts and icons. It leaves out two parts that might have fitted. The data table's `grid` edits a record's fixed fields, and the grid of counts has a column for each phone system, so that's a data table of inputs. The `tabs` widget switches panels within a screen, and a platform's sections are addresses, so they're links.
+- The page uses Stet's look, data tables, dialogs, menus, toasts and icons. It leaves out two parts that might have fitted. The data table's `grid` edits a record's fixed fields, and the grid of counts has a column for each phone system, so that's a data table of inputs. A very large one has short pages, with the table's `Pagination` alone, since its `Footer` offers pages too long to save. The `tabs` widget switches panels within a screen, and a platform's sections are addresses, so they're links.
 
 ## Putting it online
 Stet's pages are experimental.

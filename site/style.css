@@ -34,6 +34,7 @@ fieldset[name=code] { display: contents }
 
 /* The grid leaves room for the total and Save, which stay in view even if a notice takes that. */
 .count-form .matrix { max-height: max(14rem, 100dvh - 25.75rem) }
+.count-form:has(.short-pages) .matrix { max-height: max(14rem, 100dvh - 29rem) }
 @media (width >= 60rem) {
   .count-form > footer { position: sticky; bottom: 0; z-index: 5; margin-block: -.5rem; padding-block: .5rem; background: var(--background) }
   html:has(.count-form) { scroll-padding-bottom: 4rem }

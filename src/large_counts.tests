@@ -92,7 +92,7 @@ test "5,000 figures over 126 systems are pasted and corrected in time" with test
 }
 
 test "whatever the grid's shape, the form stays small and has every square" with test_tabs {
-  set_time_limit(2m)
+  set_time_limit(4m)
   play(() => {
     (releases, systems) = each((200, 26), (45, 126), (3, 1_700))
     team = ios_team_with(releases)

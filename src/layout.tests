@@ -40,7 +40,14 @@ test "every possible minimum is shown, or else the table says that there are mor
 test "the analyst's total and Save are in view, and cover none of the grid" with test_tabs {
   play(() => {
     address = each("/android/counts/new", "/android/counts/1/correct")
-    tab = open_on_laptop(team_with(each(14, 40)).analyst, address)
+    (releases, is_paged) = each((14, false), (40, false), (40, true))
+    team = team_with(releases)
+    if is_paged {
+      team.count("2027-02-21", List.filled_by(126, i => line("1.0", "6.{i}", 10)))
+    }
+
+    tab = open_on_laptop(team.analyst, address)
+    expect tab.is_visible("Next page") == is_paged
     expect bottom_of(tab, "Save counts") <= 800.0 and bottom_of(tab, css(".running-total")) <= 800.0
     expect bottom_of(tab, css(".matrix")) < bottom_of(tab, "Add column")
     expect bottom_of(tab, "Add column") <= tab.bounding_box(css(".count-form > footer")).y

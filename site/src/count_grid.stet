@@ -30,7 +30,13 @@ pub view CountGrid(platform: Platform, blank: Blank, cells: List<Cell>, on.chang
     @is_paste_refused = false
   }
 
-  <Matrix platform={platform} label="Customers" releases={@releases} systems={@systems}>
+  <Matrix
+    platform={platform}
+    label="Customers"
+    releases={@releases}
+    systems={@systems}
+    has_fields={true}
+  >
     view square(release, system) {
       text = @typed.get((release, system)) else ""
       <input
