@@ -3,10 +3,11 @@ import calls { CallError }
 import site
 import widgets/dialog
 import ../../src/approvals
+import ../../src/counts
 import ../../src/raises
 import ./layout { Layout }
 import ./account_screen
-import ./count_editor
+import ./count_editor { are_intended }
 import ./counts_screens
 import ./history_screen
 import ./overview_screen
@@ -20,6 +21,10 @@ import ./sign_in { SignInForm }
 claim before Server.approvals.approve(_, _, _) { dialog.confirm returned true }
 claim before Server.raises.schedule(_, _, _, _) { dialog.confirm returned true }
 claim before Server.raises.put_off_all(_, _, _) { dialog.confirm returned true }
+
+// No screen saves counts without comparing those very figures with the counts in use.
+claim before Server.counts.add(_, _, sent) { are_intended(lines: sent) returned true }
+claim before Server.counts.correct(_, _, _, sent) { are_intended(lines: sent) returned true }
 
 // The page's settings, which an ordinary app leaves as they are.
 const config = site.Config {}

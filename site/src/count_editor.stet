@@ -121,7 +121,7 @@ view CountForm(platform: Platform, blank: Blank, correcting: Figures? = none) {
 }
 
 // Asks about whatever is unlike the counts in use. The server refuses counts of nobody.
-fn are_intended(platform: Platform, lines: List<Line>, blank: Blank) -> Bool {
+pub fn are_intended(platform: Platform, lines: List<Line>, blank: Blank) -> Bool {
   oldest = lines.map(line => line.system).min() else return true
   total = lines.sum(line => Int(line.customers))
   var doubts = List<Text>()
