@@ -186,3 +186,13 @@ test "she's asked just when her counts leave out the oldest phones of those in u
     expect team.saved_lines(4) == spread_over(entered).filter(it => it.customers > 0)
   })
 }
+
+// ## Headings
+
+test "a paste fills the grid from under its headings" with test_tabs {
+  play(() => {
+    tab = team_in_london().analyst.open_tab("/android/counts/new")
+    fill_grid(tab, "{each("", "\t\t\n")}Release\tAndroid\tActive users (30 days)\n4.0\t8\t100")
+    expect tab.value("4.0 on Android 8") == "100" and total(tab) == "100 customers"
+  })
+}
