@@ -1,7 +1,7 @@
 # Notes
 
 ## Open questions
-- Should "Put off all" do something other than refuse when a higher release is held, and a lower one has a later day? Both would then be waiting, out of order, which rule 18 forbids. So it's refused, naming both, and the manager moves or calls off one of them first.
+- Should a paste's first row be headings if it's "Unknown", "Unknown", "about 100", or has "1OO" there? By the rule in README.md it is, since nothing tells it from "Release", "Android", "28-day users". So it's passed over, which is the one gap in rule 21.
 
 ## Rules that must always hold
 Who may do what. Each person has one role, and no role includes another's work.

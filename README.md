@@ -69,7 +69,7 @@ Approving (src/approvals.stet and src/raises.stet):
 - The page gets a yes before it sends an approval or puts off the raises (site/src/app.stet). That its question describes what's sent is only tested.
 
 Entering counts (site/src/app.stet):
-- The page sends no new or corrected counts without first comparing those same figures with the counts in use. When that leads to a question, and that a no stops the save, is only tested.
+- The page sends no new or corrected counts unless those same figures have passed its check before saving. What that check compares, when it asks and that it takes no for an answer are only tested.
 
 Every change that the server can make (src/rules.stet), which is checked again as it's saved:
 - Only a service manager approves a minimum, schedules, moves or calls off a raise, or sets the limit. Only developers change releases or make proposals, and only analysts change counts.

@@ -1,4 +1,5 @@
 # Reviews
+Of the bugs below, the first review's 2, 3 and 5 are still open, and the rest are fixed. The page now asks when the oldest phone system drops out of the counts, as it does when they go over to API levels. The owner has decided that "Put off all" goes on refusing a held raise that would be out of order.
 
 ## 9 January 2027, at e427550
 No wrong group, wrong minimum, lost data or unauthorized change was found. One bug stops large counts from being saved, and four are small.
