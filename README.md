@@ -22,6 +22,11 @@ An admin can't approve anything or change their own role. One admin can still ad
     stet test --scripts      # needs Node 22.15 or later, Python 3.9 or later, and Chromium
     stet accept              # records the saved types, after they change
 
+## Known limits
+- Calling off goes by the release and its day. So it also ends a raise that was scheduled afresh for that day, or moved and moved back.
+- A few names that can't be seen are accepted, such as U+2800 alone, and so is another's name with a zero-width space.
+- A paste's row numbers leave out empty lines.
+
 ## What the checks on a paste can't catch
 A paste's first row that isn't empty is headings if it has no digit, or if its only digits are in a third cell that also has letters, as in "Active users (30 days)". Any other row that can't be used refuses the whole paste. So does a phone system whose first number is over 99, or a 5.1 that may be a listed 5.10 that has lost its zero.
 
@@ -64,7 +69,7 @@ Approving (src/approvals.stet and src/raises.stet):
 - Putting off all is accepted just when the platform has a raise, each new day is 1 to 365 days ahead, and each higher raise has the later day. Being over the limit doesn't stop it.
 - It puts off all of that platform's raises by the same number of days, in her name, or none of them. It never changes a minimum or the other platform's raises.
 - Lowering the minimum ends all of that platform's raises.
-- A manager can call off a raise just when it's waiting or held for the day that she saw, and it's then gone. Nothing proves that it's still the same raise (REVIEWS.md).
+- A manager can call off a raise just when it's waiting or held for the day that she saw, and it's then gone.
 - The minimum, the day, the limit and the counts are saved as they were sent.
 - The page gets a yes before it sends an approval or puts off the raises (site/src/app.stet). That its question describes what's sent is only tested.
 
