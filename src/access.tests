@@ -5,13 +5,12 @@ import server/two_worlds
 import ../share/platforms { Platform }
 import ../share/versions { app }
 import ./account { joined, mailed_code, signed_in }
-import ./fixtures { team_with_no_releases }
-import ./groups { line }
+import ./fixtures { day, line, needing, team_with_no_releases }
 import ./main { play }
 import ./people { invited }
 import ./plan
 import ./proposals
-import ./releases { day, needing }
+import ./releases
 import ./approvals
 import ./counts
 import ./limits

@@ -1,46 +1,27 @@
-import calls { Edit, ExportCall }
+import calls { Edit }
 import tasks
 import test_tabs { css }
 import server/scenarios { anonymous, becomes_true, kill, start, wait }
 import ../share/roles { Role }
 import ../share/versions { app }
 import ./account { sign_in_by_form, signed_in }
-import ./fixtures { Team, team_with_counts, team_with_limit, team_with_releases }
-import ./groups { line }
-import ./history
+import ./fixtures { Team, day, line, needing, team_with_limit, team_with_releases }
 import ./main { play }
 import ./people { invited }
-import ./releases { day, needing }
+import ./releases
 import ./plan
 import ./counts
 
 with scenarios
 
-// The call that the manager's screen would make, as of now.
-fn approval_of(team: Team, minimum: Str) -> ExportCall<()> {
-  Server.approvals.approve(:android, app(minimum), Seen.of(team.plan().basis))
-}
-
-// Returns why the call was refused, after checking that it changed nothing.
-fn refusal(team: Team, call: ExportCall<()>) -> Text {
-  before = team.plan()
-  team.manager.send(call) catch error {
-    expect team.plan() == before
-    return copy error.message
-  }
-
-  panic("it was approved")
-}
-
 fn approvals_in_history(team: Team) -> Int {
-  entries = team.manager.send(Server.history.page(:android, none)).entries
-  entries.count(entry => entry.deed.starts_with("approved"))
+  team.entries().count(entry => entry.deed.starts_with("approved"))
 }
 
 test "the manager approves a minimum that strands just as many as her limit" {
   play(() => {
     team = team_with_limit(119)
-    expect refusal(team, approval_of(team, "5.1"))
+    expect team.refusal(team.approving("5.1"))
       == "5.1 would strand 120 customers, and your limit is 119."
     team.set_limit(120)
     team.approve("5.1")
@@ -54,13 +35,13 @@ test "the manager approves a minimum that strands just as many as her limit" {
 test "an approval needs counts, a limit, and a listed release that isn't the minimum" {
   play(() => {
     team = team_with_releases()
-    expect refusal(team, approval_of(team, "5.0")) == "There are no counts to go by yet."
+    expect team.refusal(team.approving("5.0")) == "There are no counts to go by yet."
     team.count("2027-02-20", [line("6.0", "12", 1)])
-    expect refusal(team, approval_of(team, "5.0")) == "Set your limit on stranded customers first."
+    expect team.refusal(team.approving("5.0")) == "Set your limit on stranded customers first."
     team.set_limit(0)
-    expect refusal(team, approval_of(team, "5.5")) == "Android release 5.5 isn't listed."
+    expect team.refusal(team.approving("5.5")) == "Android release 5.5 isn't listed."
     team.approve("5.0")
-    expect refusal(team, approval_of(team, "5.0")) == "5.0 is already the minimum."
+    expect team.refusal(team.approving("5.0")) == "5.0 is already the minimum."
   })
 }
 
@@ -68,9 +49,9 @@ test "nobody but the manager approves" {
   play(() => {
     team = team_with_limit(1_000)
     (other, _) = invited("other", each(Role.viewer, :developer, :analyst, :admin))
-    expect other.send(approval_of(team, "5.0")) fails e
+    expect other.send(team.approving("5.0")) fails e
       and e.message == "Only the service manager can approve a minimum."
-    expect anonymous().send(approval_of(team, "5.0")) fails e and e.kind is :signed_out
+    expect anonymous().send(team.approving("5.0")) fails e and e.kind is :signed_out
     expect team.plan().minimum is none
   })
 }
@@ -80,7 +61,7 @@ type Arrival = later_date | earlier_date | correction | since_withdrawn
 test "an approval is refused if any counts have arrived since she looked" {
   play(() => {
     team = team_with_limit(1_000)
-    approval = approval_of(team, "5.0")
+    approval = team.approving("5.0")
     lines = [line("6.0", "12", 1)]  // These strand nobody, so only their arrival is in the way.
     match each(Arrival.all) {
       :later_date => team.count("2027-02-21", lines)
@@ -93,7 +74,7 @@ test "an approval is refused if any counts have arrived since she looked" {
       }
     }
 
-    expect refusal(team, approval).contains("New counts have arrived since you looked.")
+    expect team.refusal(approval).contains("New counts have arrived since you looked.")
     team.approve("5.0")
   })
 }
@@ -101,30 +82,30 @@ test "an approval is refused if any counts have arrived since she looked" {
 test "an approval is refused if anything else that it rests on has changed" {
   play(() => {
     team = team_with_limit(1_000)
-    var approval = approval_of(team, "5.1")
+    var approval = team.approving("5.1")
     _ = team.developer.send(
       Server.releases.change(:android, app("5.1"), Edit.of(needing("9"), needing("8")))
     )
-    expect refusal(team, approval).contains("The releases have changed")
+    expect team.refusal(approval).contains("The releases have changed")
 
-    approval = approval_of(team, "5.1")
+    approval = team.approving("5.1")
     team.set_limit(999)
-    expect refusal(team, approval).contains("The limit has changed")
+    expect team.refusal(approval).contains("The limit has changed")
 
-    approval = approval_of(team, "5.0")
+    approval = team.approving("5.0")
     team.approve("5.1")
-    expect refusal(team, approval).contains("The minimum has changed")
+    expect team.refusal(approval).contains("The minimum has changed")
 
-    approval = approval_of(team, "5.0")
+    approval = team.approving("5.0")
     team.analyst.send(Server.counts.withdraw(:android, 1))
-    expect refusal(team, approval).contains("The counts that you saw have been withdrawn.")
+    expect team.refusal(approval).contains("The counts that you saw have been withdrawn.")
   })
 }
 
 test "the other platform's counts don't stop an approval" {
   play(() => {
     team = team_with_limit(1_000)
-    approval = approval_of(team, "5.0")
+    approval = team.approving("5.0")
     team.developer.send(Server.releases.add(:ios, app("5.0"), needing("15")))
     _ = team.analyst.send(Server.counts.add(:ios, day("2027-02-21"), [line("5.0", "15", 1)]))
     team.manager.send(approval)
@@ -137,7 +118,7 @@ test "a minimum can be lowered even while it's over the limit, but not raised" {
     team.approve("6.0")
     team.set_limit(10)
     team.approve("5.0")
-    expect refusal(team, approval_of(team, "5.1")).contains("your limit is 10")
+    expect team.refusal(team.approving("5.1")).contains("your limit is 10")
   })
 }
 
@@ -155,7 +136,7 @@ test "the minimum's release can't be removed" {
 test "when counts race an approval, it's either refused or saved before them" {
   play(() => {
     team = team_with_limit(1_000)
-    approval = approval_of(team, "5.1")
+    approval = team.approving("5.1")
     counting = Server.counts.add(:android, day("2027-02-21"), [line("4.0", "7", 9_000)])
     simulate(only: [], () => {
       statuses = tasks.map_index(2, i => {
@@ -166,8 +147,7 @@ test "when counts race an approval, it's either refused or saved before them" {
         }
       })
 
-      newest = copy team.manager.send(Server.history.page(:android, none)).entries[0]
-      expect newest.deed == "entered counts of 9,000 customers"
+      expect team.entries()[0].deed == "entered counts of 9,000 customers"
       expect (statuses[0] == 200) == (team.plan().minimum is not none)
     })
   })
@@ -177,7 +157,7 @@ test "of two managers who approve at once, one is refused" {
   play(() => {
     team = team_with_limit(1_000)
     managers = [copy team.manager, invited("max", :manager).0]
-    approvals = [approval_of(team, "5.0"), approval_of(team, "5.1")]
+    approvals = [team.approving("5.0"), team.approving("5.1")]
     simulate(only: [], () => {
       replies = tasks.map_index(2, i => managers[i].post_call(approvals[i]))
       expect replies.count(reply => reply.status() == 200) == 1
@@ -190,7 +170,7 @@ test "an approval is saved once, even if the server crashes or its disk fails" {
   set_time_limit(2m)
   play(() => {
     team = team_with_limit(1_000)
-    approval = approval_of(team, "5.1")
+    approval = team.approving("5.1")
     same_call = team.manager.with_header("idempotency-key", "first-approval")
     _ = simulate(() => same_call.post_call(approval))
     same_call.send(approval)

@@ -7,8 +7,8 @@ import ../share/platforms { Platform }
 import ../share/versions { app }
 import ./approvals
 import ./counts
-import ./fixtures { Team, teams_on_both_platforms }
-import ./groups { Split, line }
+import ./fixtures { Team, line, teams_on_both_platforms }
+import ./groups { Split }
 import ./history
 import ./main { play }
 import ./plan
@@ -111,10 +111,7 @@ test "a release is kept by its own platform's counts and minimum alone" {
 test "approvals on both platforms at once both go through" {
   play(() => {
     (android, ios) = teams_on_both_platforms()
-    approving = [android, ios].map(team => {
-      Server.approvals.approve(team.platform, app("5.0"), Seen.of(team.plan().basis))
-    })
-
+    approving = [android, ios].map(team => team.approving("5.0"))
     statuses = tasks.map_index(2, i => android.manager.post_call(approving[i]).status())
     expect statuses == [200, 200]
     expect [android, ios].all(team => team.plan().minimum?.version == app("5.0"))

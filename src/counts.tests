@@ -4,11 +4,10 @@ import test_tabs { BrowserTab, css }
 import server/scenarios { TestClient, wait }
 import ../share/roles { Role }
 import ../share/versions { app }
-import ./fixtures { february_lines, team_with_counts, team_with_releases }
-import ./groups { line }
+import ./fixtures { day, february_lines, line, needing, team_with_counts, team_with_releases }
 import ./main { play }
 import ./people { invited }
-import ./releases { day, needing }
+import ./releases
 
 with scenarios
 

@@ -4,17 +4,11 @@ import server/scenarios { checkpoint, move_clock, start, wait }
 import ../share/versions { app }
 import ./account { sign_in_by_form }
 import ./counts
-import ./fixtures { Team, team_with_counts, team_with_releases }
-import ./groups { line }
+import ./fixtures { Team, day, line, needing, set_clock, team_with_counts, team_with_releases }
 import ./main { play }
-import ./releases { Details, day, needing }
+import ./releases { Details }
 
 with scenarios
-
-pub fn set_clock(to: Str) {
-  moment = time.parse(to) else panic("not a time")
-  move_clock(Duration.from_ms(moment.ms() - checkpoint().at))
-}
 
 test "tomorrow's release can't be listed, however late it is" {
   play(() => {

@@ -10,11 +10,10 @@ import server/store
 import ../share/versions { AppVersion, app, os }
 import ./account { signed_in }
 import ./counts
-import ./fixtures { team_with_no_releases }
-import ./groups { Split, line }
+import ./fixtures { day, line, team_with_no_releases }
+import ./groups { Split }
 import ./main
 import ./people
-import ./releases { day }
 import ./state { Count, Line, Release, UserName, VersionKey, version_key }
 
 with scenarios

@@ -3,18 +3,13 @@ import test_tabs { BrowserTab, css }
 import server/scenarios
 import ../share/wording { customers }
 import ./counts
-import ./fixtures { Team, march_lines, team_in_london }
-import ./groups { line }
+import ./fixtures { Team, line, march_lines, team_in_london }
 import ./main { play }
 import ./state { Customers, Line }
 
 with scenarios
 
 fn team_on_2_march() -> Team { team_in_london().on_day("2027-03-02") }
-
-fn Team.saved_lines(self, number: Int) -> List<Line> {
-  copy @analyst.send(Server.counts.one(:android, number)).lines
-}
 
 fn total(tab: BrowserTab) -> Text { tab.texts(css(".running-total strong")).join(" ") }
 

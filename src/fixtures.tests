@@ -1,22 +1,35 @@
-// A team and a plan for scenes to start from, small enough to work out by hand.
+// What the tests share: values, a team, and plans that are small enough to work out by hand.
 import calls { Edit, ExportCall, Seen }
-import server/scenarios { TestClient, start }
+import time
+import server/scenarios { TestClient, checkpoint, move_clock, start }
 import ../share/platforms { Platform }
 import ../share/scheduling { Delay }
-import ../share/versions { app }
+import ../share/versions { app, os }
 import ./account { signed_in }
 import ./approvals
 import ./counts
-import ./dates { set_clock }
-import ./groups { line }
 import ./history { Entry }
 import ./limits
 import ./people { invited }
 import ./plan { Plan }
 import ./proposals
 import ./raises
-import ./releases { day, needing }
+import ./releases { Details }
 import ./state { Customers, Line }
+
+// ## Values, from how they're written
+
+pub fn day(text: Str) -> time.Date { time.Date.parse(text) else panic("not a date") }
+
+pub fn line(release: Str, system: Str, customers: Customers) -> Line {
+  Line { release: app(release), system: os(system), customers }
+}
+
+pub fn needing(oldest_system: Str) -> Details {
+  Details { oldest_system: os(oldest_system), released_on: day("2026-06-01") }
+}
+
+// ## The team
 
 // Its methods work on `platform`.
 pub data Team {
@@ -75,6 +88,10 @@ pub fn Team.count(self, date: Str, lines: List<Line>) {
   _ = @analyst.send(Server.counts.add(@platform, day(date), lines))
 }
 
+pub fn Team.saved_lines(self, number: Int) -> List<Line> {
+  copy @analyst.send(Server.counts.one(@platform, number)).lines
+}
+
 pub fn team_with_counts() -> Team {
   team = team_with_releases()
   team.count("2027-02-20", february_lines())
@@ -95,8 +112,22 @@ pub fn team_with_limit(limit: Customers) -> Team {
   team
 }
 
-pub fn Team.approve(self, minimum: Str) {
-  @manager.send(Server.approvals.approve(@platform, app(minimum), Seen.of(@plan().basis)))
+// The call that the manager's screen would make, as of now.
+pub fn Team.approving(self, minimum: Str) -> ExportCall<()> {
+  Server.approvals.approve(@platform, app(minimum), Seen.of(@plan().basis))
+}
+
+pub fn Team.approve(self, minimum: Str) { @manager.send(@approving(minimum)) }
+
+// Returns why the manager's call was refused, after checking that it changed nothing.
+pub fn Team.refusal(self, call: ExportCall<()>) -> Text {
+  before = (@plan(), @entries())
+  @manager.send(call) catch error {
+    expect error.kind is :invalid and (@plan(), @entries()) == before
+    return copy error.message
+  }
+
+  panic("it went through")
 }
 
 pub fn Team.propose(self, minimum: Str) {
@@ -161,7 +192,6 @@ pub fn Team.set_up_march(self) {
   @approve("4.0")
 }
 
-// The call that the manager's screen would make, as of now.
 pub fn Team.scheduling(self, minimum: Str, date: Str) -> ExportCall<()> {
   Server.raises.schedule(@platform, app(minimum), day(date), Seen.of(@plan().basis))
 }
@@ -194,6 +224,13 @@ pub fn Team.last_deeds(self, count: Int) -> List<Text> {
 
 // The same team, with a second manager in Mia's place.
 pub fn Team.with_noor(self) -> Team { Team { ..self, manager: invited("noor", :manager).0 } }
+
+// ## Time
+
+pub fn set_clock(to: Str) {
+  moment = time.parse(to) else panic("not a time")
+  move_clock(Duration.from_ms(moment.ms() - checkpoint().at))
+}
 
 // A session lasts 30 days, so everyone signs in again.
 pub fn Team.at(self, moment: Str) -> Team {

@@ -3,10 +3,8 @@
 import test_tabs { BrowserTab, css }
 import server/scenarios { kill, start, wait }
 import ./counts
-import ./fixtures { Team, march_lines, team_in_london }
-import ./groups { line }
+import ./fixtures { Team, day, line, march_lines, team_in_london }
 import ./main { play }
-import ./releases { day }
 
 with scenarios
 

@@ -1,9 +1,6 @@
 import time
 import ../share/versions { app, os }
-
-pub fn line(release: Str, system: Str, customers: state.Customers) -> Line {
-  Line { release: app(release), system: os(system), customers }
-}
+import ./fixtures { line }
 
 fn listed(pairs: [(Str, Str)]) -> List<Release> {
   pairs.map(((version, oldest_system)) => Release {

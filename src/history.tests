@@ -2,9 +2,10 @@ import calls { Edit, Seen }
 import test_tabs { css }
 import server/scenarios
 import ../share/versions { app }
+import ./fixtures { needing }
 import ./main { play }
 import ./people { invited }
-import ./releases { needing }
+import ./releases
 
 test "the history tells what was done to a platform's releases" with scenarios, test_tabs {
   play(() => {

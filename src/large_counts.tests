@@ -3,8 +3,7 @@
 import test_tabs { BrowserTab, css }
 import server/scenarios { wait }
 import ./counts
-import ./fixtures { Team, team_with_no_releases }
-import ./groups { line }
+import ./fixtures { Team, line, team_with_no_releases }
 import ./main { play }
 import ./state { Line }
 
@@ -62,10 +61,6 @@ fn ios_team_with(releases: Int) -> Team {
 // The first 126 go from 12.0.0 to 18.5.2.
 fn exact_version(i: Int) -> Text { "{12 + i / 18}.{i / 3 % 6}.{i % 3}" }
 
-fn Team.saved_lines(self, number: Int) -> List<Line> {
-  in_order(@analyst.send(Server.counts.one(:ios, number)).lines)
-}
-
 fn in_order(lines: [Line]) -> List<Line> { lines.sorted_by(it => (it.release, it.system)) }
 
 test "5,000 figures over 126 systems are pasted and corrected in time" with test_tabs {
@@ -81,13 +76,13 @@ test "5,000 figures over 126 systems are pasted and corrected in time" with test
     tab.paste("Rows", lines.map(it => "{it.release}\t{it.system}\t10").join("\n"))
     tab.click("Fill the grid")
     tab.click("Save counts")
-    expect team.saved_lines(1) == in_order(lines) and team.plan().counts?.total == 50_000
+    expect in_order(team.saved_lines(1)) == in_order(lines) and team.plan().counts?.total == 50_000
 
     tab.click("Correct")
     tab.type("1.199 on iOS {lines[4_999].system}", "7")
     tab.click("Save counts")
     lines[4_999].customers = 7
-    expect team.saved_lines(2) == in_order(lines) and team.plan().counts?.total == 49_997
+    expect in_order(team.saved_lines(2)) == in_order(lines) and team.plan().counts?.total == 49_997
   })
 }
 
@@ -116,6 +111,6 @@ test "whatever the grid's shape, the form stays small and has every square" with
 
     expect shown == List.filled_by(releases, i => Text("1.{i}")).reversed()
     tab.click("Save counts")
-    expect team.saved_lines(2) == in_order(lines)
+    expect in_order(team.saved_lines(2)) == in_order(lines)
   })
 }

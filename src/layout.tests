@@ -1,8 +1,7 @@
 // What has to be in view on a laptop's screen.
 import test_tabs { BrowserTab, css }
 import server/scenarios { TestClient }
-import ./fixtures { Team, team_with_no_releases }
-import ./groups { line }
+import ./fixtures { Team, line, team_with_no_releases }
 import ./main { play }
 
 with scenarios

@@ -10,8 +10,7 @@ import ../share/scheduling { Delay }
 import ../share/versions { AppVersion, SystemVersion, app, os }
 import ./approvals { Basis }
 import ./counts
-import ./dates { set_clock }
-import ./fixtures { Team, team_with_no_releases }
+import ./fixtures { Team, day, needing, set_clock, team_with_no_releases }
 import ./groups { Group, Split }
 import ./history
 import ./limits
@@ -19,7 +18,7 @@ import ./main { play }
 import ./plan
 import ./proposals
 import ./raises
-import ./releases { Listing, day, needing }
+import ./releases { Listing }
 import ./state { Customers, Line }
 
 // These are in order, which they wouldn't be as text.

@@ -6,11 +6,10 @@ import server/scenarios { TestClient, becomes_true, wait }
 import ../share/versions { app }
 import ./account { sign_in_by_form, signed_in }
 import ./counts
-import ./fixtures { Team, team_with_limit, teams_on_both_platforms }
-import ./groups { line }
+import ./fixtures { Team, line, needing, team_with_limit, teams_on_both_platforms }
 import ./main { play }
 import ./people { invited }
-import ./releases { needing }
+import ./releases
 
 with scenarios
 

@@ -3,8 +3,7 @@ import test_tabs { css }
 import server/scenarios { wait }
 import ../share/roles { Role }
 import ../share/versions { app }
-import ./fixtures { Team, team_with_counts, team_with_releases }
-import ./groups { line }
+import ./fixtures { Team, line, team_with_counts, team_with_releases }
 import ./limits
 import ./main { play }
 import ./people { invited }

@@ -3,32 +3,19 @@ import tasks
 import server/scenarios { anonymous, wait }
 import ../share/platforms { Platform }
 import ../share/roles { Role }
-import ../share/scheduling { Delay }
 import ../share/versions { app }
-import ./dates { set_clock }
-import ./fixtures { Team, march_lines, team_in_london }
+import ./fixtures { march_lines, set_clock, team_in_london }
 import ./main { play }
 import ./people { invited }
 
 with scenarios
-
-// Returns why it was refused, after checking that nothing changed.
-fn refusal(team: Team, days: Delay) -> Text {
-  before = (team.plan(), team.entries())
-  team.put_off(days) catch error {
-    expect error.kind is :invalid and (team.plan(), team.entries()) == before
-    return copy error.message
-  }
-
-  panic("they were put off")
-}
 
 test "case 3: none is put off if one would be over 365 days ahead" {
   play(() => {
     team = team_in_london()
     team.schedule("5.0", "2027-03-15")
     team.schedule("6.0", "2028-02-20")
-    expect refusal(team, 10)
+    expect team.refusal(team.putting_off(10))
       == "The raise to 6.0 would be put off to 1 March 2028, which is over 365 days ahead."
     expect team.raises() == ["5.0 2027-03-15", "6.0 2028-02-20"]
     team.put_off(9)
@@ -42,9 +29,9 @@ test "case 4: a held raise is put off from its own day, even over the limit" {
     team.schedule("6.0", "2027-03-15")
     team.set_limit(299)
     team = team.on_day("2027-03-18")
-    expect refusal(team, 3)
+    expect team.refusal(team.putting_off(3))
       == "The raise to 6.0 would be put off to 18 March 2027, which has already begun."
-    expect refusal(team, 1).contains("6.0 would be put off to 16 March 2027")
+    expect team.refusal(team.putting_off(1)).contains("6.0 would be put off to 16 March 2027")
     team.put_off(7)
     expect team.raises() == ["6.0 2027-03-22"] and team.plan().raises[0].why_held is none
     expect team.plan().choices.first_where(it => it.minimum == app("6.0"))?.over_limit_by == 1
@@ -59,7 +46,7 @@ test "case 4: a held raise is put off from its own day, even over the limit" {
 test "case 6: nobody but a manager puts them off" {
   play(() => {
     team = team_in_london()
-    expect refusal(team, 1) == "There are no raises to put off."
+    expect team.refusal(team.putting_off(1)) == "There are no raises to put off."
     team.schedule("6.0", "2027-03-15")
     (other, _) = invited("other", each(Role.viewer, :developer, :analyst, :admin))
     expect other.send(team.putting_off(1)) fails e and e.kind is :forbidden
@@ -100,7 +87,7 @@ test "it's refused if a held raise would then wait ahead of a lower one" {
       team = team.on_day("2027-03-16")
     }
 
-    expect refusal(team, 7)
+    expect team.refusal(team.putting_off(7))
       == "The raise to 6.0 would wait for 22 March 2027 and the raise to 5.0 for 23 March 2027, but a higher release must have a later day. Move or call off one of them first."
 
     team.schedule("6.0", "2027-03-17")

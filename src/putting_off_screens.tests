@@ -4,8 +4,7 @@ import server/scenarios { wait }
 import ../share/roles { Role }
 import ../share/versions { app }
 import ./counts
-import ./dates { set_clock }
-import ./fixtures { Team, march_lines, team_in_london }
+import ./fixtures { Team, march_lines, set_clock, team_in_london }
 import ./main { play }
 import ./people { invited }
 

@@ -3,14 +3,11 @@ import calls { Edit, Seen }
 import tasks
 import server/scenarios { Reply }
 import ../share/versions { app }
-import ./approvals
 import ./counts
-import ./fixtures { Team, team_with_limit }
-import ./groups { line }
+import ./fixtures { Team, day, line, needing, team_with_limit }
 import ./limits
 import ./main { play }
-import ./releases { day, needing }
-import ./history
+import ./releases
 
 with scenarios
 
@@ -34,7 +31,7 @@ test "a release that's removed as it's counted or approved is either gone or in 
     newest = copy team.developer.send(Server.releases.list(:android))[0]
     removal = Server.releases.remove(:android, Seen.of(newest))
     counting = Server.counts.add(:android, day("2027-02-21"), [line("7.0", "12", 1)])
-    approval = Server.approvals.approve(:android, app("7.0"), Seen.of(team.plan().basis))
+    approval = team.approving("7.0")
     is_counted = each(true, false)
     simulate(only: [], () => {
       (is_removed, is_used) = race(
@@ -55,7 +52,7 @@ test "a release that's removed as it's counted or approved is either gone or in 
 test "an approval that races a lower limit or a stricter release is refused unless it's first" {
   play(() => {
     team = team_with_new_release()
-    approval = Server.approvals.approve(:android, app("7.0"), Seen.of(team.plan().basis))
+    approval = team.approving("7.0")
     lowering = Server.limits.set(:android, Edit.of(some(1_500), some(1_499)))
     tightening = Server.releases.change(:android, app("7.0"), Edit.of(needing("11"), needing("13")))
     is_limit = each(true, false)
@@ -70,7 +67,7 @@ test "an approval that races a lower limit or a stricter release is refused unle
       )
 
       expect is_changed and is_approved == (team.plan().minimum is not none)
-      entries = team.manager.send(Server.history.page(:android, none)).entries
+      entries = team.entries()
       expect entries[0].deed.starts_with("changed")
       expect entries[1].remark.ends_with("1,500 stranded, against a limit of 1,500.") == is_approved
     })

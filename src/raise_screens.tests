@@ -4,11 +4,10 @@ import test_tabs { BrowserTab, css }
 import server/scenarios { wait }
 import ../share/versions { app }
 import ./account { signed_in }
-import ./dates { set_clock }
-import ./fixtures { Team, march_lines, team_in_london }
+import ./fixtures { Team, march_lines, needing, set_clock, team_in_london }
 import ./main { play }
 import ./people { invited }
-import ./releases { needing }
+import ./releases
 import ./counts
 
 with scenarios

@@ -3,24 +3,12 @@ import server/scenarios { anonymous }
 import ../share/roles { Role }
 import ../share/versions { app }
 import ./counts
-import ./fixtures { Team, march_lines, team_in_london }
-import ./groups { line }
+import ./fixtures { day, line, march_lines, team_in_london }
 import ./main { play }
 import ./people { invited }
-import ./releases { day }
+import ./releases
 
 with scenarios
-
-// Returns why it was refused, after checking that nothing changed.
-fn refusal(team: Team, minimum: Str, date: Str) -> Text {
-  before = team.plan()
-  team.schedule(minimum, date) catch error {
-    expect error.kind is :invalid and team.plan() == before
-    return copy error.message
-  }
-
-  panic("it was scheduled")
-}
 
 test "scheduling closes proposals as an approval does, and leaves the minimum" {
   play(() => {
@@ -43,19 +31,22 @@ test "case 2: a raise needs a day within a year, in order, and within the limit"
   play(() => {
     team = team_in_london()
     team.schedule("5.0", "2027-03-15")
-    expect refusal(team, "5.0", "2027-03-15") == "5.0 is already waiting for 15 March 2027."
-    expect refusal(team, "7.0", "2027-03-20")
+    expect team.refusal(team.scheduling("5.0", "2027-03-15"))
+      == "5.0 is already waiting for 15 March 2027."
+    expect team.refusal(team.scheduling("7.0", "2027-03-20"))
       == "7.0 would strand 600 customers, and your limit is 300."
     for date in ["2027-02-28", "2027-03-01"] {
-      expect refusal(team, "6.0", date).contains("has already begun")
+      expect team.refusal(team.scheduling("6.0", date)).contains("has already begun")
     }
 
     for date in ["2027-03-10", "2027-03-15"] {
-      expect refusal(team, "6.0", date).contains("The raise to 5.0 is waiting for 15 March 2027")
+      expect team.refusal(team.scheduling("6.0", date))
+        .contains("The raise to 5.0 is waiting for 15 March 2027")
     }
 
     for date in ["2028-03-01", "9999-12-31"] {
-      expect refusal(team, "6.0", date) == "Choose a day that's at most 365 days ahead."
+      expect team.refusal(team.scheduling("6.0", date))
+        == "Choose a day that's at most 365 days ahead."
     }
 
     team.schedule("6.0", "2028-02-29")
@@ -70,7 +61,8 @@ test "a lower release can't wait as long as a higher one" {
   play(() => {
     team = team_in_london()
     team.schedule("6.0", "2027-03-15")
-    expect refusal(team, "5.0", each("2027-03-15", "2027-03-16")).contains("The raise to 6.0")
+    expect team.refusal(team.scheduling("5.0", each("2027-03-15", "2027-03-16")))
+      .contains("The raise to 6.0")
     team.schedule("5.0", "2027-03-14")
     expect team.raises() == ["5.0 2027-03-14", "6.0 2027-03-15"]
   })
@@ -80,9 +72,10 @@ test "only a listed release above the minimum can be scheduled, on counts that s
   play(() => {
     team = team_in_london()
     team.approve("5.0")
-    expect refusal(team, "4.0", "2027-03-10").contains("Lowering the minimum is always immediate")
-    expect refusal(team, "5.0", "2027-03-10") == "5.0 is already the minimum."
-    expect refusal(team, "5.5", "2027-03-10") == "Android release 5.5 isn't listed."
+    expect team.refusal(team.scheduling("4.0", "2027-03-10"))
+      .contains("Lowering the minimum is always immediate")
+    expect team.refusal(team.scheduling("5.0", "2027-03-10")) == "5.0 is already the minimum."
+    expect team.refusal(team.scheduling("5.5", "2027-03-10")) == "Android release 5.5 isn't listed."
     call = team.scheduling("6.0", "2027-03-10")
     team.count("2027-02-01", [line("7.0", "12", 1)])
     expect team.manager.send(call) fails e and e.message.contains("New counts have arrived")
@@ -114,7 +107,7 @@ test "a change to the schedule that she missed stops her approval, on its own pl
     android.on(:ios).set_up_march()
     other = android.with_noor().on(each(Platform.all))
     other.schedule("6.0", "2027-03-20")
-    approval = Server.approvals.approve(:android, app("5.0"), Seen.of(android.plan().basis))
+    approval = android.approving("5.0")
     call = each(approval, android.scheduling("5.0", "2027-03-15"))
     change = each(Change.all)
     if change is :scheduling | :undone_scheduling { other.schedule("5.0", "2027-03-10") }
@@ -139,8 +132,10 @@ test "any manager moves a raise, in order, and becomes its approver" {
     team.schedule("5.0", "2027-03-15")
     team.schedule("6.0", "2027-03-25")
     noor = team.with_noor()
-    expect refusal(noor, "5.0", "2027-03-25").contains("The raise to 6.0 is waiting for 25 March")
-    expect refusal(noor, "6.0", "2027-03-15").contains("The raise to 5.0 is waiting for 15 March")
+    expect noor.refusal(noor.scheduling("5.0", "2027-03-25"))
+      .contains("The raise to 6.0 is waiting for 25 March")
+    expect noor.refusal(noor.scheduling("6.0", "2027-03-15"))
+      .contains("The raise to 5.0 is waiting for 15 March")
     date = each(2, 24)
     noor.schedule("5.0", "2027-03-{date.zero_pad(2)}")
     expect team.raises() == ["5.0 2027-03-{date.zero_pad(2)}", "6.0 2027-03-25"]
@@ -155,10 +150,10 @@ test "case 3: a raise that has gone over the limit can only be put off" {
     team = team_in_london()
     team.schedule("6.0", "2027-03-15")
     _ = team.analyst.send(Server.counts.correct(:android, 1, day("2027-03-01"), march_lines(201)))
-    expect refusal(team, "6.0", "2027-03-12")
+    expect team.refusal(team.scheduling("6.0", "2027-03-12"))
       == "6.0 would strand 301 customers, and your limit is 300."
     expect team.approve("6.0") fails e and e.message.contains("your limit is 300")
-    expect refusal(team, "6.0", "2028-03-01").contains("at most 365 days ahead")
+    expect team.refusal(team.scheduling("6.0", "2028-03-01")).contains("at most 365 days ahead")
     team.schedule("6.0", "2027-03-25")
     expect team.plan().raises.map(it => (it.day, it.stranded_when_approved))
       == [(day("2027-03-25"), 301)]

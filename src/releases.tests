@@ -1,15 +1,10 @@
 import test_tabs { css }
 import server/scenarios { anonymous, kill, start, wait }
 import ../share/roles { Role }
-import ../share/versions { app, os }
+import ../share/versions { app }
+import ./fixtures { needing }
 import ./main { play }
 import ./people { invited }
-
-pub fn day(text: Str) -> time.Date { time.Date.parse(text) else panic("not a date") }
-
-pub fn needing(oldest_system: Str) -> Details {
-  Details { oldest_system: os(oldest_system), released_on: day("2026-06-01") }
-}
 
 test "a developer lists releases, which are shown newest first" with scenarios, test_tabs {
   play(() => {

@@ -5,10 +5,9 @@ import server/scenarios { kill, start, wait }
 import ../share/scheduling { explain_hold }
 import ../share/versions { app }
 import ../share/wording { day_name }
-import ./dates { set_clock }
-import ./fixtures { Team, march_lines, team_in_london }
+import ./fixtures { Team, day, march_lines, needing, set_clock, team_in_london }
 import ./main { play }
-import ./releases { day, needing }
+import ./releases
 import ./limits
 
 with scenarios
