@@ -7,6 +7,7 @@ import ../share/versions { app }
 import ./account { sign_in_by_form, signed_in }
 import ./fixtures { Team, day, line, needing, team_with_limit, team_with_releases }
 import ./main { play }
+import ./on_screen { approve_on, lower_on }
 import ./people { invited }
 import ./releases
 import ./plan
@@ -219,8 +220,7 @@ test "counts that are drawn before or while she's asked stop her once" with test
     expect tab.has_text(css("body"), "Nothing was approved. New counts")
     expect team.plan().minimum is none and tab.texts(css(".impact .size")) == ["0", "0", "900"]
 
-    tab.click("Approve this minimum")
-    tab.click("Approve 5.1")
+    approve_on(tab, "5.1")
     expect team.plan().minimum?.version == app("5.1")
   })
 }
@@ -235,8 +235,7 @@ test "counts that arrive while her session has ended stop her too" with test_tab
     team.count("2027-02-21", [line("4.0", "8", 900)])
     sign_in_by_form(tab, "mia", "a-password")
     wait(15s)
-    tab.click("Approve this minimum")
-    tab.click("Approve 5.1")
+    approve_on(tab, "5.1")
     expect team.plan().minimum is none
     expect tab.has_text(css("body"), "Nothing was approved. New counts")
   })
@@ -269,8 +268,7 @@ test "counts that overtake her approval on the way refuse it" with test_tabs {
     wait(10s)  // By then the late copy of her request has arrived too.
     expect team.plan().minimum is none
 
-    tab.click("Approve this minimum")
-    tab.click("Approve 6.0")
+    approve_on(tab, "6.0")
     expect team.plan().minimum?.version == app("6.0")
   })
 }
@@ -282,8 +280,7 @@ test "she's warned when today's minimum goes over the limit, and can lower it" w
     team.set_limit(100)
     tab = team.manager.open_tab("/android?minimum=5.0")
     expect tab.is_visible("Today's minimum now strands more customers than the limit.")
-    tab.click("Lower the minimum to this")
-    tab.click("Approve 5.0")
+    lower_on(tab, "5.0")
     tab.click("History")
     expect tab.texts(css(".history .what"))[0] == "mia approved 5.0 as the minimum, down from 6.0"
   })

@@ -11,6 +11,7 @@ import ./fixtures { Team, line, teams_on_both_platforms }
 import ./groups { Split }
 import ./history
 import ./main { play }
+import ./on_screen { approve_on }
 import ./plan
 import ./releases
 import ./proposals
@@ -138,8 +139,7 @@ test "the team sets a limit, proposes and approves on the iOS screens" with test
     office.type("Most customers to strand", "240")
     office.click("Save limit")
     office.reload()
-    office.click("Approve this minimum")
-    office.click("Approve 5.1")
+    approve_on(office, "5.1")
     expect office.is_visible("5.1 is now the iOS minimum.")
 
     office.visit("/")

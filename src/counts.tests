@@ -6,6 +6,7 @@ import ../share/roles { Role }
 import ../share/versions { app }
 import ./fixtures { day, february_lines, line, needing, team_with_counts, team_with_releases }
 import ./main { play }
+import ./on_screen { fill_grid }
 import ./people { invited }
 import ./releases
 
@@ -332,9 +333,7 @@ test "pasted rows replace what's in the grid, once they can all be read" with te
     team = team_with_releases()
     tab = team.analyst.open_tab("/android/counts/new")
     tab.type("5.0 on Android 9", "42")
-    tab.click("Paste from a spreadsheet")
-    tab.type("Rows", "4.0\t8\t100\n7.0\t15\t2,000")
-    tab.click("Fill the grid")
+    fill_grid(tab, "4.0\t8\t100\n7.0\t15\t2,000")
     expect tab.is_visible("Row 2 has release 7.0, which a developer has to list first.")
     tab.type("Rows", "4.0\t8\t100\n6.0\t15\t2,000")
     tab.click("Fill the grid")

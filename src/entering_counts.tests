@@ -5,6 +5,7 @@ import ../share/wording { customers }
 import ./counts
 import ./fixtures { Team, line, march_lines, team_in_london }
 import ./main { play }
+import ./on_screen { fill_grid, rows_of }
 import ./state { Customers, Line }
 
 with scenarios
@@ -74,16 +75,6 @@ const pasted_cells: List<List<(Text, Int?)>> = [
 // ## The oldest phone system
 
 fn question(tab: BrowserTab) -> Text { tab.texts(css("dialog[open] p")).join(" ") }
-
-fn fill_grid(tab: BrowserTab, rows: Str) {
-  tab.click("Paste from a spreadsheet")
-  tab.paste("Rows", rows)
-  tab.click("Fill the grid")
-}
-
-fn rows_of(lines: [Line]) -> Text {
-  lines.map(it => "{it.release}\t{it.system}\t{it.customers}").join("\n")
-}
 
 fn by_api_level() -> List<Line> {
   [line("4.0", "26", 100), line("4.0", "28", 200), line("5.0", "29", 300), line("7.0", "31", 400)]

@@ -5,6 +5,7 @@ import server/scenarios { kill, start, wait }
 import ./counts
 import ./fixtures { Team, day, line, march_lines, team_in_london }
 import ./main { play }
+import ./on_screen { approve_on, put_off_on }
 
 with scenarios
 
@@ -35,22 +36,16 @@ fn strand_290(team: Team) {
   _ = team.analyst.send(Server.counts.correct(:android, 1, day("2027-03-01"), lines))
 }
 
-fn approve(tab: BrowserTab) {
-  tab.click("Approve this minimum")
-  tab.click("Approve 5.0")
-  wait(1s)
-}
-
 test "counts that arrive after Back in an outage stop her once" with test_tabs {
   play(() => {
     (team, outage) = (team_in_london(), each(Outage.all))
     tab = back_during(outage, team)
     end_outage(outage, tab, () => strand_290(team))
     expect stranded(tab) == "290"
-    approve(tab)
+    approve_on(tab, "5.0")
     expect team.minimum() == "4.0"
     expect tab.has_text(css("body"), "Nothing was approved. New counts")
-    approve(tab)
+    approve_on(tab, "5.0")
     expect team.minimum() == "5.0"
     expect team.entries()[0].remark.contains("290 stranded")
   })
@@ -61,7 +56,7 @@ test "an outage in which nothing changes doesn't stop her" with test_tabs {
     (team, outage) = (team_in_london(), each(Outage.all))
     tab = back_during(outage, team)
     end_outage(outage, tab, () => {})
-    approve(tab)
+    approve_on(tab, "5.0")
     expect team.minimum() == "5.0"
   })
 }
@@ -73,9 +68,7 @@ test "raises that Noor puts off after Mia's Back aren't put off twice" with test
     team.schedule("5.0", "2027-03-15")
     tab = back_during(:connection, team)
     end_outage(:connection, tab, () => noor.put_off(14))
-    tab.type("Days to put off by", "14")
-    tab.click("Put off all")
-    tab.click("Put off by 14 days")
+    put_off_on(tab, 14)
     expect team.raises() == ["5.0 2027-03-29"]
     expect tab.has_text(css("body"), "Nothing was put off. The schedule has changed")
   })
@@ -87,10 +80,10 @@ test "an approval that Noor undoes after Mia's Back stops Mia once" with test_ta
     noor = team.with_noor()
     tab = back_during(:connection, team)
     end_outage(:connection, tab, () => for minimum in ["5.0", "4.0"] { noor.approve(minimum) })
-    approve(tab)
+    approve_on(tab, "5.0")
     expect team.minimum() == "4.0"
     expect tab.has_text(css("body"), "The minimum has changed since you looked.")
-    approve(tab)
+    approve_on(tab, "5.0")
     expect team.minimum() == "5.0"
   })
 }
@@ -173,12 +166,12 @@ test "just what has changed since the figures that she was first shown stops her
     wait(15s)
 
     tab.click("Try 5.0")
-    approve(tab)
+    approve_on(tab, "5.0")
     is_missed =
       timing is :after_she_comes or (timing is :before_she_comes and way.shows_old_figures)
     expect team.minimum() == if is_missed { "4.0" } else { "5.0" }
     expect tab.has_text(css("body"), "Nothing was approved.") == is_missed
-    if is_missed { approve(tab) }
+    if is_missed { approve_on(tab, "5.0") }
     expect team.minimum() == "5.0"
   })
 }
@@ -197,7 +190,7 @@ test "whatever she does after Back in an outage, new counts stop her just once" 
         tab.back()
       }
       :being_asked => tab.click("Approve this minimum")
-      :confirming => approve(tab)
+      :confirming => approve_on(tab, "5.0")
       :in_another_tab => tab.hide()
     }
 
@@ -207,11 +200,11 @@ test "whatever she does after Back in an outage, new counts stop her just once" 
     if tab.is_visible("Approve 5.0") {
       tab.click("Approve 5.0")
     } else if activity is not :confirming {
-      approve(tab)
+      approve_on(tab, "5.0")
     }
 
     expect team.minimum() == "4.0" and tab.has_text(css("body"), "Nothing was approved. New counts")
-    approve(tab)
+    approve_on(tab, "5.0")
     expect team.minimum() == "5.0"
   })
 }

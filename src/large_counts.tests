@@ -5,6 +5,7 @@ import server/scenarios { wait }
 import ./counts
 import ./fixtures { Team, line, team_with_no_releases }
 import ./main { play }
+import ./on_screen { fill_grid, rows_of }
 import ./state { Line }
 
 with scenarios
@@ -43,9 +44,7 @@ test "either form takes a paste of 5,000 figures, keeps it and saves it in time"
     team = team_with_large_counts()
     tab = team.analyst.open_tab(each("/android/counts/new", "/android/counts/1/correct"))
     rows = List.filled_by(5_000, i => Text("1.{i / 25}\t{i % 25 + 1}\t10"))
-    tab.click("Paste from a spreadsheet")
-    tab.paste("Rows", rows.join("\n"))
-    tab.click("Fill the grid")
+    fill_grid(tab, rows.join("\n"))
     change_a_few_then_reload_and_save(team, tab)
   })
 }
@@ -72,9 +71,7 @@ test "5,000 figures over 126 systems are pasted and corrected in time" with test
 
     // Asking for a box moves the test to Chromium, which is where a large form is slow.
     expect tab.bounding_box("Save counts").width > 0.0
-    tab.click("Paste from a spreadsheet")
-    tab.paste("Rows", lines.map(it => "{it.release}\t{it.system}\t10").join("\n"))
-    tab.click("Fill the grid")
+    fill_grid(tab, rows_of(lines))
     tab.click("Save counts")
     expect in_order(team.saved_lines(1)) == in_order(lines) and team.plan().counts?.total == 50_000
 

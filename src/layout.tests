@@ -3,6 +3,7 @@ import test_tabs { BrowserTab, css }
 import server/scenarios { TestClient }
 import ./fixtures { Team, line, team_with_no_releases }
 import ./main { play }
+import ./on_screen { ask_to_put_off }
 
 with scenarios
 
@@ -62,8 +63,7 @@ test "the question and its answer are in view, however many raises are put off" 
     }
 
     tab = open_on_laptop(team.manager, "/android")
-    tab.type("Days to put off by", "7")
-    tab.click("Put off all")
+    ask_to_put_off(tab, "7")
     expect tab.bounding_box(css("dialog[open] h2")).y >= 0.0
     expect bottom_of(tab, "Put off by 7 days") <= 800.0
   })

@@ -8,6 +8,7 @@ import ./account { sign_in_by_form, signed_in }
 import ./counts
 import ./fixtures { Team, line, needing, team_with_limit, teams_on_both_platforms }
 import ./main { play }
+import ./on_screen { approve_on, lower_on }
 import ./people { invited }
 import ./releases
 
@@ -95,8 +96,7 @@ fn save_slowly(tab: BrowserTab, button: Str) {
 
 // Returns whether it was approved. If it wasn't, she has to have been told.
 fn approves(team: Team, tab: BrowserTab, minimum: Str) -> Bool {
-  tab.click("Approve this minimum")
-  tab.click("Approve {minimum}")
+  approve_on(tab, minimum)
   wait(1s)
   is_approved = team.plan().minimum?.version == app(minimum)
   expect tab.has_text(css("body"), "Nothing was approved.") != is_approved
@@ -173,8 +173,7 @@ test "an approval that was undone stops another manager once, on its own platfor
 
     expect approves(team, mia, "5.0")
     mia.click("Try 4.0")
-    mia.click("Lower the minimum to this")
-    mia.click("Approve 4.0")
+    lower_on(mia, "4.0")
     expect team.plan().minimum?.version == app("4.0")
     wait(15s)
 

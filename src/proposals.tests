@@ -6,6 +6,7 @@ import ../share/versions { app }
 import ./approvals
 import ./fixtures { Team, team_with_limit, team_with_releases }
 import ./main { play }
+import ./on_screen { approve_on }
 import ./people { invited }
 import ./plan
 
@@ -106,8 +107,7 @@ test "a developer proposes a minimum, and the manager opens on it and approves" 
     expect office.texts(css(".impact .size")) == ["9,500", "380", "120"]
     expect office.texts(css(".choices .badge")) == ["Over limit", "Highest", "Proposed"]
     expect not office.is_visible("Withdraw 5.0") and not office.is_visible("Propose this minimum")
-    office.click("Approve this minimum")
-    office.click("Approve 5.0")
+    approve_on(office, "5.0")
     expect office.count(css(".proposals li")) == 0
   })
 }

@@ -6,6 +6,7 @@ import ../share/versions { app }
 import ./counts
 import ./fixtures { Team, march_lines, set_clock, team_in_london }
 import ./main { play }
+import ./on_screen { approve_on, ask_to_put_off, put_off_on }
 import ./people { invited }
 
 with scenarios
@@ -15,17 +16,6 @@ fn team_with_two_stages() -> Team {
   team.schedule("5.0", "2027-03-15")
   team.schedule("6.0", "2027-03-25")
   team
-}
-
-fn ask_to_put_off(tab: BrowserTab, days: Str) {
-  tab.type("Days to put off by", days)
-  tab.click("Put off all")
-}
-
-fn put_off_on(tab: BrowserTab, days: Int) {
-  ask_to_put_off(tab, "{days}")
-  tab.click("Put off by {days.with_noun("day", "days")}")
-  wait(1s)
 }
 
 test "case 1: she sees each old day and new day, and becomes the approver" with test_tabs {
@@ -87,8 +77,7 @@ test "case 2: only 1 to 90 whole days will do, and her own change doesn't stop h
 
     put_off_on(tab, 90)
     expect team.raises() == ["5.0 2027-06-13", "6.0 2027-06-23"]
-    tab.click("Approve this minimum")
-    tab.click("Approve 5.0")
+    approve_on(tab, "5.0")
     expect team.minimum() == "5.0"
   })
 }

@@ -4,8 +4,9 @@ import test_tabs { BrowserTab, css }
 import server/scenarios { wait }
 import ../share/versions { app }
 import ./account { signed_in }
-import ./fixtures { Team, march_lines, needing, set_clock, team_in_london }
+import ./fixtures { march_lines, needing, set_clock, team_in_london }
 import ./main { play }
+import ./on_screen { ask_to_schedule, call_off_on, lower_on, schedule_on }
 import ./people { invited }
 import ./releases
 import ./counts
@@ -114,27 +115,6 @@ test "case 4: each raise gives the earliest counts that will do, soonest first" 
 
 // ## The manager's screen
 
-// Returns the question that she's asked.
-fn ask_to_schedule(tab: BrowserTab, minimum: Str, date: Str, verb: Str = "Schedule") -> Text {
-  tab.click("Try {minimum}")
-  tab.type("Takes effect on", date)
-  tab.click("{verb} this raise")
-  tab.texts(css("dialog[open]")).join(" ")
-}
-
-fn schedule_on(tab: BrowserTab, minimum: Str, date: Str, verb: Str = "Schedule") {
-  _ = ask_to_schedule(tab, minimum, date, verb: verb)
-  tab.click("{verb} {minimum}")
-  wait(1s)
-}
-
-fn call_off_on(tab: BrowserTab, minimum: Str) {
-  tab.click("Call off {minimum}")
-  tab.type("Why are you calling it off?", "Too soon")
-  tab.click("Call off raise")
-  wait(1s)
-}
-
 test "the bank's day is offered, even on a screen from the day before" with test_tabs {
   play(() => {
     team = team_in_london()
@@ -202,8 +182,7 @@ test "her own changes to the schedule don't stop her" with test_tabs {
     expect tab.has_text(css("dialog"), "This ends the raise to 5.0 for Mar 20, 2027, as overtaken.")
     tab.click("Approve 6.0")
     tab.click("Try 4.0")
-    tab.click("Lower the minimum to this")
-    tab.click("Approve 4.0")
+    lower_on(tab, "4.0")
     schedule_on(tab, "5.0", "2027-04-01")
     expect team.minimum() == "4.0" and team.raises() == ["5.0 2027-04-01"]
   })
