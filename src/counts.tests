@@ -1,12 +1,13 @@
+// What the server does with counts, and the screens that show the saved ones. The form that they're
+// typed into is in entering_counts.tests.
 import calls { Edit, Seen }
 import tasks
-import test_tabs { BrowserTab, css }
-import server/scenarios { TestClient, wait }
+import test_tabs { css }
+import server/scenarios { TestClient }
 import ../share/roles { Role }
 import ../share/versions { app }
-import ./fixtures { day, february_lines, line, needing, team_with_counts, team_with_releases }
+import ./fixtures { day, line, needing, team_with_counts, team_with_releases }
 import ./main { play }
-import ./on_screen { fill_grid }
 import ./people { invited }
 import ./releases
 
@@ -173,182 +174,5 @@ test "an analyst withdraws a set of counts" with test_tabs {
     tab.click("Withdraw")
     tab.click("Withdraw counts")
     expect tab.is_visible("Withdrawn") and total_in_use(team.analyst) is none
-  })
-}
-
-test "an analyst types in counts, with a column for a new system" with test_tabs {
-  play(() => {
-    team = team_with_releases()
-    tab = team.analyst.open_tab("/android/counts")
-    tab.click("Enter counts")
-    tab.type("Counted on", "2027-02-28")
-    tab.type("4.0 on Android 7", "1,200")
-    tab.type("Another Android version", "140")
-    tab.click("Add column")
-    expect tab.has_text(css("body"), "There's no Android 140")
-    expect not tab.texts(css("thead th")).has("Android 140")
-    tab.type("Another Android version", "14")
-    tab.click("Add column")
-    tab.type("6.0 on Android 14", "3.5")
-    tab.click("Save counts")
-    expect tab.is_visible("“3.5” isn't a number of customers. Check release 6.0 on Android 14.")
-    tab.type("6.0 on Android 14", "35")
-    expect tab.texts(css(".running-total")) == ["1,235 customers"]
-    tab.click("Save counts")
-
-    expect tab.address() == "/android/counts/1"
-    saved = team.manager.send(Server.counts.one(:android, 1))
-    expect saved.summary.date == day("2027-02-28")
-    expect saved.lines == [line("4.0", "7", 1_200), line("6.0", "14", 35)]
-  })
-}
-
-test "a new grid has last time's systems, and hatches the unsupported ones" with test_tabs {
-  play(() => {
-    tab = team_with_counts().analyst.open_tab("/android/counts/new")
-    expect tab.texts(css("thead th"))[1..]
-      == ["Android 7", "Android 8", "Android 9", "Android 11", "Android 12"]
-    hatched = [1, 2, 3, 4].map(row => tab.count(css("tbody tr:nth-child({row}) .unsupported")))
-    expect hatched == [3, 2, 2, 0]
-  })
-}
-
-test "typed counts outlast a reload, and are saved once if the reply is lost" with test_tabs {
-  play(() => {
-    team = team_with_releases()
-    tab = team.analyst.open_tab("/android/counts/new")
-    tab.type("5.0 on Android 9", "42")
-    wait(2s)
-    tab.reload()
-    expect tab.value("5.0 on Android 9") == "42"
-    tab.set_network(:lost_reply(1))
-    tab.click("Save counts")
-    wait(45s)
-    expect tab.address() == "/android/counts/1"
-    expect team.manager.send(Server.counts.list(:android)).map(it => it.total) == [42]
-    tab.visit("/android/counts/new")
-    expect tab.value("5.0 on Android 9") == ""
-  })
-}
-
-// A draft from another day waits to be asked for.
-fn continue_draft(tab: BrowserTab) {
-  wait(2s)
-  if tab.is_visible("Continue here") { tab.click("Continue here") }
-}
-
-test "counts that are finished days later don't displace newer ones" with test_tabs {
-  play(() => {
-    team = team_with_releases()
-    monday = team.analyst.open_tab("/android/counts/new")
-    monday.type("5.0 on Android 9", "42")
-    wait(2s)
-    monday.close()
-    wait(72h)
-    team.count("2027-03-03", [line("4.0", "8", 45)])
-
-    thursday = team.analyst.open_tab("/android/counts/new")
-    continue_draft(thursday)
-    thursday.click("Save counts")
-    thursday.click("Save anyway")  // Hers have nobody on Android 8.
-    expect team.manager.send(Server.counts.list(:android)).map(it => (it.date, it.total))
-      == [(day("2027-03-03"), 45), (day("2027-03-01"), 42)]
-  })
-}
-
-type Interruption = reload | other_screen | closed_tab
-
-test "unfinished counts are saved just as they were left, however and whenever" with test_tabs {
-  set_time_limit(2m)
-  play(() => {
-    team = team_with_counts()
-    wait(895m)  // It's now five minutes to midnight.
-    is_correction = each(false, true)
-    address = if is_correction { "/android/counts/1/correct" } else { "/android/counts/new" }
-    var tab = team.analyst.open_tab(address)
-    if each(false, true) { tab.type("Counted on", "2027-02-25") }
-    tab.type("6.0 on Android 12", "4,200")
-    date = day(tab.value("Counted on"))
-    wait(2s)
-
-    interruption = each(Interruption.all)
-    if interruption is :other_screen { tab.click("History") }
-    if interruption is :closed_tab { tab.close() } else { tab.hide() }
-    wait(each(1m, 10m))
-    if interruption is :closed_tab { tab = team.analyst.open_tab(address) } else { tab.show() }
-    if interruption is :reload { tab.reload() }
-    if interruption is :other_screen { tab.back() }
-
-    continue_draft(tab)
-    tab.click("Save counts")
-    if tab.is_visible("Save anyway") { tab.click("Save anyway") }
-    saved = team.manager.send(Server.counts.one(:android, 2))
-    expect saved.summary.date == date
-    untouched = february_lines().filter(it => is_correction and it.release != app("6.0"))
-    expect saved.lines == untouched + [line("6.0", "12", 4_200)]
-  })
-}
-
-test "a correction starts from the saved figures, and a big drop is queried" with test_tabs {
-  play(() => {
-    team = team_with_counts()
-    tab = team.analyst.open_tab("/android/counts/1")
-    tab.click("Correct")
-    expect tab.value("6.0 on Android 12") == "5,000" and tab.value("Counted on") == "2027-02-20"
-    tab.type("6.0 on Android 12", "500")
-    tab.click("Save counts")
-    expect tab.is_visible("You've entered 5,500 customers, and the counts in use have 10,000.")
-    tab.click("Keep editing")
-    expect total_in_use(team.manager) == 10_000
-    tab.click("Save counts")
-    tab.click("Save anyway")
-    expect total_in_use(team.manager) == 5_500
-  })
-}
-
-test "a correction of just the date keeps every figure" with test_tabs {
-  play(() => {
-    team = team_with_counts()
-    tab = team.analyst.open_tab("/android/counts/1/correct")
-    tab.type("Counted on", "2027-02-19")
-    tab.click("Save counts")
-    saved = team.manager.send(Server.counts.one(:android, 2))
-    expect saved.summary.date == day("2027-02-19") and saved.lines == february_lines()
-  })
-}
-
-test "clearing a correction's last figure doesn't bring the saved ones back" with test_tabs {
-  play(() => {
-    team = team_with_releases()
-    team.count("2027-02-20", [line("4.0", "7", 20)])
-    tab = team.analyst.open_tab("/android/counts/1/correct")
-    tab.type("4.0 on Android 7", "")
-    tab.click("Save counts")
-    expect tab.is_visible("Count at least one customer.")
-  })
-}
-
-test "pasted rows replace what's in the grid, once they can all be read" with test_tabs {
-  play(() => {
-    team = team_with_releases()
-    tab = team.analyst.open_tab("/android/counts/new")
-    tab.type("5.0 on Android 9", "42")
-    fill_grid(tab, "4.0\t8\t100\n7.0\t15\t2,000")
-    expect tab.is_visible("Row 2 has release 7.0, which a developer has to list first.")
-    tab.type("Rows", "4.0\t8\t100\n6.0\t15\t2,000")
-    tab.click("Fill the grid")
-    expect tab.value("6.0 on Android 15") == "2,000"
-    tab.click("Save counts")
-    expect team.manager.send(Server.counts.one(:android, 1)).lines
-      == [line("4.0", "8", 100), line("6.0", "15", 2_000)]
-  })
-}
-
-test "only an analyst is offered the grid" with test_tabs {
-  play(() => {
-    tab = team_with_counts().manager.open_tab("/android/counts")
-    expect not tab.is_visible("Enter counts")
-    tab.visit("/android/counts/new")
-    expect tab.is_visible("Only an analyst can change the counts.")
   })
 }

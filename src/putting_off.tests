@@ -1,4 +1,4 @@
-// Putting off all of a platform's raises. The numbered cases are the ticket's.
+// Putting off all of a platform's raises.
 import tasks
 import server/scenarios { anonymous, wait }
 import ../share/platforms { Platform }
@@ -10,7 +10,7 @@ import ./people { invited }
 
 with scenarios
 
-test "case 3: none is put off if one would be over 365 days ahead" {
+test "none is put off if one would be over 365 days ahead" {
   play(() => {
     team = team_in_london()
     team.schedule("5.0", "2027-03-15")
@@ -23,7 +23,7 @@ test "case 3: none is put off if one would be over 365 days ahead" {
   })
 }
 
-test "case 4: a held raise is put off from its own day, even over the limit" {
+test "a held raise is put off from its own day, even over the limit" {
   play(() => {
     var team = team_in_london()
     team.schedule("6.0", "2027-03-15")
@@ -43,7 +43,7 @@ test "case 4: a held raise is put off from its own day, even over the limit" {
   })
 }
 
-test "case 6: nobody but a manager puts them off" {
+test "nobody but a manager puts off the raises" {
   play(() => {
     team = team_in_london()
     expect team.refusal(team.putting_off(1)) == "There are no raises to put off."

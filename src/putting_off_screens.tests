@@ -1,4 +1,4 @@
-// Putting off all of a platform's raises, through the page. The numbered cases are the ticket's.
+// Putting off all of a platform's raises, through the page.
 import test_tabs { BrowserTab, css }
 import server/scenarios { wait }
 import ../share/roles { Role }
@@ -18,7 +18,7 @@ fn team_with_two_stages() -> Team {
   team
 }
 
-test "case 1: she sees each old day and new day, and becomes the approver" with test_tabs {
+test "she sees each old day and new day, and becomes the approver" with test_tabs {
   play(() => {
     team = team_with_two_stages()
     tab = team.with_noor().manager.open_tab("/android")
@@ -54,7 +54,7 @@ test "case 1: she sees each old day and new day, and becomes the approver" with 
   })
 }
 
-test "case 2: only 1 to 90 whole days will do, and her own change doesn't stop her" with test_tabs {
+test "only 1 to 90 whole days will do, and her own change doesn't stop her" with test_tabs {
   play(() => {
     team = team_with_two_stages()
     before = (team.plan(), team.entries())
@@ -84,7 +84,7 @@ test "case 2: only 1 to 90 whole days will do, and her own change doesn't stop h
 
 fn marked(tab: BrowserTab) -> List<Text> { tab.texts(css(".choice-name")) }
 
-test "case 5: held and waiting raises are marked, and start on their new days" with test_tabs {
+test "held and waiting raises are marked, and start on their new days" with test_tabs {
   play(() => {
     var team = team_in_london()
     team.schedule("5.0", "2027-04-01")
@@ -113,7 +113,7 @@ test "case 5: held and waiting raises are marked, and start on their new days" w
   })
 }
 
-test "case 6: it's offered to managers if there's a raise, and leaves iOS alone" with test_tabs {
+test "putting off is offered to managers if there's a raise, and leaves iOS alone" with test_tabs {
   play(() => {
     team = team_in_london()
     ios = team.on(:ios).with_noor()
@@ -142,7 +142,7 @@ test "case 6: it's offered to managers if there's a raise, and leaves iOS alone"
   })
 }
 
-test "case 7: it's refused if no counts stand" with test_tabs {
+test "putting off is refused if no counts stand" with test_tabs {
   play(() => {
     team = team_in_london()
     team.schedule("5.0", "2027-03-15")

@@ -1,4 +1,4 @@
-// Scheduled raises, through the page. The numbered cases are the ticket's.
+// Scheduled raises, through the page.
 import calls { Edit }
 import test_tabs { BrowserTab, css }
 import server/scenarios { wait }
@@ -29,7 +29,7 @@ fn expect_shown(tabs: [BrowserTab], lines: List<Text>) {
   for tab in tabs { expect raises_on(tab) == lines }
 }
 
-test "case 1: a raise starts at the bank's midnight, though its approver has gone" with test_tabs {
+test "a raise starts at the bank's midnight, though its approver has gone" with test_tabs {
   play(() => {
     team = team_in_london()
     team.propose("5.0")
@@ -60,7 +60,7 @@ test "case 1: a raise starts at the bank's midnight, though its approver has gon
   })
 }
 
-test "case 3: open screens show a raise go over the limit, and then held" with test_tabs {
+test "open screens show a raise go over the limit, and then held" with test_tabs {
   play(() => {
     var team = team_in_london()
     tabs = open_screens()
@@ -92,7 +92,7 @@ test "case 3: open screens show a raise go over the limit, and then held" with t
   })
 }
 
-test "case 4: each raise gives the earliest counts that will do, soonest first" with test_tabs {
+test "each raise gives the earliest counts that will do, soonest first" with test_tabs {
   play(() => {
     team = team_in_london()
     team.schedule("6.0", "2027-04-20")
@@ -203,7 +203,7 @@ test "a raise that's over the limit can only be put off" with test_tabs {
   })
 }
 
-test "case 6: she's told that lowering the minimum calls off what waits" with test_tabs {
+test "she's told that lowering the minimum calls off what waits" with test_tabs {
   play(() => {
     team = team_in_london()
     ios = team.on(:ios)
@@ -230,7 +230,7 @@ test "case 6: she's told that lowering the minimum calls off what waits" with te
   })
 }
 
-test "case 7: an undone scheduling stops her once, and a start can't be called off" with test_tabs {
+test "an undone scheduling stops her once, and a start can't be called off" with test_tabs {
   play(() => {
     team = team_in_london()
     noor = team.with_noor().manager.open_tab("/android")
@@ -260,7 +260,7 @@ test "case 7: an undone scheduling stops her once, and a start can't be called o
   })
 }
 
-test "case 8: an edited release holds a raise, and new counts don't stop its end" with test_tabs {
+test "an edited release holds a raise, and new counts don't stop its end" with test_tabs {
   play(() => {
     var team = team_in_london()
     team.schedule("5.0", "2027-03-15")

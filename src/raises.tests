@@ -1,4 +1,4 @@
-// Scheduling a raise, and changing plans. The numbered cases are the ticket's.
+// Scheduling a raise, and changing plans.
 import server/scenarios { anonymous }
 import ../share/roles { Role }
 import ../share/versions { app }
@@ -27,7 +27,7 @@ test "scheduling closes proposals as an approval does, and leaves the minimum" {
   })
 }
 
-test "case 2: a raise needs a day within a year, in order, and within the limit" {
+test "a raise needs a day within a year, in order, and within the limit" {
   play(() => {
     team = team_in_london()
     team.schedule("5.0", "2027-03-15")
@@ -82,7 +82,7 @@ test "only a listed release above the minimum can be scheduled, on counts that s
   })
 }
 
-test "case 2: nobody but a manager changes the schedule" {
+test "nobody but a manager changes the schedule" {
   play(() => {
     team = team_in_london()
     team.schedule("5.0", "2027-03-15")
@@ -145,7 +145,7 @@ test "any manager moves a raise, in order, and becomes its approver" {
   })
 }
 
-test "case 3: a raise that has gone over the limit can only be put off" {
+test "a raise that has gone over the limit can only be put off" {
   play(() => {
     team = team_in_london()
     team.schedule("6.0", "2027-03-15")

@@ -1,4 +1,4 @@
-// What happens on a raise's day. The numbered cases are the ticket's.
+// What happens on a raise's day.
 import calls { Edit }
 import time
 import server/scenarios { kill, start, wait }
@@ -31,7 +31,7 @@ test "a raise starts as the bank's day begins, with nobody there, and closes pro
   })
 }
 
-test "case 4: a raise is held on old counts, and a later one overtakes it" {
+test "a raise is held on old counts, and a later one overtakes it" {
   play(() => {
     var team = team_in_london()
     team.schedule("5.0", "2027-04-01")
@@ -63,7 +63,7 @@ test "case 4: a raise is held on old counts, and a later one overtakes it" {
   })
 }
 
-test "case 5: missed days are decided in order, before anything that's sent" {
+test "missed days are decided in order, before anything that's sent" {
   play(() => {
     var team = team_in_london()
     team.schedule("5.0", "2027-03-15")
