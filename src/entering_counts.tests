@@ -174,6 +174,19 @@ test "a correction of just the date keeps every figure" with test_tabs {
   })
 }
 
+test "a corrected date can put the plan back on earlier counts, with no question" with test_tabs {
+  play(() => {
+    team = team_in_london()
+    team.count("2027-02-01", [line("4.0", "8", 40), line("7.0", "12", 960)])
+    tab = team.analyst.open_tab("/android/counts/1/correct")
+    tab.type("Counted on", "2026-03-01")
+    tab.click("Save counts")
+    expect tab.address() == "/android/counts/3" and tab.texts(css("h2 .badge")) == ["Earlier"]
+    tab.visit("/android?minimum=5.0")
+    expect tab.texts(css(".impact .size")) == ["960", "0", "40"]
+  })
+}
+
 test "clearing a correction's last figure doesn't bring the saved ones back" with test_tabs {
   play(() => {
     team = team_with_releases()
@@ -238,6 +251,17 @@ test "two figures can't be pasted into one square, but one can" with test_tabs {
   })
 }
 
+test "typing in any square brings back the hint that a refusal replaced" with test_tabs {
+  play(() => {
+    tab = team_in_london().analyst.open_tab("/android/counts/new")
+    (refusal, hint) = ("A square takes one figure.", "A blank is nobody.")
+    paste_over(tab, "300\n100")
+    expect tab.has_text(css("form"), refusal) and not tab.has_text(css("form"), hint)
+    tab.type("4.0 on Android 8", "1")
+    expect tab.has_text(css("form"), hint) and not tab.has_text(css("form"), refusal)
+  })
+}
+
 test "whatever is pasted, a square ends with a figure that she gave" with test_tabs {
   play(() => {
     address = each("/android/counts/new", "/android/counts/1/correct")
@@ -293,6 +317,23 @@ test "counts by API level are only saved once she has been asked" with test_tabs
     tab.click("Save counts")
     tab.click("Save anyway")
     expect team.saved_lines(2) == by_api_level()
+  })
+}
+
+test "the question is about the phone systems if they're in doubt, and else the total"
+    with test_tabs {
+  play(() => {
+    tab = team_on_2_march().analyst.open_tab("/android/counts/new")
+    fill_grid(tab, "4.0|8|100\n7.0|12|400")
+    tab.click("Save counts")
+    expect tab.texts(css("dialog[open] h2")) == ["Are these all of the customers?"]
+    expect question(tab) == "You've entered 500 customers, and the counts in use have 1,000."
+    tab.click("Keep editing")
+    tab.type("4.0 on Android 8", "")
+    tab.click("Save counts")
+    expect tab.texts(css("dialog[open] h2")) == ["Are these the right phone systems?"]
+    expect question(tab)
+      == "{later_than_8("12")} You've entered 400 customers, and the counts in use have 1,000."
   })
 }
 

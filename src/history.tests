@@ -2,7 +2,7 @@ import calls { Edit, Seen }
 import test_tabs { css }
 import server/scenarios
 import ../share/versions { app }
-import ./fixtures { needing }
+import ./fixtures { needing, team_in_london }
 import ./main { play }
 import ./people { invited }
 import ./releases
@@ -34,5 +34,20 @@ test "the second page starts where the first one ends" with scenarios, test_tabs
     expect tab.count(css(".history li")) == 40
     tab.click("Older")
     expect tab.texts(css(".history .what")) == ["dev listed release 1.1, which needs iOS 15"]
+  })
+}
+
+test "each page of the history links only to the ones that there are" with scenarios, test_tabs {
+  play(() => {
+    team = team_in_london()
+    for minor in 0..=40 { team.list("8.{minor}", "12") }
+    tab = team.developer.open_tab("/android/history")
+    (entries, links) = (css(".history .what"), css("nav[aria-label=Pages] a"))
+    expect tab.count(entries) == 40 and tab.texts(links) == ["Older"]
+    tab.click("Older")
+    expect tab.count(entries) == 8 and tab.texts(links) == ["Newest"]
+    tab.click("Newest")
+    expect tab.count(entries) == 40 and tab.texts(links) == ["Older"]
+    expect tab.texts(entries)[0] == "dev listed release 8.40, which needs Android 12"
   })
 }

@@ -6,7 +6,7 @@ import server/scenarios { TestClient, becomes_true, wait }
 import ../share/versions { app }
 import ./account { sign_in_by_form, signed_in }
 import ./counts
-import ./fixtures { Team, line, needing, team_with_limit, teams_on_both_platforms }
+import ./fixtures { Team, line, needing, team_in_london, team_with_limit, teams_on_both_platforms }
 import ./main { play }
 import ./on_screen { approve_on, lower_on }
 import ./people { invited }
@@ -207,5 +207,54 @@ test "she's told of an approval that comes while she's asked, even with new coun
     expect tab.has_text(css("body"), "Nothing was approved. New counts")
     expect tab.has_text(css("body"), "The minimum has changed since you looked.")
     expect approves(team, tab, "5.1")
+  })
+}
+
+// ## What she's told
+
+test "a new limit is named only if it overtakes her approval on the way" with test_tabs {
+  play(() => {
+    team = team_in_london()
+    (noor, tab) = (team.with_noor(), team.manager.open_tab("/android?minimum=6.0"))
+    is_on_the_way = each(false, true)
+    if is_on_the_way {
+      tab.set_network(:late_request(5s))
+      approve_on(tab, "6.0")
+      noor.set_limit(350)
+      expect becomes_true(20s, () => tab.has_text(css("body"), "Nothing was approved."))
+    } else {
+      noor.set_limit(350)
+      expect becomes_true(15s, () => tab.is_visible("350"))
+      approve_on(tab, "6.0")
+    }
+
+    news = if is_on_the_way {
+      "The limit has changed"
+    } else {
+      "New counts or other changes have arrived"
+    }
+
+    expect tab.is_visible(
+      "Nothing was approved. {news} since you looked. Check the figures, and approve again if they still suit you."
+    )
+    wait(10s)  // By then any late copy of her request has arrived too.
+    expect team.minimum() == "4.0"
+    expect approves(team, tab, "6.0")
+  })
+}
+
+test "she's told just of the minimum, though its approval closed a proposal" with test_tabs {
+  play(() => {
+    team = team_in_london()
+    team.propose("5.0")
+    tab = team.manager.open_tab("/android")
+    team.with_noor().approve("5.0")
+    expect becomes_true(15s, () => tab.is_visible("Approved by noor on Mar 1, 2027"))
+    tab.click("Try 6.0")
+    approve_on(tab, "6.0")
+    expect team.minimum() == "5.0"
+    expect tab.is_visible(
+      "Nothing was approved. The minimum has changed since you looked. Check the figures, and approve again if they still suit you."
+    )
   })
 }

@@ -3,7 +3,7 @@ import test_tabs { css }
 import server/scenarios { wait }
 import ../share/roles { Role }
 import ../share/versions { app }
-import ./fixtures { Team, line, team_with_counts, team_with_releases }
+import ./fixtures { Team, line, team_in_london, team_with_counts, team_with_releases }
 import ./limits
 import ./main { play }
 import ./people { invited }
@@ -126,6 +126,16 @@ test "picking a minimum shows who is in each group" with test_tabs {
       "500 Stranded", "1,000 Can update",
       "20 Stranded", "100 Stranded", "80 Stranded", "300 Can update",
     ]
+  })
+}
+
+test "an unlisted minimum gives way to a proposal, or else to the highest" with test_tabs {
+  play(() => {
+    team = team_in_london()
+    address = "/android?minimum=9.9"
+    expect team.manager.open_tab(address).is_visible("If the minimum were 6.0")
+    team.propose("5.0")
+    expect team.manager.open_tab(address).is_visible("If the minimum were 5.0")
   })
 }
 

@@ -174,6 +174,25 @@ test "a change that she missed stops her once, before or while she's asked" with
   })
 }
 
+test "a new limit that overtakes her on the way stops her once" with test_tabs {
+  play(() => {
+    team = team_in_london()
+    team.schedule("5.0", "2027-03-15")
+    (noor, tab) = (team.with_noor(), team.manager.open_tab("/android"))
+    ask_to_put_off(tab, "7")
+    tab.set_network(:late_request(5s))
+    tab.click("Put off by 7 days")
+    noor.set_limit(350)
+    wait(30s)
+    expect tab.is_visible(
+      "Nothing was put off. The limit has changed since you looked. Check the figures, and try again if they still suit you."
+    )
+    expect team.raises() == ["5.0 2027-03-15"]
+    put_off_on(tab, 7)
+    expect team.raises() == ["5.0 2027-03-22"]
+  })
+}
+
 test "she's told if a raise starts while she's being asked" with test_tabs {
   play(() => {
     team = team_with_two_stages()

@@ -96,6 +96,10 @@ test "the headings may have digits in the third, and an empty row above them" {
   expect outcome("{above}Release\tAndroid\t{third}\n4.0\t8\t100") == "4.0/8=100"
 }
 
+test "a first row that fits the rule for headings is passed over, whatever it means" {
+  expect outcome("Unknown\tUnknown\tabout 100\n4.0\t8\t100") == "4.0/8=100"
+}
+
 test "commas in a heading aren't taken for the separator" {
   expect outcome("Release\tAndroid\tUsers, active, 1 March, 2027\n4.0\t8\t1,200") == "4.0/8=1,200"
 }
