@@ -10,6 +10,9 @@ import ./groups
 import ./releases
 import ./state { Action, Approval, Customers, Raise, State, VersionKey, version_key }
 
+// ## What she has seen
+// This is the server's check. site/src/looking.stet follows the rule from start to end.
+
 // Everything that the manager's decision rests on. Her screen is sent this with the figures, and
 // sends it back with her approval.
 pub data Basis {
@@ -35,18 +38,6 @@ pub spec fn Basis.is_current(self, db: State, platform: Platform) -> Bool {
     and @proposal_ids == db.proposals_of(platform).map(it => it.id)
 }
 
-// Whether the manager may make this the minimum, once she has seen the plan as it is.
-pub spec fn may_become_minimum(db: State, platform: Platform, minimum: AppVersion) -> Bool {
-  count = db.count_in_use(platform) else return false
-  limit = db.limits.row(platform.name) else return false
-  today = db.approvals.row(platform.name)?.minimum
-  stranded =
-    groups.size_of(:stranded, db.lines_of(platform, count), db.releases_of(platform), minimum)
-  db.releases.row(version_key(platform, minimum)) is not none
-    and today != minimum
-    and (stranded <= limit or (today is some(higher) and minimum < higher))
-}
-
 pub fn basis_of(db: State, platform: Platform) -> Basis {
   claim result.is_current(db, platform)
 
@@ -60,6 +51,49 @@ pub fn basis_of(db: State, platform: Platform) -> Basis {
     schedule_changes: db.schedule_changes(platform),
     proposal_ids: db.proposals_of(platform).map(proposal => proposal.id),
   }
+}
+
+pub fn check_seen(db: State, platform: Platform, seen: Seen<Basis>, decision: Decision) {
+  current = basis_of(db, platform)
+  seen.check_unchanged(current, decision.stopped_by(what_changed(seen.value, current)))
+}
+
+// She's always told of another approval or a change to the schedule, whatever else has changed.
+// The page's `what_was_missed` is vaguer, and says why.
+fn what_changed(seen: Basis, current: Basis) -> Text {
+  var news = List<Text>()
+  if changed_figures(seen, current) is some(figures) { news.push(figures) }
+  if seen.last_approval != current.last_approval { news.push(minimum_has_changed) }
+  if seen.schedule_changes != current.schedule_changes { news.push(schedule_has_changed) }
+  if news.is_empty() { "The proposals have changed since you looked." } else { news.join(" ") }
+}
+
+fn changed_figures(seen: Basis, current: Basis) -> Text? {
+  if seen.counts_received != current.counts_received {
+    return "New counts have arrived since you looked."
+  }
+
+  if seen.count_in_use != current.count_in_use {
+    return "The counts that you saw have been withdrawn."
+  }
+
+  if seen.releases != current.releases { return "The releases have changed since you looked." }
+  if seen.limit != current.limit { return "The limit has changed since you looked." }
+  none
+}
+
+// ## Approving
+
+// Whether the manager may make this the minimum, once she has seen the plan as it is.
+pub spec fn may_become_minimum(db: State, platform: Platform, minimum: AppVersion) -> Bool {
+  count = db.count_in_use(platform) else return false
+  limit = db.limits.row(platform.name) else return false
+  today = db.approvals.row(platform.name)?.minimum
+  stranded =
+    groups.size_of(:stranded, db.lines_of(platform, count), db.releases_of(platform), minimum)
+  db.releases.row(version_key(platform, minimum)) is not none
+    and today != minimum
+    and (stranded <= limit or (today is some(higher) and minimum < higher))
 }
 
 export mutation approve(
@@ -214,11 +248,6 @@ pub fn prepare(
   }
 }
 
-pub fn check_seen(db: State, platform: Platform, seen: Seen<Basis>, decision: Decision) {
-  current = basis_of(db, platform)
-  seen.check_unchanged(current, decision.stopped_by(what_changed(seen.value, current)))
-}
-
 pub fn close_proposals_through(edit db: State, platform: Platform, minimum: AppVersion) {
   claim every key: VersionKey {
     is_met = key.0 == platform.name and key <= version_key(platform, minimum)
@@ -235,29 +264,6 @@ pub fn close_proposals_through(edit db: State, platform: Platform, minimum: AppV
 
     db.proposals.remove(key)
   }
-}
-
-// She's always told of another approval or a change to the schedule, whatever else has changed.
-fn what_changed(seen: Basis, current: Basis) -> Text {
-  var news = List<Text>()
-  if changed_figures(seen, current) is some(figures) { news.push(figures) }
-  if seen.last_approval != current.last_approval { news.push(minimum_has_changed) }
-  if seen.schedule_changes != current.schedule_changes { news.push(schedule_has_changed) }
-  if news.is_empty() { "The proposals have changed since you looked." } else { news.join(" ") }
-}
-
-fn changed_figures(seen: Basis, current: Basis) -> Text? {
-  if seen.counts_received != current.counts_received {
-    return "New counts have arrived since you looked."
-  }
-
-  if seen.count_in_use != current.count_in_use {
-    return "The counts that you saw have been withdrawn."
-  }
-
-  if seen.releases != current.releases { return "The releases have changed since you looked." }
-  if seen.limit != current.limit { return "The limit has changed since you looked." }
-  none
 }
 
 pub fn check_limit(approval: Approval) {

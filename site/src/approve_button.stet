@@ -1,28 +1,21 @@
-import calls { Seen }
 import locale
 import time
-import widgets/dialog
 import widgets/toasts
 import ../../share/platforms { Platform }
 import ../../share/scheduling { max_days_ahead }
 import ../../share/versions { AppVersion }
 import ../../share/wording { customers }
-import ../../src/approvals { Basis }
 import ../../src/plan { Choice, Plan }
-import ../../src/raises { PlannedRaise }
+import ../../src/raises
+import ./looking { Question, Request, looking_at }
 
-// `seen` is the plan as the manager knows it. `on.miss` has to tell her that it has changed, and
-// `on.stop` says that the server has told her. `on.approve` gives it as her approval has left it.
 // `moving` is a raise that she has asked to move, until the field for its day has the focus.
 pub view ApproveButton(
   platform: Platform,
   plan: Plan,
   choice: Choice,
-  seen: Basis,
+  look: looking_at,
   edit moving: AppVersion?,
-  on.miss,
-  on.stop,
-  on.approve: Basis,
 ) {
   live today = plan.today
   var typed_day: time.Date? = @today
@@ -45,14 +38,15 @@ pub view ApproveButton(
   fn approve() {
     // The choice on the screen and the bank's day may change while she's being asked.
     (minimum, later) = (choice.minimum, @later_day)
-    has_missed_change = plan.basis != seen
-    (question, accept, outcome): (Text, Text, Text) = match later {
+    (request, title, accept, outcome): (Request, Text, Text, Text) = match later {
       none => (
+        :approve(minimum),
         "Make {minimum} the {platform.label} minimum?",
         "Approve {minimum}",
         "{minimum} is now the {platform.label} minimum.",
       )
       some(day) => (
+        :schedule(minimum, day),
         "Raise the {platform.label} minimum to {minimum} on {locale.date(day)}?",
         "{@verb} {minimum}",
         "{minimum} is scheduled for {locale.date(day)}.",
@@ -60,24 +54,10 @@ pub view ApproveButton(
     }
 
     detail = [consequences(plan, choice)] + effects_on_raises(plan, minimum, later)
-    if not await dialog.confirm(question, detail: detail.join(" "), accept: accept) { return }
-
-    if has_missed_change {
-      await on.miss()
-      return
-    }
-
-    // allow(unchecked-edit): no refresh changes `seen`.
-    match later {
-      none => await Server.approvals.approve(platform, minimum, Seen.of(seen))
-      some(day) => await Server.raises.schedule(platform, minimum, day, Seen.of(seen))
-    } catch error {
-      if error.code == "changed_elsewhere" { await on.stop() }
-      fail error
-    }
+    question = Question { title, detail: detail.join(" "), accept }
+    if not await look.decide(request, question) { return }
 
     @typed_day = @today
-    await on.approve(once_approved(plan, minimum, later))
     toasts.show(outcome, kind: :success)
   }
 
@@ -110,20 +90,6 @@ pub view ApproveButton(
 
 fn is_lower(plan: Plan, minimum: AppVersion) -> Bool {
   plan.minimum is some(current) and minimum < current.version
-}
-
-pub fn once_approved(plan: Plan, minimum: AppVersion, later_day: time.Date?) -> Basis {
-  closed = plan.proposals.filter(it => it.minimum <= minimum).map(it => it.id)
-  var basis = copy plan.basis
-  basis.proposal_ids.retain(id => not closed.has(id))
-  if later_day is none {
-    basis.minimum = minimum
-    basis.last_approval += 1
-  }
-
-  ends_raises = plan.raises.any(it => it.minimum <= minimum or is_lower(plan, minimum))
-  if later_day is not none or ends_raises { basis.schedule_changes += 1 }
-  basis
 }
 
 fn consequences(plan: Plan, choice: Choice) -> Text {

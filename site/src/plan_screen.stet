@@ -1,10 +1,7 @@
 // Where everyone weighs a platform's possible minimums.
-import calls
 import ../../share/platforms { Platform }
 import ../../share/versions { AppVersion }
-import ../../share/wording { Decision, minimum_has_changed, schedule_has_changed }
 import ../../src/account
-import ../../src/approvals { Basis }
 import ../../src/plan
 import ./approve_button { ApproveButton }
 import ./choice_table { ChoiceTable }
@@ -24,47 +21,32 @@ view PlanScreen(
   live me = await Server.account.me()
   live planner = await Server.plan.explore(platform, @minimum)
   live current = @planner.plan
-  live look = looking_at(platform, @current.basis)
+  live look = looking_at(platform, () => @current)
   var moving: AppVersion? = none
-
-  // This is here since the button only knows the plan as it was before she was asked.
-  fn stop(decision: Decision) {
-    missed = what_was_missed(@look.seen, @current.basis)
-    @look.set(@current.basis)
-    fail calls.invalid(decision.stopped_by(missed))
-  }
 
   <title>"{platform.label} plan"</title>
   <PlanFacts
     platform={platform}
     plan={@current}
     may_set_limit={@me.may.has(:set_limit)}
-    on.set_limit={@look.change(seen => seen.limit = value)}
+    on.set_limit={@look.note_limit(value)}
   />
   <PlanWarnings platform={platform} plan={@current}/>
   if @me.may.has(:call_off) {
     <ManagersRaiseList
       plan={@current}
       on.move={(@minimum, @moving) = (value, value)}
-      on.call_off={@look.change(seen => seen.schedule_changes += 1)}
+      on.call_off={@look.note_called_off()}
     />
   } else {
     <RaiseList plan={@current}/>
   }
-  if @me.may.has(:put_off) {
-    <PutOffForm
-      plan={@current}
-      seen={@look.seen}
-      on.miss={stop(:putting_off)}
-      on.stop={@look.set(@current.basis)}
-      on.put_off={@look.set(value)}
-    />
-  }
+  if @me.may.has(:put_off) { <PutOffForm plan={@current} look={@look}/> }
   <ProposalList
     platform={platform}
     plan={@current}
     may_decline={@me.may.has(:decline)}
-    on.decline={@look.change(seen => seen.proposal_ids.retain(id => id != value))}
+    on.decline={@look.note_declined(value)}
   />
   if @planner.impact is some(impact) {
     <div class="planner">
@@ -75,11 +57,8 @@ view PlanScreen(
             platform={platform}
             plan={@current}
             choice={impact.choice}
-            seen={@look.seen}
+            look={@look}
             moving={edit @moving}
-            on.miss={stop(:approval)}
-            on.stop={@look.set(@current.basis)}
-            on.approve={@look.set(value)}
           />
         }
         if @me.may.has(:propose) {
@@ -94,17 +73,4 @@ view PlanScreen(
       <Trend minimum={impact.choice.minimum} points={impact.trend} limit={@current.limit}/>
     }
   }
-}
-
-fn what_was_missed(seen: Basis, current: Basis) -> Text {
-  Basis { minimum, last_approval, schedule_changes, proposal_ids, .. } = current
-  var news = List<Text>()
-  if seen.last_approval != last_approval { news.push(minimum_has_changed) }
-  if seen.schedule_changes != schedule_changes { news.push(schedule_has_changed) }
-  is_all = Basis { ..seen, minimum, last_approval, schedule_changes, proposal_ids } == current
-  if news.is_empty() or not is_all {
-    news.insert(0, "New counts or other changes have arrived since you looked.")
-  }
-
-  news.join(" ")
 }
