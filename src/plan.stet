@@ -10,8 +10,8 @@ import ./account
 import ./approvals { Basis }
 import ./counts { Summary }
 import ./groups { Group, Split }
+import ./planned_raises { PlannedRaise }
 import ./proposals { OpenProposal }
-import ./raises { PlannedRaise }
 import ./state { Count, Customers, Line, Release, State }
 
 const trend_length = 12
@@ -121,7 +121,7 @@ fn plan_of(db: State, user: User, now: Moment, platform: Platform) -> Plan {
     }),
     limit,
     proposals: proposals.open_for(db, user, platform),
-    raises: raises.planned(db, platform),
+    raises: planned_raises.list_for(db, platform),
   }
 
   count = in_use else return plan

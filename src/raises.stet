@@ -1,410 +1,18 @@
-// Raises that a manager has approved for a later day.
+// What a manager does to a raise, which is an approval for a later day. Each action is a part, and
+// not a module, so that its address stays under /_calls/raises.
+part raises/calling_off
+part raises/putting_off
+part raises/scheduling
+
 import calls { Seen }
 import time
 import server/backend { Tx }
 import ../share/platforms { Platform }
 import ../share/roles { Role }
-import ../share/scheduling { Delay, HoldReason, max_days_ahead }
+import ../share/scheduling { Delay, max_days_ahead }
 import ../share/versions { AppVersion }
 import ../share/wording { day_name }
 import ./access
-import ./account
 import ./approvals { Basis }
-import ./counts
 import ./groups
-import ./schedule { why_held }
-import ./state { Count, Raise, Reason, State, VersionKey, version_key }
-
-// What it strands now is in the plan's choice of the same minimum.
-pub data PlannedRaise {
-  key minimum: AppVersion,
-  day: time.Date,
-  approved_by: Text,
-  stranded_when_approved: Int,
-  needs_counts_from: time.Date?,  // if it's waiting, and the counts in use won't do
-  why_held: List<HoldReason>?,
-}
-
-// The soonest comes first.
-pub fn planned(db: State, platform: Platform) -> List<PlannedRaise> {
-  in_use = db.count_in_use(platform)
-  db.raises_of(platform).sorted_by(raise => raise.day).map(raise => PlannedRaise {
-    minimum: raise.approval.minimum,
-    day: raise.day,
-    approved_by: account.name_of(db, raise.approval.by),
-    stranded_when_approved: raise.approval.split.stranded,
-    needs_counts_from: counts_needed(raise, in_use),
-    why_held: why_held(raise),
-  })
-}
-
-fn counts_needed(raise: Raise, in_use: Count?) -> time.Date? {
-  if raise.status is not :waiting { return none }
-  if in_use is some(count) and not counts.are_stale(count, raise.day) { return none }
-  raise.day.plus_days(-counts.days_until_stale)
-}
-
-// Whether the manager may approve this for that day, once she has seen the plan as it is.
-spec fn may_wait(
-  db: State,
-  platform: Platform,
-  minimum: AppVersion,
-  today: time.Date,
-  day: time.Date,
-) -> Bool {
-  count = db.count_in_use(platform) else return false
-  limit = db.limits.row(platform.name) else return false
-  own = db.raises.row(version_key(platform, minimum))
-  stranded =
-    groups.size_of(:stranded, db.lines_of(platform, count), db.releases_of(platform), minimum)
-  db.releases.row(version_key(platform, minimum)) is not none
-    and (if db.approvals.row(platform.name) is some(current) { current.minimum < minimum })
-    and today < day
-    and time.days_between(today, day) <= 365
-    and own?.day != day
-    and (stranded <= limit or (own is some(sooner) and sooner.day < day))
-    and every other in db.raises_of(platform) {
-      if other.status is :waiting {
-        (if other.approval.minimum < minimum { other.day < day })
-          and (if minimum < other.approval.minimum { day < other.day })
-      }
-    }
-}
-
-// If the release is already waiting or held, this moves it. An approval for today is
-// `approvals.approve`. So this refuses a day that has begun, even while she was being asked, since
-// she hasn't been told what starting at once would do.
-export mutation schedule(
-  edit db: State,
-  edit tx: Tx,
-  platform: Platform,
-  minimum: AppVersion,
-  day: time.Date,
-  seen: Seen<Basis>,
-) {
-  claim succeeds
-    == (tx.role == Role.manager.rank()
-      and seen.value.is_current(old db, platform)
-      and may_wait(old db, platform, minimum, (old db).day_at(tx.now), day))
-
-  // It waits for the day that she chose, and the minimum stays.
-  claim if succeeds {
-    db.raises.row(version_key(platform, minimum)) is some(saved)
-      and saved.status is :waiting
-      and (saved.approval.minimum, saved.day) == (minimum, day)
-      and db.approvals.row(platform.name) == (old db).approvals.row(platform.name)
-  }
-
-  // It changes only this platform's plan, which gets an entry in its history.
-  claim if succeeds {
-    db.history.count_in(:under(platform.name)) > (old db).history.count_in(:under(platform.name))
-      and every key: VersionKey {
-        (key == version_key(platform, minimum) or db.raises.row(key) == (old db).raises.row(key))
-          and (key.0 == platform.name or db.proposals.row(key) == (old db).proposals.row(key))
-      }
-  }
-
-  // Of two raises that wait, the higher has the later day.
-  claim if succeeds {
-    every key: VersionKey {
-      if key.0 == platform.name and db.raises.row(key) is some(other) and other.status is :waiting {
-        (if other.approval.minimum < minimum { other.day < day })
-          and (if minimum < other.approval.minimum { day < other.day })
-      }
-    }
-  }
-
-  approval = approvals.prepare(db, tx, platform, minimum, seen)
-  if approval.is_lowering() {
-    fail calls.invalid("Lowering the minimum is always immediate, so it can't be scheduled.")
-  }
-
-  check_day(db.day_at(tx.now), day)
-  former_day = db.raises.get(version_key(platform, minimum))?.day
-  if former_day == day {
-    fail calls.invalid("{minimum} is already waiting for {day_name(day)}.")
-  }
-
-  // A raise that's put off will be checked on its new day.
-  is_put_off = former_day is some(sooner) and sooner < day
-  if not is_put_off { approvals.check_limit(approval) }
-  check_order(db.raises_of(platform), minimum, day)
-
-  raise = Raise { day, approval }
-  db.raises.put(version_key(platform, minimum), raise)
-  db.record(
-    edit tx,
-    platform,
-    if former_day is some(was) { :moved(was, raise) } else { :scheduled(raise) },
-  )
-  db.note_schedule_change(platform)
-  approvals.close_proposals_through(edit db, platform, minimum)
-}
-
-fn check_day(today: time.Date, day: time.Date) {
-  if day <= today {
-    fail calls.invalid("{day_name(day)} has already begun. Approve it for today, or a later day.")
-  }
-
-  if time.days_between(today, day) > max_days_ahead {
-    fail calls.invalid("Choose a day that's at most {max_days_ahead} days ahead.")
-  }
-}
-
-fn check_order(raises: [Raise], minimum: AppVersion, day: time.Date) {
-  in_the_way = raises.first_where(other => {
-    other.status is :waiting
-      and ((other.approval.minimum < minimum and other.day >= day)
-        or (other.approval.minimum > minimum and other.day <= day))
-  })
-
-  if in_the_way is some(other) {
-    fail calls.invalid(
-      "The raise to {other.approval.minimum} is waiting for {day_name(other.day)}, and a higher release must have a later day."
-    )
-  }
-}
-
-// Whether the manager may put off all of these raises, once she has seen the plan as it is. They
-// may be over the limit.
-spec fn may_put_off(db: State, platform: Platform, today: time.Date, days: Int) -> Bool {
-  db.count_in_use(platform) is not none
-    and db.limits.row(platform.name) is not none
-    and (any key: VersionKey { key.0 == platform.name and db.raises.row(key) is not none })
-    and every key: VersionKey {
-      if key.0 == platform.name and db.raises.row(key) is some(raise) {
-        1 <= time.days_between(today, raise.day) + days <= 365 and every other: VersionKey {
-          if other.0 == platform.name and db.raises.row(other) is some(higher) {
-            if raise.approval.minimum < higher.approval.minimum { raise.day < higher.day }
-          }
-        }
-      }
-    }
-}
-
-// Moves each of the platform's raises, whether it's waiting or held.
-export mutation put_off_all(
-  edit db: State,
-  edit tx: Tx,
-  platform: Platform,
-  days: Delay,
-  seen: Seen<Basis>,
-) {
-  claim if (old db).is_valid() {
-    succeeds
-      == (tx.role == Role.manager.rank()
-        and seen.value.is_current(old db, platform)
-        and may_put_off(old db, platform, (old db).day_at(tx.now), days))
-  }
-
-  // Either all of the platform's raises are put off by those days, in her name, or none is.
-  claim every key: VersionKey {
-    if succeeds and key.0 == platform.name and (old db).raises.row(key) is some(was) {
-      db.raises.row(key) is some(now)
-        and now.status is :waiting
-        and (now.approval.minimum, now.approval.by) == (was.approval.minimum, tx.user_id)
-        and time.days_between(was.day, now.day) == days
-    } else {
-      db.raises.row(key) == (old db).raises.row(key)
-    }
-  }
-
-  // No minimum changes, and no raise is left to start today.
-  claim every name: Text { db.approvals.row(name) == (old db).approvals.row(name) }
-  claim if succeeds {
-    every key: VersionKey {
-      if key.0 == platform.name and db.raises.row(key) is some(now) {
-        (old db).day_at(tx.now) < now.day
-      }
-    }
-  }
-
-  // They all wait now, even one that was held, and the higher of two has the later day.
-  claim if succeeds {
-    every key: VersionKey {
-      every other: VersionKey {
-        if key.0 == other.0 == platform.name
-            and (db.raises.row(key), db.raises.row(other)) is (some(low), some(high)) {
-          if low.approval.minimum < high.approval.minimum { low.day < high.day }
-        }
-      }
-    }
-  }
-
-  access.permit(tx, :put_off)
-  approvals.check_seen(db, platform, seen, :putting_off)
-  moves = moves_for(db, tx, platform, days, seen)
-  highest = moves.last() else fail calls.invalid("There are no raises to put off.")
-  check_stages(moves)
-
-  save_moves(edit db, moves)
-  record_moves(edit db, edit tx, platform, moves)
-  db.note_schedule_change(platform)
-  approvals.close_proposals_through(edit db, platform, highest.now.approval.minimum)
-}
-
-data Move { key: VersionKey, was: Raise, now: Raise }
-
-// The lowest comes first.
-fn moves_for(db: State, tx: Tx, platform: Platform, days: Delay, seen: Seen<Basis>) -> List<Move> {
-  claim if succeeds {
-    every key: VersionKey {
-      result.any(it => it.key == key) == (key.0 == platform.name and db.raises.row(key) is not none)
-    }
-  }
-
-  claim if succeeds {
-    every move in result { move.is_true(db, tx, platform, days) }
-  }
-
-  claim if fails
-      and db.is_valid()
-      and tx.role == Role.manager.rank()
-      and seen.value.is_current(db, platform) {
-    not may_put_off(db, platform, db.day_at(tx.now), days)
-  }
-
-  var moves = List<Move>()
-  keys = db.raises.keys_in(:under(platform.name))
-  for done, key in keys {
-    invariant moves.map(it => it.key) == keys[..done]
-    invariant every move in moves { move.is_true(db, tx, platform, days) }
-
-    was = db.raises.get(key) else panic("its key was just read")
-    prove key.0 == platform.name and db.raises.row(key) == was
-    prove if db.is_valid() {
-      db.releases.row(version_key(platform, was.approval.minimum)) is not none
-        and db.approvals.row(platform.name)?.minimum != was.approval.minimum
-    }
-
-    approval = approvals.prepare(db, tx, platform, was.approval.minimum, seen)
-    day = day_once_put_off(was, days, db.day_at(tx.now))
-    moves.push(Move { key, was, now: Raise { day, approval } })
-  }
-
-  moves
-}
-
-// All that rules.stet and the claims above need to know of a move.
-spec fn Move.is_true(self, db: State, tx: Tx, platform: Platform, days: Int) -> Bool {
-  Raise { day, approval, status } = @now
-  today = db.day_at(tx.now)
-  db.raises.row(@key) == @was
-    and status is :waiting
-    and time.days_between(@was.day, day) == days
-    and @was.day < day
-    and today < day
-    and 1 <= time.days_between(today, @was.day) + days <= 365
-    and time.days_between(today, day) <= 365
-    and (approval.minimum, approval.by, approval.at) == (@was.approval.minimum, tx.user_id, tx.now)
-    and approval.counts_seen == db.counts.count_under(platform.name)
-    and db.gives_figures(platform, approval)
-}
-
-fn day_once_put_off(raise: Raise, days: Delay, today: time.Date) -> time.Date {
-  claim succeeds == (1 <= time.days_between(today, raise.day) + days <= 365)
-  claim if succeeds {
-    time.days_between(raise.day, result) == days
-      and raise.day < result
-      and today < result
-      and time.days_between(today, result) <= 365
-  }
-
-  day = raise.day.plus_days(days) else panic("a raise is at most a year ahead")
-  proof time.date_round_trip_from_day(time.epoch_day(raise.day) + days)
-  proof time.epoch_day_is_monotonic(raise.day, day)
-  proof time.epoch_day_is_monotonic(today, day)
-
-  name: Text = "The raise to {raise.approval.minimum} would be put off to {day_name(day)}"
-  if day <= today { fail calls.invalid("{name}, which has already begun.") }
-  if time.days_between(today, day) > max_days_ahead {
-    fail calls.invalid("{name}, which is over {max_days_ahead} days ahead.")
-  }
-
-  day
-}
-
-// A held raise may have an earlier day than a lower one, but not once they both wait.
-fn check_stages(moves: [Move]) {
-  claim succeeds == every low in moves {
-    every high in moves {
-      if low.now.approval.minimum < high.now.approval.minimum { low.now.day < high.now.day }
-    }
-  }
-
-  for move in moves {
-    low = move.now
-    high = moves.first_where(
-      it => it.now.approval.minimum > low.approval.minimum and it.now.day <= low.day
-    )?.now else continue
-    fail calls.invalid(
-      "The raise to {high.approval.minimum} would wait for {day_name(high.day)} and the raise to {low.approval.minimum} for {day_name(low.day)}, but a higher release must have a later day. Move or call off one of them first."
-    )
-  }
-}
-
-fn save_moves(edit db: State, moves: [Move]) {
-  claim every key: VersionKey {
-    if moves.any(it => it.key == key) {
-      moves.any(it => it.key == key and db.raises.row(key) == it.now)
-    } else {
-      db.raises.row(key) == (old db).raises.row(key)
-    }
-  }
-
-  for done, move in moves {
-    invariant every key: VersionKey {
-      if moves[..done].any(it => it.key == key) {
-        moves[..done].any(it => it.key == key and db.raises.row(key) == it.now)
-      } else {
-        db.raises.row(key) == (old db).raises.row(key)
-      }
-    }
-
-    db.raises.put(move.key, move.now)
-  }
-}
-
-// Since they're in order, the lowest is the soonest.
-fn record_moves(edit db: State, edit tx: Tx, platform: Platform, moves: [Move]) {
-  for done, move in moves {
-    invariant db.history.count_in(:under(platform.name))
-      == (old db).history.count_in(:under(platform.name)) + done
-
-    db.record(edit tx, platform, :moved(move.was.day, move.now))
-  }
-}
-
-// `day` is the raise's day as she saw it.
-export mutation call_off(
-  edit db: State,
-  edit tx: Tx,
-  platform: Platform,
-  minimum: AppVersion,
-  day: time.Date,
-  reason: Reason,
-) {
-  claim succeeds
-    == (tx.role == Role.manager.rank()
-      and (old db).raises.row(version_key(platform, minimum))?.day == day)
-  claim if succeeds { db.raises.row(version_key(platform, minimum)) is none }
-
-  access.permit(tx, :call_off)
-  raise = db.raises.get(version_key(platform, minimum)) else fail calls.invalid(
-    if db.minimum_of(platform) == minimum {
-      "The raise to {minimum} has already started. To undo it, lower the minimum."
-    } else {
-      "The raise to {minimum} is no longer waiting or held. The history says what became of it."
-    }
-  )
-
-  if raise.day != day {
-    fail calls.invalid(
-      "The raise to {minimum} has been moved to {day_name(raise.day)} since you looked. To call it off all the same, cancel and begin again."
-    )
-  }
-
-  db.raises.remove(version_key(platform, minimum))
-  db.record(edit tx, platform, :called_off(raise, reason))
-  db.note_schedule_change(platform)
-}
+import ./state { Raise, Reason, State, VersionKey, version_key }

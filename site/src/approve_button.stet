@@ -6,7 +6,6 @@ import ../../share/scheduling { max_days_ahead }
 import ../../share/versions { AppVersion }
 import ../../share/wording { customers }
 import ../../src/plan { Choice, Plan }
-import ../../src/raises
 import ./looking { Question, Request, looking_at }
 
 // `moving` is a raise that she has asked to move, until the field for its day has the focus.

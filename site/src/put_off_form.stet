@@ -4,7 +4,8 @@ import time
 import widgets/toasts
 import ../../share/scheduling { Delay }
 import ../../src/plan { Plan }
-import ../../src/raises { PlannedRaise }
+import ../../src/planned_raises { PlannedRaise }
+import ../../src/raises
 import ./layout { Field }
 import ./looking { Question, looking_at }
 

@@ -5,7 +5,8 @@ import ../../share/scheduling { explain_hold }
 import ../../share/versions { AppVersion }
 import ../../share/wording { customers }
 import ../../src/plan { Plan }
-import ../../src/raises { PlannedRaise }
+import ../../src/planned_raises { PlannedRaise }
+import ../../src/raises
 import ../../src/state { Reason }
 import ./proposal_views { ReasonDialog }
 
