@@ -110,7 +110,7 @@ The saved data (src/invariants.stet). A build won't start on another build's dat
 
 ## What's only tested
 - Everything else on the page: that it remembers what the manager has seen (src/overtaken_approvals.tests) however she came to the plan (src/going_back.tests), draws the figures that it's sent, and keeps unfinished counts with their date.
-- That each raise is checked at all: at the bank's midnight, in order after missed days, and before a request that arrives just then (src/schedule.tests).
+- That each raise is checked at all: at the bank's midnight, in order after missed days, and before a request that arrives just then (src/due_raises.tests).
 - That a higher minimum leaves the raises above it alone, that each raise that ends gets its own entry, and that scheduling, putting off and starting close proposals.
 - That putting off takes only 1 to 90 days, gives each raise its own entry, soonest first, and names the right raise in a refusal (src/putting_off.tests).
 - The old and new days that she's shown before putting off, and the marks on waiting and held minimums (src/putting_off_screens.tests).
@@ -129,7 +129,7 @@ The saved data (src/invariants.stet). A build won't start on another build's dat
 - That every possible minimum can be found, and that the analyst's total and Save are in view at 1280 by 800 (src/layout.tests).
 
 ## Finding your way
-- src/ is the server. Start with groups.stet, state.stet, rules.stet and invariants.stet. access.stet says who may do what, and approvals.stet has the approval. raises.stet has what a manager does to a raise, and schedule.stet what happens on its day.
+- src/ is the server. Start with groups.stet, state.stet, rules.stet and invariants.stet. access.stet says who may do what, and approvals.stet has the approval. raises.stet has what a manager does to a raise, and due_raises.stet what happens on its day.
 - site/src/ is the page, which starts in app.stet. share/ is for both.
 - The page uses Stet's look, data tables, dialogs, menus, toasts and icons. It leaves out two parts that might have fitted. The data table's `grid` edits a record's fixed fields, and the grid of counts has a column for each phone system, so that's a data table of inputs. A very large one has short pages, with the table's `Pagination` alone, since its `Footer` offers pages too long to save. The `tabs` widget switches panels within a screen, and a platform's sections are addresses, so they're links.
 

@@ -5,8 +5,8 @@ import ../share/platforms { Platform }
 import ../share/scheduling { explain_hold }
 import ../share/wording { customers, day_name }
 import ./account
+import ./due_raises
 import ./groups { Split }
-import ./schedule
 import ./state { Action, Approval, Count, Raise, State }
 
 // `deed` follows the name, as in "Ann" and "removed release 5.2".
@@ -92,7 +92,7 @@ fn remark_on(action: Action) -> Text {
     :approved(approval) | :scheduled(Raise { approval, .. }) | :moved(_, Raise { approval, .. }) =>
       describe_groups(approval.split, approval.limit)
     :held(raise) => {
-      reason = explain_hold(schedule.why_held(raise) else [], day_name)
+      reason = explain_hold(due_raises.why_held(raise) else [], day_name)
       :held(some(check)) = raise.status else return reason
       "{reason} {describe_groups(check.split, check.limit)}"
     }

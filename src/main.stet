@@ -12,9 +12,9 @@ import server/earlier_pages
 import server/http
 import server/saved_state
 import ./dates
+import ./due_raises
 import ./people
 import ./routes
-import ./schedule
 import ./state { database }
 
 fn main() {
@@ -28,7 +28,7 @@ fn main() {
     // After a deploy, a returning visitor then downloads only what has changed in the scripts.
     earlier_pages.remember(edit page, database.upload_folder().path)
     dates.save_zone(time_zone)
-    schedule.catch_up()
+    due_raises.catch_up()
     people.number_repeated_names()
     people.add_first_admin()
 

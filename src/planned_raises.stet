@@ -5,7 +5,7 @@ import ../share/scheduling { HoldReason }
 import ../share/versions { AppVersion }
 import ./account
 import ./counts
-import ./schedule { why_held }
+import ./due_raises { why_held }
 import ./state { Count, Raise, State }
 
 // What it strands now is in the plan's choice of the same minimum.

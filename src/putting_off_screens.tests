@@ -11,7 +11,7 @@ import ./people { invited }
 
 with scenarios
 
-fn team_with_two_stages() -> Team {
+fn team_with_two_raises() -> Team {
   team = team_in_london()
   team.schedule("5.0", "2027-03-15")
   team.schedule("6.0", "2027-03-25")
@@ -20,7 +20,7 @@ fn team_with_two_stages() -> Team {
 
 test "she sees each old day and new day, and becomes the approver" with test_tabs {
   play(() => {
-    team = team_with_two_stages()
+    team = team_with_two_raises()
     tab = team.with_noor().manager.open_tab("/android")
     ask_to_put_off(tab, "14")
     expect tab.has_text(css("dialog"), "Put off all Android raises by 14 days?")
@@ -56,7 +56,7 @@ test "she sees each old day and new day, and becomes the approver" with test_tab
 
 test "only 1 to 90 whole days will do, and her own change doesn't stop her" with test_tabs {
   play(() => {
-    team = team_with_two_stages()
+    team = team_with_two_raises()
     before = (team.plan(), team.entries())
     tab = team.manager.open_tab("/android?minimum=5.0")
     out_of_range = "Enter a whole number of days, from 1 to 90."
@@ -156,7 +156,7 @@ test "putting off is refused if no counts stand" with test_tabs {
 
 test "a change that she missed stops her once, before or while she's asked" with test_tabs {
   play(() => {
-    team = team_with_two_stages()
+    team = team_with_two_raises()
     noor = team.with_noor()
     tab = team.manager.open_tab("/android")
     (is_already_asked, is_counts) = (each(false, true), each(false, true))
@@ -195,7 +195,7 @@ test "a new limit that overtakes her on the way stops her once" with test_tabs {
 
 test "she's told if a raise starts while she's being asked" with test_tabs {
   play(() => {
-    team = team_with_two_stages()
+    team = team_with_two_raises()
     is_the_last = each(false, true)
     if is_the_last { team.manager.send(team.calling_off("6.0", "2027-03-25")) }
     set_clock("2027-03-14T23:59:00Z")
@@ -216,7 +216,7 @@ test "she's told if a raise starts while she's being asked" with test_tabs {
 
 test "they're put off once, even if the reply is lost" with test_tabs {
   play(() => {
-    team = team_with_two_stages()
+    team = team_with_two_raises()
     tab = team.manager.open_tab("/android")
     ask_to_put_off(tab, "1")
     tab.set_network(:lost_reply(1))

@@ -188,7 +188,7 @@ test "her own changes to the schedule don't stop her" with test_tabs {
   })
 }
 
-test "a raise that's over the limit can only be put off" with test_tabs {
+test "a raise that's over the limit can only be moved later" with test_tabs {
   play(() => {
     team = team_in_london()
     team.schedule("6.0", "2027-03-15")

@@ -1,4 +1,4 @@
-// Scheduling a raise, and changing plans.
+// Scheduling, moving and calling off a raise. putting_off.tests has "Put off all".
 import server/scenarios { anonymous }
 import ../share/roles { Role }
 import ../share/versions { app }
@@ -145,7 +145,7 @@ test "any manager moves a raise, in order, and becomes its approver" {
   })
 }
 
-test "a raise that has gone over the limit can only be put off" {
+test "a raise that has gone over the limit can only be moved later" {
   play(() => {
     team = team_in_london()
     team.schedule("6.0", "2027-03-15")

@@ -6,6 +6,7 @@ import ./account_mail
 import ./approvals
 import ./counts
 import ./dates
+import ./due_raises
 import ./history
 import ./limits
 import ./people
@@ -14,7 +15,6 @@ import ./proposals
 import ./raises
 import ./releases
 import ./reset
-import ./schedule
 import ./state { database }
 import ./team_history
 
@@ -43,11 +43,11 @@ pub fn add(edit router: backend.Router) {
   backend.add_sign_out(edit router, database)
   router.background(() => account_mail.send_codes(database))
   router.background(() => account_mail.send_links(database))
-  router.background(() => schedule.run())
+  router.background(() => due_raises.run())
 }
 
 // Says who sent each request. Every request passes through here before it reads or changes a plan.
 pub fn identify(request: backend.Credentials) -> backend.Identity {
-  schedule.wait_for_checks()
+  due_raises.wait_for_checks()
   backend.identify(request, database.members())
 }

@@ -23,9 +23,10 @@ pub view ApproveButton(
 
   // This is none for an approval that takes effect at once.
   live later_day = if @is_lowering or @typed_day == @today { none } else { @typed_day }
-  live is_put_off = @later_day is some(day) and @own_raise is some(raise) and day > raise.day
+  live is_moved_later = @later_day is some(day) and @own_raise is some(raise) and day > raise.day
   live is_blocked = plan.limit is none
-    or (not @is_lowering and (@typed_day is none or (choice.over_limit_by > 0 and not @is_put_off)))
+    or (not @is_lowering
+      and (@typed_day is none or (choice.over_limit_by > 0 and not @is_moved_later)))
   live verb = if @own_raise is none { "Schedule" } else { "Move" }
 
   task offer_each_new_day {

@@ -71,7 +71,7 @@ export mutation put_off_all(
   approvals.check_seen(db, platform, seen, :putting_off)
   moves = moves_for(db, tx, platform, days, seen)
   highest = moves.last() else fail calls.invalid("There are no raises to put off.")
-  check_stages(moves)
+  check_order_once_put_off(moves)
 
   save_moves(edit db, moves)
   record_moves(edit db, edit tx, platform, moves)
@@ -161,7 +161,7 @@ fn day_once_put_off(raise: Raise, days: Delay, today: time.Date) -> time.Date {
 }
 
 // A held raise may have an earlier day than a lower one, but not once they both wait.
-fn check_stages(moves: [Move]) {
+fn check_order_once_put_off(moves: [Move]) {
   claim succeeds == every low in moves {
     every high in moves {
       if low.now.approval.minimum < high.now.approval.minimum { low.now.day < high.now.day }
@@ -170,9 +170,7 @@ fn check_stages(moves: [Move]) {
 
   for move in moves {
     low = move.now
-    high = moves.first_where(
-      it => it.now.approval.minimum > low.approval.minimum and it.now.day <= low.day
-    )?.now else continue
+    high = moves.first_where(it => are_out_of_order(low, it.now))?.now else continue
     fail calls.invalid(
       "The raise to {high.approval.minimum} would wait for {day_name(high.day)} and the raise to {low.approval.minimum} for {day_name(low.day)}, but a higher release must have a later day. Move or call off one of them first."
     )

@@ -82,12 +82,12 @@ export mutation schedule(
     fail calls.invalid("{minimum} is already waiting for {day_name(day)}.")
   }
 
-  // A raise that's put off will be checked on its new day.
-  is_put_off = former_day is some(sooner) and sooner < day
-  if not is_put_off { approvals.check_limit(approval) }
-  check_order(db.raises_of(platform), minimum, day)
-
+  // A raise that's moved later will be checked on its new day.
+  is_moved_later = former_day is some(sooner) and sooner < day
+  if not is_moved_later { approvals.check_limit(approval) }
   raise = Raise { day, approval }
+  check_order_once_scheduled(db.raises_of(platform), raise)
+
   db.raises.put(version_key(platform, minimum), raise)
   db.record(
     edit tx,
@@ -108,11 +108,9 @@ fn check_day(today: time.Date, day: time.Date) {
   }
 }
 
-fn check_order(raises: [Raise], minimum: AppVersion, day: time.Date) {
+fn check_order_once_scheduled(raises: [Raise], raise: Raise) {
   in_the_way = raises.first_where(other => {
-    other.status is :waiting
-      and ((other.approval.minimum < minimum and other.day >= day)
-        or (other.approval.minimum > minimum and other.day <= day))
+    other.status is :waiting and (are_out_of_order(other, raise) or are_out_of_order(raise, other))
   })
 
   if in_the_way is some(other) {

@@ -126,7 +126,7 @@ test "a raise is held if no counts stand, and a lower one can wait beneath it" {
   })
 }
 
-test "a held raise that's put off waits again, even over the limit" {
+test "a held raise that's moved later waits again, even over the limit" {
   play(() => {
     var team = team_in_london()
     team.schedule("6.0", "2027-03-15")

@@ -1,4 +1,5 @@
-// What happens by itself: as its day begins, a raise starts or is held.
+// What happens by itself: as its day begins, a raise starts or is held. The history credits this to
+// "the schedule".
 //
 // Each check is a change of its own, with no caller. rules.stet lets nothing else change the plan
 // while one is due, so a late check sees the plan just as it was when the day began.
