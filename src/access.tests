@@ -4,7 +4,7 @@ import server/scenarios { Reply, TestClient, anonymous, checkpoint }
 import server/two_worlds
 import ../share/platforms { Platform }
 import ../share/versions { app }
-import ./account { joined, mailed_code, signed_in }
+import ./account { mailed_code, signed_in }
 import ./fixtures { day, line, needing, team_with_no_releases }
 import ./main { play }
 import ./people { invited }
@@ -136,7 +136,7 @@ const managers_work =
 // This is called twice, on one server. If the test can't make an export work, it prints a line to
 // add here.
 fn set_up_users(name: Str, first_platform: Platform) -> Customer {
-  (viewer, signed_out, admin) = (joined(name), joined("old-{name}"), signed_in("admin"))
+  (viewer, signed_out, admin) = (invited(name).0, invited("old-{name}").0, signed_in("admin"))
   expect signed_out.post("/_calls/sign_out", "").status() == 204
   (developer, _) = invited("developer-{name}", :developer)
   (analyst, _) = invited("analyst-{name}", :analyst)
