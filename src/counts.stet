@@ -52,26 +52,26 @@ export query one(_: User, db: State, platform: Platform, number: Int) -> Figures
   }
 }
 
-// What an empty grid is drawn from. `last_total` and `last_oldest_system` are those of the counts
-// in use.
-pub data Blank {
-  releases: List<Listing>,
-  systems: List<SystemVersion>,
-  last_total: Int?,
-  last_oldest_system: SystemVersion?,
-  today: time.Date,
-}
+// What an empty grid is drawn from.
+pub data BlankGrid { releases: List<Listing>, systems: List<SystemVersion> }
 
-export query blank(user: User, db: State, now: Now, platform: Platform) -> Blank {
+// What the form compares the analyst's figures with.
+pub data CountsInUse { total: Int, oldest_system: SystemVersion? }
+
+pub data BlankForm { today: time.Date, grid: BlankGrid, in_use: CountsInUse? }
+
+export query blank(user: User, db: State, now: Now, platform: Platform) -> BlankForm {
   access.check_allowed(user, :enter_counts)
   listed = db.releases_of(platform)
   counted = db.lines_in_use(platform).map(line => line.system)
-  Blank {
-    releases: listed.map(release => Listing(release)),
-    systems: Set.of(listed.map(release => release.oldest_system) + counted).keys(),
-    last_total: db.count_in_use(platform)?.total,
-    last_oldest_system: counted.min(),
+  BlankForm {
     today: db.day_at(now),
+    grid: BlankGrid {
+      releases: listed.map(release => Listing(release)),
+      systems: Set.of(listed.map(release => release.oldest_system) + counted).keys(),
+    },
+    in_use: db.count_in_use(platform)
+      .map(count => CountsInUse { total: count.total, oldest_system: counted.min() }),
   }
 }
 

@@ -7,7 +7,7 @@ import ../../src/counts
 import ../../src/raises
 import ./layout { Layout }
 import ./account_screen
-import ./count_editor { are_intended }
+import ./count_editor
 import ./counts_screens
 import ./history_screen
 import ./overview_screen
@@ -15,6 +15,7 @@ import ./people_screen
 import ./plan_screen
 import ./releases_screen
 import ./reset_screens
+import ./second_look { are_intended }
 import ./sign_in { SignInForm }
 
 // No screen approves a minimum without asking the manager first.

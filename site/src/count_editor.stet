@@ -6,16 +6,15 @@ import icons { Icon }
 import locale
 import router
 import time
-import widgets/dialog
 import widgets/toasts
 import ../../share/platforms { Platform }
 import ../../share/wording { customers }
-import ../../src/counts { Blank, Figures }
-import ../../src/state { Line }
+import ../../src/counts { BlankForm, Figures }
 import ./count_grid { CountGrid }
 import ./layout { Field }
 import ./paste_dialog { PasteDialog }
 import ./platform_layout { PlatformLayout }
+import ./second_look { are_intended }
 import ./sheet { Cell }
 
 view NewCountsScreen(platform: Platform) at "/{platform}/counts/new" in PlatformLayout {
@@ -23,7 +22,7 @@ view NewCountsScreen(platform: Platform) at "/{platform}/counts/new" in Platform
 
   <title>"Enter {platform.label} counts"</title>
   <h2>"Enter counts"</h2>
-  if @blank.releases.is_empty() {
+  if @blank.grid.releases.is_empty() {
     <p class="empty">"A developer has to list the {platform.label} releases first."</p>
   } else {
     <CountForm platform={platform} blank={@blank}/>
@@ -46,7 +45,7 @@ view CorrectionScreen(
 // the saved figures would compare each row with every other whenever it was stored.
 data Entered { date: time.Date, cells: List<Cell> }
 
-view CountForm(platform: Platform, blank: Blank, correcting: Figures? = none) {
+view CountForm(platform: Platform, blank: BlankForm, correcting: Figures? = none) {
   // The date is a preset, so that a kept draft doesn't take the day that it's reopened on.
   var draft = Draft<Entered>.blank()
     .preset((edit new) => new.date.set(correcting?.summary.date else blank.today))
@@ -57,7 +56,7 @@ view CountForm(platform: Platform, blank: Blank, correcting: Figures? = none) {
   // Returns the saved counts' number, or none if the analyst thought again.
   fn save(entered: Entered) -> Int? {
     lines = sheet.lines_of(platform, @cells)
-    if not await are_intended(platform, lines, blank) { return none }
+    if not await are_intended(platform, lines, blank.in_use) { return none }
 
     match correcting {
       some(figures) =>
@@ -87,15 +86,15 @@ view CountForm(platform: Platform, blank: Blank, correcting: Figures? = none) {
     </div>
     <CountGrid
       platform={platform}
-      blank={blank}
+      grid={blank.grid}
       cells={@cells}
       on.change={@draft.cells.set(value)}
     />
     <footer>
       <p class="running-total">
         <strong>{customers(sheet.total_so_far(@cells))}</strong>
-        if blank.last_total is some(last) {
-          <span class="muted">" against {last.with_commas()} in the counts in use"</span>
+        if blank.in_use is some(in_use) {
+          <span class="muted">" against {in_use.total.with_commas()} in the counts in use"</span>
         }
       </p>
       <button
@@ -113,43 +112,9 @@ view CountForm(platform: Platform, blank: Blank, correcting: Figures? = none) {
   if @is_pasting {
     <PasteDialog
       platform={platform}
-      listed={blank.releases.map(release => release.version)}
+      listed={blank.grid.releases.map(release => release.version)}
       on.read={@draft.cells.set(value)}
       on.close={@is_pasting = false}
     />
   }
-}
-
-// Asks about whatever is unlike the counts in use. The server refuses counts of nobody.
-pub fn are_intended(platform: Platform, lines: List<Line>, blank: Blank) -> Bool {
-  oldest = lines.map(line => line.system).min() else return true
-  total = lines.sum(line => Int(line.customers))
-  var doubts = List<Text>()
-
-  // Counts by Android's API level, or without the oldest phones, make every minimum look safer.
-  if blank.last_oldest_system is some(last) and oldest > last {
-    doubts.push(
-      "Your oldest phone system with customers is {platform.system_name(oldest)}, and the counts in use go back to {platform.system_name(last)}."
-    )
-  }
-
-  title = if doubts.is_empty() {
-    "Are these all of the customers?"
-  } else {
-    "Are these the right phone systems?"
-  }
-
-  if blank.last_total is some(last) and sheet.is_surprising(total, last) {
-    doubts.push(
-      "You've entered {customers(total)}, and the counts in use have {last.with_commas()}."
-    )
-  }
-
-  if doubts.is_empty() { return true }
-  await dialog.confirm(
-    title,
-    detail: doubts.join(" "),
-    accept: "Save anyway",
-    decline: "Keep editing",
-  )
 }

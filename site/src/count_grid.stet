@@ -1,18 +1,18 @@
 // The grid that counts are typed into.
 import ../../share/platforms { Platform }
 import ../../share/versions { AppVersion, SystemVersion }
-import ../../src/counts { Blank }
+import ../../src/counts { BlankGrid }
 import ./matrix { Matrix }
 import ./sheet { Cell }
 
-pub view CountGrid(platform: Platform, blank: Blank, cells: List<Cell>, on.change: List<Cell>) {
+pub view CountGrid(platform: Platform, grid: BlankGrid, cells: List<Cell>, on.change: List<Cell>) {
   var is_paste_refused = false
   live typed = Map.of(cells, cell => ((cell.release, cell.system), cell.typed))
-  live oldest_systems = Map.of(blank.releases, it => (it.version, it.details.oldest_system))
+  live oldest_systems = Map.of(grid.releases, it => (it.version, it.details.oldest_system))
 
   // A figure stays in view, so that it can be cleared, even if its release has just been removed.
   live releases = @oldest_systems.keys() + cells.map(cell => cell.release)
-  live systems = blank.systems + cells.map(cell => cell.system)
+  live systems = grid.systems + cells.map(cell => cell.system)
 
   fn enter(release: AppVersion, system: SystemVersion, text: Str) {
     on.change(sheet.with_cell(cells, Cell { release, system, typed: text }))

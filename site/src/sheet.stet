@@ -60,9 +60,3 @@ pub fn lines_of(platform: Platform, cells: [Cell]) -> List<Line> {
 
   lines
 }
-
-// Half-entered counts would make a minimum look safer than it is, so a total that has moved by over
-// a fifth gets a second look.
-pub fn is_surprising(total: Int, last_total: Int) -> Bool {
-  (total - last_total).abs() * 5 > last_total
-}

@@ -12,7 +12,3 @@ test "a number that could be misread is refused" {
 test "saved figures read back as they're shown" (customers: Customers) {
   expect read_customers(customers.with_commas()) == customers
 }
-
-test "a total is surprising once it has moved by over a fifth" {
-  expect [79, 80, 120, 121].map(total => is_surprising(total, 100)) == [true, false, false, true]
-}
