@@ -2,7 +2,7 @@
 import ../../share/platforms { Platform }
 import ../../share/versions { AppVersion, SystemVersion }
 import ../../src/counts { BlankGrid }
-import ./matrix { Matrix }
+import ./field_matrix { FieldMatrix }
 import ./sheet { Cell }
 
 pub view CountGrid(platform: Platform, grid: BlankGrid, cells: List<Cell>, on.change: List<Cell>) {
@@ -30,13 +30,7 @@ pub view CountGrid(platform: Platform, grid: BlankGrid, cells: List<Cell>, on.ch
     @is_paste_refused = false
   }
 
-  <Matrix
-    platform={platform}
-    label="Customers"
-    releases={@releases}
-    systems={@systems}
-    has_fields={true}
-  >
+  <FieldMatrix platform={platform} label="Customers" releases={@releases} systems={@systems}>
     view square(release, system) {
       text = @typed.get((release, system)) else ""
       <input
@@ -53,7 +47,7 @@ pub view CountGrid(platform: Platform, grid: BlankGrid, cells: List<Cell>, on.ch
         on.beforeinput={check_paste(event)}  // This hears dropped text.
       />
     }
-  </Matrix>
+  </FieldMatrix>
   <div class="row">
     <SystemAdder
       platform={platform}
